@@ -1,0 +1,26 @@
+test "a growing year has each of its dates once, in order" (calendar: Calendar) {
+  for year in [1899, 1900, 1999, 2000, 2023, 2024] {
+    first = time.Date.of(year, calendar.first_month, 1) else panic("that's a date")
+    last = first.plus_months(12)?.plus_days(-1) else panic("that's a date")
+    var dates = List<time.Date>()
+    for day in 0..year_length {
+      if calendar.date(year, day) is some(date) { dates.push(date) }
+    }
+
+    expect dates == first.through(last)
+    expect dates.all(date => calendar.year_of(date) == year)
+  }
+}
+
+test "days are named from January in the north, and from July in the south" {
+  expect Calendar.northern.short_date(0) == "1 Jan"
+  expect Calendar.northern.short_date(59) == "29 Feb"
+  expect Calendar.northern.long_date(high_summer) == "15 July"
+  expect Calendar.southern.short_date(0) == "1 Jul"
+  expect Calendar.southern.short_date(365) == "30 Jun"
+}
+
+test "a southern season is named for both of its years" {
+  expect Calendar.northern.year_name(1999) == "1999"
+  expect Calendar.southern.year_name(1999) == "1999–00"
+}
