@@ -10,9 +10,9 @@ pub type Day = Int where 0 <= it < year_length
 // autumn. It's in the middle of July, or of January in the south.
 pub const high_summer: Day = 196
 
-pub table Calendar | first_month: time.Month {
-  northern         | 1
-  southern         | 7
+pub table Calendar | first_month: time.Month | leap_day: Day {
+  northern         | 1                       | 59
+  southern         | 7                       | 243
 }
 
 // A month's place in the growing year.

@@ -14,7 +14,8 @@ test "a growing year has each of its dates once, in order" (calendar: Calendar) 
 
 test "days are named from January in the north, and from July in the south" {
   expect Calendar.northern.short_date(0) == "1 Jan"
-  expect Calendar.northern.short_date(59) == "29 Feb"
+  expect Calendar.northern.short_date(60) == "1 Mar"
+  expect Calendar.all.all(calendar => calendar.short_date(calendar.leap_day) == "29 Feb")
   expect Calendar.northern.long_date(high_summer) == "15 July"
   expect Calendar.southern.short_date(0) == "1 Jul"
   expect Calendar.southern.short_date(365) == "30 Jun"

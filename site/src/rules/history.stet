@@ -1,0 +1,81 @@
+// The weather of past years, and which of those years can be counted.
+import time
+import ./calendar { Calendar, Day, year_length }
+import ./units { Temperature }
+
+pub data Reading { low: Temperature, high: Temperature } where low <= high
+
+// `no_such_day` is 29 February in a year that has none.
+pub type Weather = measured(Reading) | missing | no_such_day
+
+pub data Season { key year: Int, days: List<Weather> } where days.size == year_length
+
+pub fn Season.missing_days(self) -> Int { @days.count(weather => weather == :missing) }
+
+// Every count that the page shows is taken over `counted`. Other files can't write it, so a year
+// with a missing reading can't get into either number, and a complete one can't be dropped.
+pub type History {
+  pub readonly calendar: Calendar,
+  pub readonly seasons: List<Season>,
+  pub readonly counted: List<Season>,
+}
+  claim @counted == @seasons.filter(season => not season.days.has(:missing))
+
+pub fn History.new(calendar: Calendar, take seasons: List<Season>) -> History {
+  claim result.seasons == seasons
+
+  counted = seasons.filter(season => not season.days.has(:missing))
+  History { calendar, seasons, counted }
+}
+
+pub fn History.left_out(self) -> List<Season> {
+  @seasons.filter(season => season.days.has(:missing))
+}
+
+// Sorts readings into the growing years that they fall in, from the earliest to the latest.
+pub fn from_readings(readings: Map<time.Date, Reading>) -> History {
+  calendar = calendar_for(readings)
+  years = Set.of(readings.keys().map(date => calendar.year_of(date)))
+  var seasons = List<Season>()
+  for year in years { seasons.push(season_of(readings, calendar, year)) }
+  seasons.sort_by(season => season.year)
+  History(calendar, seasons)
+}
+
+fn season_of(readings: Map<time.Date, Reading>, calendar: Calendar, year: Int) -> Season {
+  Season {
+    year,
+    days: List.filled_by(year_length, day => weather_on(readings, calendar, year, day)),
+  }
+}
+
+fn weather_on(
+  readings: Map<time.Date, Reading>,
+  calendar: Calendar,
+  year: Int,
+  day: Day,
+) -> Weather {
+  date = calendar.date(year, day) else {
+    return if day == calendar.leap_day { :no_such_day } else { :missing }
+  }
+
+  :measured(readings.get(date) else return :missing)
+}
+
+// Where January is warmer than July, a summer would be cut in two by the new year.
+fn calendar_for(readings: Map<time.Date, Reading>) -> Calendar {
+  january = mean_in(readings, 1) else return :northern
+  july = mean_in(readings, 7) else return :northern
+  if january > july { :southern } else { :northern }
+}
+
+fn mean_in(readings: Map<time.Date, Reading>, month: time.Month) -> Int? {
+  var total = 0, count = 0
+  for date, reading in readings {
+    if date.month != month { continue }
+    total += reading.low + reading.high
+    count += 2
+  }
+
+  if count == 0 { none } else { total / count }
+}
