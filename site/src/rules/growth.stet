@@ -1,0 +1,90 @@
+// How one sowing turns out in one season.
+import ./calendar { Day, high_summer, year_length }
+import ./history { Season, Weather }
+import ./units { Temperature, Warmth, steps_per_celsius }
+
+// Heat above this doesn't make a plant grow any faster.
+pub const ceiling: Temperature = 30 * steps_per_celsius
+
+// A variety grows when it's warmer than `base`, ripens once it has gathered `total`, and dies on a
+// night that falls to `killed_at`.
+pub data Needs { base: Temperature, total: Warmth, killed_at: Temperature } where total > 0
+
+// A day is worth as much as the mean of its low and its high is above the base.
+pub fn Needs.warmth_on(self, weather: Weather) -> Warmth {
+  // A day that never gets above the base gives nothing.
+  claim if weather is :measured(reading) and reading.high <= @base { result == 0 }
+
+  // No day gives more than it would have by staying at its high, or at the ceiling.
+  claim if weather is :measured(reading) {
+    result <= 2 * max(0, min(reading.high, ceiling) - @base)
+  } else {
+    result == 0
+  }
+
+  :measured(reading) = weather else return 0
+  max(0, min(reading.low, ceiling) + min(reading.high, ceiling) - 2 * @base)
+}
+
+pub fn Needs.is_killed_by(self, weather: Weather) -> Bool {
+  weather is :measured(reading) and reading.low <= @killed_at
+}
+
+pub fn Needs.warmth_over(self, days: [Weather]) -> Int { days.sum(day => @warmth_on(day)) }
+
+// The rule of the whole page: a season is a success only if the warmth total is reached before a
+// frost that would kill. A frost comes at dawn, so one on the last day is in time to kill.
+pub spec fn ripens(needs: Needs, season: Season, sown: Int) -> Bool {
+  0 <= sown and any last in sown..year_length { is_ripe_by(needs, season, sown, last) }
+}
+
+pub spec fn is_ripe_by(needs: Needs, season: Season, sown: Int, last: Int) -> Bool {
+  0 <= sown <= last < year_length
+    and needs.warmth_over(season.days[sown..last + 1]) >= needs.total
+    and every day in sown..=last { not needs.is_killed_by(season.days[day]) }
+}
+
+pub type Fate = ripe | late_frost | early_frost | too_cool
+
+// `ended` is the day of the harvest, the day of the frost or the last day of the year.
+pub data Outcome { key year: Int, fate: Fate, ended: Day, warmth: Warmth }
+
+pub fn grow(needs: Needs, season: Season, sown: Day) -> Outcome {
+  claim (result.fate == :ripe) == ripens(needs, season, sown)
+  claim result.year == season.year and sown <= result.ended
+
+  // The harvest is on the first day that has enough warmth.
+  claim if result.fate == :ripe { is_ripe_by(needs, season, sown, result.ended) }
+  claim needs.warmth_over(season.days[sown..result.ended]) < needs.total
+
+  // A frost that gets the blame did happen, and it was the first.
+  claim (result.fate is :late_frost | :early_frost) == needs.is_killed_by(season.days[result.ended])
+  claim every day in sown..result.ended { not needs.is_killed_by(season.days[day]) }
+
+  // Nobody is promised a harvest from a plant that had frozen.
+  claim if result.fate == :ripe {
+    every day in sown..=result.ended {
+      if season.days[day] is :measured(reading) { reading.low > needs.killed_at }
+    }
+  }
+
+  var warmth: Warmth = 0
+  for day in sown..year_length {
+    if needs.is_killed_by(season.days[day]) {
+      fate: Fate = if day < high_summer { :late_frost } else { :early_frost }
+      return Outcome { year: season.year, fate, ended: day, warmth }
+    }
+
+    warmth += needs.warmth_on(season.days[day])
+    if warmth >= needs.total {
+      return Outcome { year: season.year, fate: :ripe, ended: day, warmth }
+    }
+  }
+
+  Outcome { year: season.year, fate: :too_cool, ended: year_length - 1, warmth }
+}
+
+// Counts the day of sowing and the day of the harvest, as the warmth does.
+pub fn days_taken(season: Season, sown: Day, ended: Day) -> Int {
+  season.days[sown..ended + 1].count(weather => weather != :no_such_day)
+}
