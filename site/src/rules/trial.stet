@@ -1,0 +1,116 @@
+// Tries every variety in every counted season, and decides which to keep.
+import ./calendar { Day, year_length }
+import ./catalog { Variety }
+import ./growth { Outcome, grow, ripens }
+import ./history { History }
+import ./reliability { Demand, Span, ripe_count, ripe_counts, sowing_window }
+
+data Entry { variety: Variety, counts: List<Int> }
+
+// The part of the work that doesn't depend on the sowing date, so that dragging it stays quick.
+pub type Trial { pub readonly history: History, entries: List<Entry> }
+  claim every entry in @entries { is_counted_over(entry, @history) }
+
+spec fn is_counted_over(entry: Entry, history: History) -> Bool {
+  entry.counts.size == year_length and every day in 0..year_length {
+    entry.counts[day] == ripe_count(entry.variety.needs(), history.counted, day)
+  }
+}
+
+pub fn Trial.new(take history: History, varieties: [Variety]) -> Trial {
+  claim result.history == history
+  claim result.entries.map(entry => entry.variety) == varieties
+
+  entries =
+    varieties.map(variety => Entry { variety, counts: ripe_counts(variety.needs(), history) })
+  Trial { history, entries }
+}
+
+// With an even number of harvests, `middle` is the later of the two in the middle.
+pub data Spread { earliest: Day, middle: Day, latest: Day }
+
+// All that the page says about one variety. `counts` has what `ripe` would be for each sowing day.
+pub data Verdict {
+  variety: Variety,
+  ripe: Int,
+  counted: Int,
+  is_kept: Bool,
+  counts: List<Int>,
+  window: List<Span>,
+  outcomes: List<Outcome>,
+  harvest: Spread?,
+}
+
+// Whether a sowing on `day` has ripened at all, and in at least the share of seasons demanded.
+spec fn is_reliable(variety: Variety, history: History, day: Int, demand: Demand) -> Bool {
+  ripe = ripe_count(variety.needs(), history.counted, day)
+  ripe >= 1 and ripe * demand.out_of >= demand.ripe * history.counted.size
+}
+
+spec fn is_true_verdict(verdict: Verdict, history: History, sown: Day, demand: Demand) -> Bool {
+  verdict.ripe == ripe_count(verdict.variety.needs(), history.counted, sown)
+    and verdict.counted == history.seasons.count(season => not season.days.has(:missing))
+    and verdict.is_kept == is_reliable(verdict.variety, history, sown, demand)
+    and every day in 0..year_length {
+      verdict.window.any(span => span.has(day))
+        == is_reliable(verdict.variety, history, day, demand)
+    }
+}
+
+pub fn Trial.verdicts(self, sown: Day, demand: Demand) -> List<Verdict> {
+  claim result.map(verdict => verdict.variety) == @entries.map(entry => entry.variety)
+  claim every verdict in result { is_true_verdict(verdict, @history, sown, demand) }
+
+  @entries.map(entry => judge(entry, @history, sown, demand))
+}
+
+fn judge(entry: Entry, history: History, sown: Day, demand: Demand) -> Verdict {
+  proved require is_counted_over(entry, history)
+  claim result.variety == entry.variety
+  claim is_true_verdict(result, history, sown, demand)
+
+  // The count agrees with the seasons that are drawn one by one.
+  claim result.outcomes.size == result.counted
+  claim result.outcomes.count(outcome => outcome.fate == :ripe) == result.ripe
+
+  needs = entry.variety.needs()
+  needed = demand.needed(history.counted.size)
+  outcomes = history.counted.map(season => grow(needs, season, sown))
+  Verdict {
+    variety: entry.variety,
+    ripe: entry.counts[sown],
+    counted: history.counted.size,
+    is_kept: entry.counts[sown] >= needed,
+    counts: entry.counts,
+    window: sowing_window(entry.counts, needed),
+    harvest: harvest_spread(outcomes),
+    outcomes,
+  }
+}
+
+fn harvest_spread(outcomes: [Outcome]) -> Spread? {
+  claim (result is none) == not outcomes.any(outcome => outcome.fate == :ripe)
+
+  // The spread covers every harvest, and each of its dates is that of a real one.
+  claim if result is some(spread) {
+    every outcome in outcomes {
+      if outcome.fate == :ripe { spread.earliest <= outcome.ended <= spread.latest }
+    }
+  }
+
+  claim if result is some(spread) {
+    every day in [spread.earliest, spread.middle, spread.latest] {
+      outcomes.any(outcome => outcome.fate == :ripe and outcome.ended == day)
+    }
+  }
+
+  days = outcomes.filter(outcome => outcome.fate == :ripe).map(outcome => outcome.ended).sorted()
+  if days.is_empty() { return none }
+  Spread { earliest: days[0], middle: days[days.size / 2], latest: days[days.size - 1] }
+}
+
+// For each sowing day, how many of the varieties would be kept.
+pub fn Trial.kept_by_day(self, demand: Demand) -> List<Int> {
+  needed = demand.needed(@history.counted.size)
+  List.filled_by(year_length, day => @entries.count(entry => entry.counts[day] >= needed))
+}
