@@ -1,0 +1,137 @@
+// Reads and writes daily temperatures as CSV. A day whose reading is in any doubt is left missing,
+// and never guessed at, since the guess could hide a frost.
+import csv
+import time
+import ../rules/history { Reading }
+import ../rules/units { Scale }
+import ./columns { Columns, DateOrder }
+
+pub table Unreadable | message: Str {
+  not_csv            | "That couldn't be read as rows and columns. Save it as CSV, and try again."
+  no_columns         | "No columns of lows and highs were found. Start with a line such as “date,low,high”."
+  no_dates           | "No dates were found. Write them with the year in full, as in 2024-05-31."
+}
+
+data Line { number: Int, cells: List<Text> }
+data Row { line: Int, date: time.Date?, low: F64?, high: F64? }
+
+// A file's numbers, before it's known which scale they're on.
+pub type Sheet { rows: List<Row> }
+
+pub fn parse(text: Str) -> Sheet {
+  lines = lines_of(text) catch _ { fail Unreadable.not_csv }
+  (layout, start) = find_columns(lines) else fail Unreadable.no_columns
+
+  // A whole year has days past the 12th, which only make dates in one of the two orders.
+  by_day = lines[start..].map(line => row_of(line, layout, :day_first))
+  by_month = lines[start..].map(line => row_of(line, layout, :month_first))
+  rows = if dated_count(by_month) > dated_count(by_day) { by_month } else { by_day }
+  if dated_count(rows) == 0 { fail Unreadable.no_dates }
+  Sheet { rows }
+}
+
+fn lines_of(text: Str) -> List<Line> {
+  separator = csv.guess_separator(text)
+  repaired =
+    csv.repair(text, separator, csv.Leniency { quotes: :allow_bare, trim_around_quotes: true })
+  var reader = csv.reader(repaired, separator), lines = List<Line>()
+  while reader.next() {
+    if reader.row.all(cell => cell.is_blank()) { continue }
+    lines.push(Line { number: reader.line, cells: reader.row })
+  }
+
+  lines
+}
+
+// Returns the columns, and the position of the first line of readings.
+fn find_columns(lines: [Line]) -> (Columns, Size)? {
+  first = try lines.first()
+  if first.cells.size == 3
+      and DateOrder.all.any(order => columns.date(first.cells[0], order) is not none) {
+    return (unnamed_columns(lines), 0)
+  }
+
+  // Some services put a few lines about the station above the header.
+  for position, line in lines {
+    if columns.from_header(line.cells) is some(layout) { return (layout, position + 1) }
+  }
+
+  none
+}
+
+// With no header, the high is whichever column is usually the larger.
+fn unnamed_columns(lines: [Line]) -> Columns {
+  low_first = Columns { date: 0, low: 1, high: 2 }
+  reversed = lines.count(line => {
+    row = row_of(line, low_first, :day_first)
+    row.low is some(low) and row.high is some(high) and low > high
+  })
+
+  if 2 * reversed > lines.size { Columns { date: 0, low: 2, high: 1 } } else { low_first }
+}
+
+fn row_of(line: Line, layout: Columns, order: DateOrder) -> Row {
+  Row {
+    line: line.number,
+    date: columns.date(line.cells.get(layout.date) else "", order),
+    low: columns.number(line.cells.get(layout.low) else ""),
+    high: columns.number(line.cells.get(layout.high) else ""),
+  }
+}
+
+fn dated_count(rows: [Row]) -> Int { rows.count(row => row.date is not none) }
+
+// Wherever anything grows, plenty of days pass 50 °F and hardly any pass 50 °C.
+pub fn Sheet.likely_scale(self) -> Scale {
+  warm_days = @rows.count(row => row.high is some(high) and 50.0 < high < 140.0)
+  if 20 * warm_days > @rows.size { :fahrenheit } else { :celsius }
+}
+
+pub table Flaw | description: Str {
+  no_date      | "has no date that can be read"
+  no_reading   | "lacks a believable low or high"
+  reversed     | "has a low above its high"
+  conflict     | "gives a second, different reading for its date"
+}
+
+pub data Skipped { key line: Int, flaw: Flaw }
+pub data Findings { readings: Map<time.Date, Reading>, skipped: List<Skipped> }
+
+pub fn Sheet.findings(self, scale: Scale) -> Findings {
+  var readings = Map<time.Date, Reading>(), skipped = List<Skipped>()
+  var disputed = List<time.Date>()
+  for row in @rows {
+    (date, reading) = row.measurement(scale) catch flaw {
+      skipped.push(Skipped { line: row.line, flaw })
+      continue
+    }
+
+    if readings.get_or_insert(date, reading) != reading {
+      skipped.push(Skipped { line: row.line, flaw: :conflict })
+      disputed.push(date)
+    }
+  }
+
+  for date in disputed { _ = readings.swap_remove(date) }
+  Findings { readings, skipped }
+}
+
+fn Row.measurement(self, scale: Scale) -> (time.Date, Reading) {
+  date = @date else fail Flaw.no_date
+  low = scale.temperature(@low else fail Flaw.no_reading) else fail Flaw.no_reading
+  high = scale.temperature(@high else fail Flaw.no_reading) else fail Flaw.no_reading
+  if low > high { fail Flaw.reversed }
+  (date, Reading { low, high })
+}
+
+// Two decimal places tell every Temperature apart, so the text reads back exactly.
+pub fn write(readings: Map<time.Date, Reading>, scale: Scale) -> Text {
+  var out = csv.Writer.for_programs(',')
+  out.write_row(["date", "low {scale.symbol}", "high {scale.symbol}"])
+  for date, reading in readings {
+    (low, high) = (scale.degrees(reading.low), scale.degrees(reading.high))
+    out.write_row(["{date}", low.to_fixed(2), high.to_fixed(2)])
+  }
+
+  out.take_text()
+}

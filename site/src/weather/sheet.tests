@@ -1,0 +1,83 @@
+import ./made_up { Place }
+
+// Each reading as text, in °C.
+fn kept(text: Str, scale: Scale = :celsius) -> List<Text> {
+  parse(text).findings(scale).readings.map((date, reading) => {
+    "{date} {Scale.celsius.show(reading.low)} {Scale.celsius.show(reading.high)}"
+  })
+}
+
+fn flaws(text: Str) -> List<(Int, Flaw)> {
+  parse(text).findings(:celsius).skipped.map(skipped => (skipped.line, skipped.flaw))
+}
+
+test "files are read with any of the usual separators, with a header or without" {
+  texts = [
+    "date,low,high\n2020-05-31,-1.5,12\n",
+    "Datum;Tmax;Tmin\r\n31.05.2020;12,0;-1,5\r\n;;\r\n",
+    "5/31/2020\t-1.5\t12",
+    "2020-05-31, 12, -1.5",
+    "latitude,longitude,elevation\n46.5,9.8,1700\n\ntime,temperature_2m_min,temperature_2m_max\n2020-05-31,-1.5,12",
+    "\"NAME\",\"DATE\",\"TMAX\",\"TMIN\"\n\"STOWE, VT\",\"2020-05-31\",\"12\",\"-1.5\"",
+  ]
+
+  for text in texts {
+    expect kept(text) == ["2020-05-31 −1.5 °C 12 °C"] and flaws(text).is_empty()
+  }
+}
+
+test "one date that can only be month first settles the order of the rest" {
+  expect kept("5/6/2020,1,2\n5/13/2020,1,2") == ["2020-05-06 1 °C 2 °C", "2020-05-13 1 °C 2 °C"]
+}
+
+test "a doubtful reading is left missing, and its line is named" {
+  text = """
+    date,low,high
+    2020-05-01,,12
+    2020-05-02,-9999,12
+    2020-05-03,14,12
+    2020-05-32,3,12
+    2020-05-05,3
+    2020-05-06,NaN,12
+    2020-05-07,3,12
+    """
+
+  expect kept(text) == ["2020-05-07 3 °C 12 °C"]
+  expect flaws(text) == [
+    (2, :no_reading), (3, :no_reading), (4, :reversed), (5, :no_date), (6, :no_reading),
+    (7, :no_reading),
+  ]
+}
+
+test "a date may be repeated, but one with two different readings has none" {
+  expect kept("2020-05-01,3,12\n2020-05-01,3,12") == ["2020-05-01 3 °C 12 °C"]
+  text = "2020-05-01,3,12\n2020-05-01,-3,12\n2020-05-01,3,12"
+  expect kept(text).is_empty() and flaws(text) == [(2, :conflict)]
+}
+
+test "text that isn't weather is refused with a reason" {
+  expect parse("") fails Unreadable.no_columns
+  expect parse("date,rain,sun\n2020-05-01,3,12") fails Unreadable.no_columns
+  expect parse("date,low,high\nMonday,3,12") fails Unreadable.no_dates
+  expect parse("date,low,high\n\"2020-05-01,3,12") fails Unreadable.not_csv
+}
+
+test "the made-up years read back exactly, and their scale is guessed" (scale: Scale) {
+  readings = Place.upland.readings()
+  sheet = parse(write(readings, scale))
+  expect sheet.likely_scale() == scale
+  expect sheet.findings(scale).readings == readings
+}
+
+test "any readings read back exactly" (scale: Scale, first: Reading, second: Reading) {
+  readings = Map.of(
+    [(1, first), (2, second)],
+    ((day, reading)) => (time.Date { year: 2020, month: 5, day }, reading),
+  )
+  expect parse(write(readings, scale)).findings(scale).readings == readings
+}
+
+test "no cells can make the reader panic" (date: Text, low: Text, high: Text, scale: Scale) {
+  sheet = parse("date,low,high\n2020-05-01,{low},{high}\n{date},1,2") catch _ { return }
+  _ = history.from_readings(sheet.findings(scale).readings)
+}
