@@ -79,3 +79,10 @@ fn mean_in(readings: Map<time.Date, Reading>, month: time.Month) -> Int? {
 
   if count == 0 { none } else { total / count }
 }
+
+// For each night of the year, the number of counted seasons in which it fell to freezing.
+pub fn History.frosts_by_day(self) -> List<Int> {
+  List.filled_by(year_length, day => {
+    @counted.count(season => season.days[day] is :measured(reading) and reading.low <= 0)
+  })
+}

@@ -1,0 +1,33 @@
+// What the grower has chosen, which is saved in her browser.
+import json { Json }
+import storage
+import ../rules/calendar { Day }
+import ../rules/reliability { Demand }
+import ../rules/units { Scale }
+import ../weather/made_up { Place }
+
+const late_may: Day = 144
+
+data Choices {
+  sown: Day = late_may,
+  demand: Demand = Demand { ripe: 4, out_of: 5 },
+  scale: Scale = :celsius,
+  place: Place = :valley,
+}
+
+Choices is Json
+
+live store = storage.slot("choices", Choices {}, shows_notice: false)
+
+pub live sown = @store.value.sown
+pub live demand = @store.value.demand
+pub live scale = @store.value.scale
+pub live place = @store.value.place
+
+pub fn sow_on(day: Day) { @store.change(it => it.sown = day) }
+
+pub fn set_demand(wanted: Demand) { @store.change(it => it.demand = wanted) }
+
+pub fn set_scale(wanted: Scale) { @store.change(it => it.scale = wanted) }
+
+pub fn set_place(wanted: Place) { @store.change(it => it.place = wanted) }
