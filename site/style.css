@@ -1,6 +1,7 @@
 @import "stet/look";
 @import "./styles/planner.css";
 @import "./styles/charts.css";
+@import "./styles/dialogs.css";
 
 @palette { color: #3d6b35; gray: warm }
 
@@ -20,7 +21,7 @@
   --stunted: light-dark(#a8a28d, #77796a);
 }
 
-body { background: var(--paper); color: var(--ink) }
+html, body { background: var(--paper); color: var(--ink) }
 h1, h2, h3 { font-family: var(--font-heading) }
 
 .page { display: grid; grid-template-columns: minmax(0, 1fr); gap: 1rem; max-width: 90rem; margin: 0 auto; padding: 1.25rem 1.5rem 3rem }
@@ -28,7 +29,7 @@ h1, h2, h3 { font-family: var(--font-heading) }
 .masthead { display: flex; flex-wrap: wrap; gap: 0.75rem 2rem; align-items: end; justify-content: space-between }
 .masthead h1 { font-size: 2.1rem; line-height: 1.15; letter-spacing: -0.01em }
 .source { display: grid; gap: 0.3rem }
-.source select { flex: 1; width: auto; min-width: 0 }
+.source select { flex: 1; width: 14.5rem; text-overflow: ellipsis }
 .coverage { font-size: 0.8rem; color: var(--muted-foreground) }
 
 @media (max-width: 40rem) {

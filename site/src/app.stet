@@ -1,5 +1,6 @@
 // A seed catalog that's filtered by how many past seasons would have ripened each variety.
 import site
+import widgets/toasts
 import ./views/masthead { Masthead }
 import ./views/planner { Planner }
 
@@ -10,4 +11,5 @@ view Page() {
     <Masthead/>
     <Planner/>
   </main>
+  <toasts.ToastList/>
 }

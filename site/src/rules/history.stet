@@ -81,8 +81,10 @@ fn mean_in(readings: Map<time.Date, Reading>, month: time.Month) -> Int? {
 }
 
 // For each night of the year, the number of counted seasons in which it fell to freezing.
+// Few years have a 29 February, so that repeats the night before, in place of looking mild.
 pub fn History.frosts_by_day(self) -> List<Int> {
   List.filled_by(year_length, day => {
-    @counted.count(season => season.days[day] is :measured(reading) and reading.low <= 0)
+    night = if day == @calendar.leap_day { day - 1 } else { day }
+    @counted.count(season => season.days[night] is :measured(reading) and reading.low <= 0)
   })
 }

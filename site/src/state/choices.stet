@@ -13,6 +13,7 @@ data Choices {
   demand: Demand = Demand { ripe: 4, out_of: 5 },
   scale: Scale = :celsius,
   place: Place = :valley,
+  prefers_own_weather: Bool = false,
 }
 
 Choices is Json
@@ -22,7 +23,8 @@ live store = storage.slot("choices", Choices {}, shows_notice: false)
 pub live sown = @store.value.sown
 pub live demand = @store.value.demand
 pub live scale = @store.value.scale
-pub live place = @store.value.place
+pub live made_up_place = @store.value.place
+pub live prefers_own_weather = @store.value.prefers_own_weather
 
 pub fn sow_on(day: Day) { @store.change(it => it.sown = day) }
 
@@ -30,4 +32,10 @@ pub fn set_demand(wanted: Demand) { @store.change(it => it.demand = wanted) }
 
 pub fn set_scale(wanted: Scale) { @store.change(it => it.scale = wanted) }
 
-pub fn set_place(wanted: Place) { @store.change(it => it.place = wanted) }
+// None stands for the grower's own temperatures.
+pub fn set_place(wanted: Place?) {
+  @store.change(it => {
+    it.place = wanted else it.place
+    it.prefers_own_weather = wanted is none
+  })
+}

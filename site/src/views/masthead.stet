@@ -1,43 +1,42 @@
 // The page's title, and the choice of weather.
-import ../rules/history { History }
+import icons { Icon }
+import ../rules/units { Scale }
 import ../state/choices
+import ../state/own_weather
 import ../state/plan
 import ../weather/made_up { Place }
+import ./weather_dialog { WeatherDialog }
+import ./wording
 
 pub view Masthead() {
+  var is_importing = false
+
   <header class="masthead">
-    <div>
+    <hgroup>
       <h1>"Seeds that ripen in time"</h1>
-      <p class="muted">
-        "Drag the sowing date, and see what past years would have ripened before the frost."
-      </p>
-    </div>
+      <p>"Drag the sowing date, and see what past years would have ripened before the frost."</p>
+    </hgroup>
     <div class="source">
       <div class="row">
-        <select aria-label="Weather" value={choices.place} on.change={choices.set_place(value)}>
+        <select aria-label="Weather" value={plan.place} on.change={choices.set_place(value)}>
+          if own_weather.weather is some(own) { <option value="">{own.name}</option> }
           for place in Place.all {
             <option value={place.name}>"{place.label} (made up)"</option>
           }
         </select>
+        <button on.click={@is_importing = true}>
+          <Icon name={icons.thermometer}/>"Use my own"
+        </button>
+        <div class="segmented" role="group" aria-label="Scale">
+          for scale in Scale.all {
+            <button aria-pressed={scale == choices.scale} on.click={choices.set_scale(scale)}>
+              {scale.symbol}
+            </button>
+          }
+        </div>
       </div>
-      <p class="coverage">{coverage(plan.past)}</p>
+      <p class="coverage">{wording.coverage(plan.past)}</p>
     </div>
   </header>
-}
-
-// A longer list of years would crowd the page, and the year by year chart shows them all.
-const most_years_named = 3
-
-pub fn coverage(past: History) -> Text {
-  counted = "{past.counted.size.with_noun("season", "seasons")} counted."
-  names = past.left_out().map(season => past.calendar.year_name(season.year))
-  which = match names {
-    [] => return "{counted} No readings are missing from them."
-    [only] => only
-    [.., last] if names.size <= most_years_named =>
-      "{names[..names.size - 1].join(", ")} and {last}"
-    else => "{names.size} years"
-  }
-
-  "{counted} {which} left out for missing readings."
+  if @is_importing { <WeatherDialog on.close={@is_importing = false}/> }
 }

@@ -1,0 +1,57 @@
+// A farm whose seasons can be worked out by hand, for the page's tests.
+//
+// From 1 April to 31 October, each day runs from 15 °C to 25 °C, which gives a tender crop ten
+// degree-days. Every other night falls to −10 °C, which kills every crop. On top of that:
+// - 2021 has a frost of −1 °C on 31 May
+// - 2022 has one on 10 September
+// - 2023 has no reading for 25 December, so it's left out
+// - 2024 has a cool June, from 10 °C to 20 °C, which gives five degree-days a day
+// - 2025 has nothing unusual
+import test_tabs { BrowserTab, open_tab }
+import time
+
+fn low_and_high(date: time.Date) -> Text {
+  match (date.year, date.month, date.day) {
+    (2021, 5, 31) | (2022, 9, 10) => "-1,21"
+    (2023, 12, 25) => ","
+    (2024, 6, _) => "10,20"
+    (_, 4..=10, _) => "15,25"
+    else => "-10,0"
+  }
+}
+
+pub fn rows(first_year: time.Year, last_year: time.Year, cells: fn(time.Date) -> Text) -> Text {
+  dates = time.Date { year: first_year, month: 1, day: 1 }.through(time.Date {
+    year: last_year,
+    month: 12,
+    day: 31,
+  })
+
+  "date,low,high\n" + dates.map(date => "{date},{cells(date)}").join("\n")
+}
+
+pub fn farm_rows() -> Text { rows(2021, 2025, low_and_high) }
+
+pub fn offer_file(tab: BrowserTab, name: Str, text: Str) {
+  tab.add_file(name, "text/csv", text.bytes)
+  tab.drop_files(test_tabs.css(".drop-zone"), [name])
+}
+
+// The date starts on 24 May, and the demand at all four of the counted seasons.
+pub fn open_farm() -> BrowserTab {
+  tab = open_tab("/")
+  tab.click("Use my own")
+  offer_file(tab, "farm.csv", farm_rows())
+  tab.click("Use these temperatures")
+  tab
+}
+
+pub fn move_date(tab: BrowserTab, days: Int) {
+  for _ in 0..days.abs() / 7 {
+    tab.press_in("Sowing date", if days > 0 { "pageup" } else { "pagedown" })
+  }
+
+  for _ in 0..days.abs() % 7 {
+    tab.press_in("Sowing date", if days > 0 { "right" } else { "left" })
+  }
+}

@@ -1,0 +1,37 @@
+import test_tabs { BrowserTab, css }
+import ../farm { move_date, open_farm }
+
+with test_tabs
+
+fn headline(tab: BrowserTab) -> Text { tab.texts(css(".headline")).join("") }
+
+// The 12 hardy varieties shrug off the farm's frosts of −1 °C, and all have the warmth they need.
+test "one late frost rules out every tender variety for a grower who wants every year" {
+  tab = open_farm()
+  expect headline(tab) == "Sown on 24 May, 12 of 36 ripen in time"
+
+  // In 2022 there are 1,090 degree-days before the frost, which Habanero and Moon and Stars miss.
+  tab.type("Seasons that must ripen", "3")
+  expect tab.texts(css(".demand-text strong")) == ["3 of 4 seasons"]
+  expect headline(tab) == "Sown on 24 May, 34 of 36 ripen in time"
+}
+
+// From 1 June, 2022 has 1,010 degree-days, which is also too few for Silver Queen (1,012) and
+// Waltham Butternut (1,050).
+test "waiting until the day after the frost brings most of them back" {
+  tab = open_farm()
+  move_date(tab, 7)
+  expect headline(tab) == "Sown on 31 May, 12 of 36 ripen in time"
+  move_date(tab, 1)
+  expect headline(tab) == "Sown on 1 June, 32 of 36 ripen in time"
+}
+
+test "the calendar draws the frosts of the counted seasons, and the number kept on each day" {
+  tab = open_farm()
+  expect tab.attribute(css(".planner .frost-hills"), "d")
+    == "M0 4H0V0H91V4H151V3H152V4H253V3H254V4H305V0H366V4Z"
+
+  // Of 36, there are 32 on day 152, which is 1 June.
+  hill = tab.attribute(css(".planner .green-hill"), "d") else ""
+  expect hill.starts_with("M0 36H91V") and hill.contains("H152V4H")
+}

@@ -1,0 +1,185 @@
+// Takes the grower's own temperatures, and shows what was made of them before they're used.
+import browser
+import icons { Icon }
+import uploads
+import widgets/dialog
+import widgets/toasts
+import ../rules/history { History }
+import ../rules/units { Scale }
+import ../state/choices
+import ../state/own_weather { OwnWeather }
+import ../weather/sheet { Findings, Sheet }
+import ./wording
+
+const largest_file_megabytes = 30
+const most_listed = 4
+
+type Offer = nothing | refused(reason: Text) | understood(name: Text, contents: Sheet)
+
+pub view WeatherDialog(on.close) {
+  var offer = Offer.nothing
+  var pasted = ""
+  var scale = Scale.celsius
+
+  fn consider(name: Str, text: Str) {
+    contents = sheet.parse(text) catch problem {
+      @offer = :refused(problem.message)
+      return
+    }
+
+    @scale = contents.likely_scale()
+    @offer = :understood(name, contents)
+  }
+
+  fn consider_pasted() {
+    open_file.stop()
+    if @pasted.is_blank() { @offer = :nothing } else { consider("Pasted readings", @pasted) }
+  }
+
+  action open_file(files: List<File>) {
+    restart if running
+
+    (@pasted, @offer) = ("", :nothing)
+    [file] = files else {
+      @offer = :refused("Put all the years in one file, and choose just that one.")
+      return
+    }
+
+    if Files.size(file) > largest_file_megabytes * 1_000_000 {
+      @offer = :refused("That file is over {largest_file_megabytes} MB, which is too large.")
+    } else if await Files.read_bytes(file) is some(bytes) {
+      // An old spreadsheet's ° isn't UTF-8, and nothing that matters is lost with it.
+      consider(Files.name(file), bytes.utf8_lossy())
+    } else {
+      @offer = :refused("That file couldn't be opened.")
+    }
+  }
+
+  <dialog.Dialog class="weather-dialog stack" aria-label="Your temperatures" on.close={on.close()}>
+    <h2>"Your temperatures"</h2>
+    <p>
+      "Give a low and a high for every day of at least one whole year, from a weather service or your own thermometer. They stay in this browser."
+    </p>
+    <uploads.DropZone class="empty" on.files={open_file(value)}>
+      <uploads.FileButton accept=".csv,.tsv,.txt" multiple={false} on.files={open_file(value)}>
+        <Icon name={icons.upload}/>"Choose a CSV file"
+      </uploads.FileButton>
+      <small>"or drop one here"</small>
+    </uploads.DropZone>
+    <label>
+      "Or paste rows from a spreadsheet"
+      <textarea
+        spellcheck="false"
+        placeholder="date,low,high\n2024-01-01,-4.5,2.0\n2024-01-02,-6.1,0.5"
+        value={edit @pasted}
+        on.input={consider_pasted()}
+      ></textarea>
+    </label>
+    match @offer {
+      :nothing => {}
+      :refused(reason) => <p class="alert danger" role="alert">{reason}</p>
+      :understood(name, contents) => <Preview
+        name={name}
+        contents={contents}
+        scale={edit @scale}
+        on.done={on.close()}
+      />
+    }
+    <footer class="row">
+      <button class="link" on.click={download_example()}>"Download an example"</button>
+      if own_weather.weather is not none {
+        <button
+          class="link"
+          on.click={
+            forget()
+            on.close()
+          }
+        >
+          "Forget my temperatures"
+        </button>
+      }
+      <button class="end" on.click={on.close()}>"Close"</button>
+    </footer>
+  </dialog.Dialog>
+}
+
+view Preview(name: Str, contents: Sheet, edit scale: Scale, on.done) {
+  live findings = contents.findings(@scale)
+  live past = history.from_readings(@findings.readings)
+
+  fn use_them() {
+    own_weather.keep(OwnWeather { name, readings: @findings.readings })
+    choices.set_place(none)
+    choices.set_scale(@scale)
+    on.done()
+  }
+
+  <section class="preview stack" aria-label="What was found">
+    <div class="row">
+      <h3>{name}</h3>
+      <select class="end" aria-label="Scale of the readings" value={edit @scale}>
+        for choice in Scale.all {
+          <option value={choice.name}>"Read as {choice.symbol}"</option>
+        }
+      </select>
+    </div>
+    if @past.counted.is_empty() {
+      <p class="alert danger" role="alert">
+        "No year has a reading for every day, so there's nothing to count."
+      </p>
+    } else {
+      <p role="status">{wording.coverage(@past)}</p>
+    }
+    <ul class="remarks">
+      for remark in remarks(@findings, @past, @scale) { <li>{remark}</li> }
+    </ul>
+    <button class="primary" disabled={@past.counted.is_empty()} on.click={use_them()}>
+      if own_weather.weather is some(current) {
+        "Use these in place of “{current.name}”"
+      } else {
+        "Use these temperatures"
+      }
+    </button>
+  </section>
+}
+
+// What a grower needs to see that the file was read rightly, and to mend it if it wasn't.
+fn remarks(findings: Findings, past: History, scale: Scale) -> List<Text> {
+  var lines = List<Text>()
+  readings = findings.readings.values()
+  if readings.map(it => it.low).min() is some(low)
+      and readings.map(it => it.high).max() is some(high) {
+    lines.push("The readings run from {scale.show(low)} to {scale.show(high)}.")
+  }
+
+  if past.calendar == :southern {
+    lines.push("January is warmer than July, so each season runs from July to June.")
+  }
+
+  gaps = past.left_out().map(season => wording.gap(past.calendar, season))
+  flaws = findings.skipped.map(skipped => "Line {skipped.line} {skipped.flaw.description}.")
+  lines + first_few(gaps, "years with gaps") + first_few(flaws, "lines that were skipped")
+}
+
+fn first_few(lines: [Text], what: Str) -> List<Text> {
+  if lines.size <= most_listed { return lines }
+  lines[..most_listed - 1] + ["There are {lines.size - most_listed + 1} more {what}."]
+}
+
+fn download_example() {
+  text = sheet.write(choices.made_up_place.readings(), choices.scale)
+  Files.download(File([text], "made-up-temperatures.csv"))
+}
+
+action forget() {
+  overlap if running
+
+  forgotten = copy own_weather.weather
+  own_weather.keep(none)
+  if not await toasts.show_with_button("Your temperatures were forgotten.", "Undo") { return }
+  if own_weather.weather is none {
+    own_weather.keep(forgotten)
+  } else {
+    toasts.show("The temperatures that you've given since were kept.")
+  }
+}

@@ -1,0 +1,136 @@
+import test_tabs { BrowserTab, css, open_tab, role }
+import ../farm { farm_rows, offer_file, open_farm, rows }
+
+with test_tabs
+
+const paste_field = "Or paste rows from a spreadsheet"
+const valley_coverage = "18 seasons counted. 2012 and 2019 left out for missing readings."
+const farm_coverage = "4 seasons counted. 2023 left out for missing readings."
+
+fn open_dialog() -> BrowserTab {
+  tab = open_tab("/")
+  tab.click("Use my own")
+  tab
+}
+
+fn coverage(tab: BrowserTab) -> Text { tab.texts(css(".coverage")).join("") }
+
+test "a file is described before it's used, and closing the dialog changes nothing" {
+  tab = open_dialog()
+  offer_file(tab, "farm.csv", farm_rows())
+  expect tab.texts(css(".preview [role=status]")) == [farm_coverage]
+  expect tab.texts(css(".remarks li")) == [
+    "The readings run from −10 °C to 25 °C.",
+    "2023 lacks 25 Dec.",
+    "Line 1090 lacks a believable low or high.",
+  ]
+
+  tab.click("Close")
+  expect coverage(tab) == valley_coverage
+}
+
+test "her own temperatures outlast a reload, and a look at the made-up ones" {
+  tab = open_farm()
+  tab.reload()
+  expect coverage(tab) == farm_coverage
+  expect tab.texts(css(".demand-text strong")) == ["4 of 4 seasons"]
+  tab.type("Weather", "A cool valley (made up)")
+  expect coverage(tab) == valley_coverage
+  expect tab.value("Seasons that must ripen") == "15"
+  tab.type("Weather", "farm.csv")
+  expect coverage(tab) == farm_coverage
+}
+
+test "Fahrenheit is noticed, and the guess can be overruled" {
+  tab = open_dialog()
+  tab.paste(paste_field, rows(2025, 2025, _ => "41,59"))
+  expect tab.is_visible("The readings run from 41 °F to 59 °F.")
+  tab.type("Scale of the readings", "Read as °C")
+  expect tab.is_visible("The readings run from 41 °C to 59 °C.")
+  tab.type("Scale of the readings", "Read as °F")
+  tab.click("Use these temperatures")
+  expect coverage(tab) == "1 season counted."
+  expect tab.attribute("°F", "aria-pressed") == "true"
+}
+
+test "a southern garden gets a calendar that starts in July" {
+  tab = open_dialog()
+  offer_file(tab, "hobart.csv", rows(2023, 2025, date => if 4 <= date.month <= 9 {
+    "-3,9"
+  } else {
+    "12,24"
+  }))
+
+  expect tab.is_visible("January is warmer than July, so each season runs from July to June.")
+  tab.click("Use these temperatures")
+  expect coverage(tab) == "2 seasons counted. 2022–23 and 2025–26 left out for missing readings."
+  expect tab.texts(css(".planner .month-names span"))[..2] == ["Jul", "Aug"]
+  expect tab.attribute("Sowing date", "aria-valuetext") == "22 November"
+}
+
+test "summers alone can't be used, and the gaps are spelled out" {
+  tab = open_dialog()
+  offer_file(tab, "summers.csv", rows(2021, 2025, date => if date.month == 1 {
+    ","
+  } else {
+    "5,15"
+  }))
+
+  expect tab.is_visible("No year has a reading for every day, so there's nothing to count.")
+  expect tab.is_disabled("Use these temperatures")
+  expect tab.is_visible("2021 lacks 31 days, starting with 1 Jan.")
+  expect tab.is_visible("There are 2 more years with gaps.")
+  expect tab.is_visible("There are 152 more lines that were skipped.")
+}
+
+test "a wrong file takes the place of a good one, so the good one can't be used by mistake" {
+  tab = open_dialog()
+  offer_file(tab, "farm.csv", farm_rows())
+  expect tab.is_visible("Use these temperatures")
+  offer_file(tab, "recipes.csv", "dish,serves\nsoup,4")
+  expect tab.has_text(role(:alert), "No columns of lows and highs were found.")
+  expect not tab.is_visible("Use these temperatures")
+  tab.drop_files(css(".drop-zone"), ["farm.csv", "recipes.csv"])
+  expect tab.is_visible("Put all the years in one file, and choose just that one.")
+}
+
+test "the example that's offered can be read back" {
+  tab = open_dialog()
+  tab.click("Download an example")
+  offer_file(tab, "example.csv", tab.downloads()[0].text())
+  expect tab.texts(css(".preview [role=status]")) == [valley_coverage]
+}
+
+test "forgetting goes back to the valley in every tab, and can be undone" {
+  tab = open_farm()
+  other = open_tab("/")
+  tab.click("Use my own")
+  tab.click("Forget my temperatures")
+  expect coverage(tab) == valley_coverage and coverage(other) == valley_coverage
+  expect tab.value("Weather") == "valley"
+  tab.click("Undo")
+  expect coverage(tab) == farm_coverage and coverage(other) == farm_coverage
+}
+
+test "a late Undo doesn't overwrite temperatures that were given since" {
+  tab = open_farm()
+  tab.click("Use my own")
+  tab.click("Forget my temperatures")
+  tab.click("Use my own")
+  offer_file(tab, "new.csv", rows(2025, 2025, _ => "5,15"))
+  tab.click("Use these temperatures")
+  tab.click("Undo")
+  expect coverage(tab) == "1 season counted."
+  expect tab.is_visible("The temperatures that you've given since were kept.")
+}
+
+test "temperatures that can't be saved are still used for this visit" {
+  tab = open_dialog()
+  tab.set_storage_full(true)
+  offer_file(tab, "farm.csv", farm_rows())
+  tab.click("Use these temperatures")
+  expect coverage(tab) == farm_coverage
+  tab.press_in("Sowing date", "right")
+  expect tab.attribute("Sowing date", "aria-valuetext") == "25 May"
+  expect coverage(tab) == farm_coverage
+}

@@ -1,0 +1,9 @@
+.weather-dialog { width: min(36rem, 100vw - 1.5rem); max-width: none }
+.weather-dialog .drop-zone { padding: 1rem }
+.weather-dialog textarea { field-sizing: fixed; height: 5rem; font-family: ui-monospace, monospace; font-size: 0.8rem }
+
+.preview { --gap: 0.6rem; padding: 0.9rem; border: 1px solid var(--rule); border-radius: 0.5rem; background: var(--paper) }
+.preview h3 { overflow-wrap: anywhere }
+.preview select { width: auto }
+.preview button { height: auto; white-space: normal; overflow-wrap: anywhere }
+.remarks { margin: 0; padding-left: 1.1rem; font-size: 0.85rem; color: var(--muted-foreground) }
