@@ -1,6 +1,7 @@
 @import "stet/look";
 @import "./styles/planner.css";
 @import "./styles/charts.css";
+@import "./styles/catalog.css";
 @import "./styles/dialogs.css";
 
 @palette { color: #3d6b35; gray: warm }
@@ -15,8 +16,10 @@
   --leaf: light-dark(#4d8a3c, #7fb96a);
   --leaf-pale: light-dark(#c3ddab, #3d5a30);
   --ripe: light-dark(#d9601c, #f59250);
+  --ripe-text: light-dark(#a8440c, #f7a56d);
   --ripe-pale: light-dark(#f8d3ae, #6b4222);
   --frost: light-dark(#3a78b5, #86b9ea);
+  --late-frost: light-dark(#7d5bb8, #b9a0ec);
   --frost-pale: light-dark(#cfe1f1, #2b4259);
   --stunted: light-dark(#a8a28d, #77796a);
 }

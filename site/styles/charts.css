@@ -39,3 +39,11 @@
 .swatch { width: 0.7rem; height: 0.7rem; border-radius: 2px }
 .swatch.frost { background: var(--frost-pale) }
 .swatch.leaf { background: color-mix(in srgb, var(--leaf) 55%, transparent) }
+
+/* A dot is a line of no length with round ends, which stays round however the layer is stretched. */
+.dots { stroke: var(--fate); stroke-width: 5; stroke-linecap: round }
+
+[data-fate=ripe] { --fate: var(--ripe) }
+[data-fate=late_frost] { --fate: var(--late-frost) }
+[data-fate=early_frost] { --fate: var(--frost) }
+[data-fate=too_cool] { --fate: var(--stunted) }

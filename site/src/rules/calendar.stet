@@ -24,6 +24,8 @@ pub fn Month.name(self) -> Str { time.month_names[@number - 1] }
 
 pub fn Month.short_name(self) -> Str { @name().first_bytes(3) }
 
+pub fn Month.initial(self) -> Str { @name().first_bytes(1) }
+
 pub fn Calendar.months(self) -> List<Month> {
   var months = List<Month>(), first = 0
   for offset in 0..12 {

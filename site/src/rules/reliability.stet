@@ -92,6 +92,8 @@ pub data Span { key first: Day, last: Day } where first <= last
 
 pub fn Span.has(self, day: Int) -> Bool { @first <= day <= @last }
 
+pub fn Span.length(self) -> Int { @last - @first + 1 }
+
 // The days on which a sowing is reliable enough. There can be several runs of them, as when one
 // summer had a frost in it, and the days between are not part of the window.
 pub fn sowing_window(counts: [Int], needed: Int) -> List<Span> {

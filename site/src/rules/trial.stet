@@ -1,7 +1,7 @@
 // Tries every variety in every counted season, and decides which to keep.
 import ./calendar { Day, year_length }
 import ./catalog { Variety }
-import ./growth { Outcome, grow, ripens }
+import ./growth { Outcome, days_taken, grow, ripens }
 import ./history { History }
 import ./reliability { Demand, Span, ripe_count, ripe_counts, sowing_window }
 
@@ -39,6 +39,7 @@ pub data Verdict {
   window: List<Span>,
   outcomes: List<Outcome>,
   harvest: Spread?,
+  usual_days: Int?,
 }
 
 // Whether a sowing on `day` has ripened at all, and in at least the share of seasons demanded.
@@ -84,6 +85,7 @@ fn judge(entry: Entry, history: History, sown: Day, demand: Demand) -> Verdict {
     counts: entry.counts,
     window: sowing_window(entry.counts, needed),
     harvest: harvest_spread(outcomes),
+    usual_days: usual_days(history, sown, outcomes),
     outcomes,
   }
 }
@@ -109,8 +111,32 @@ fn harvest_spread(outcomes: [Outcome]) -> Spread? {
   Spread { earliest: days[0], middle: days[days.size / 2], latest: days[days.size - 1] }
 }
 
+// The days to maturity that a packet would print if they'd been counted here.
+fn usual_days(history: History, sown: Day, outcomes: [Outcome]) -> Int? {
+  var days = List<Int>()
+  for position, outcome in outcomes {
+    if outcome.fate == :ripe {
+      days.push(days_taken(history.counted[position], sown, outcome.ended))
+    }
+  }
+
+  days.sorted().get(days.size / 2)
+}
+
+pub fn kept(verdicts: [Verdict]) -> List<Verdict> { verdicts.filter(verdict => verdict.is_kept) }
+
+pub fn too_risky(verdicts: [Verdict]) -> List<Verdict> {
+  verdicts.filter(verdict => not verdict.is_kept)
+}
+
 // For each sowing day, how many of the varieties would be kept.
 pub fn Trial.kept_by_day(self, demand: Demand) -> List<Int> {
   needed = demand.needed(@history.counted.size)
   List.filled_by(year_length, day => @entries.count(entry => entry.counts[day] >= needed))
+}
+
+// The earliest day that has the highest count, unless every count is zero.
+pub fn best_day(counts: [Int]) -> Day? {
+  most = try counts.max()
+  if most == 0 { none } else { Day.of(try counts.find(most)) }
 }

@@ -18,4 +18,6 @@ pub live needed = choices.demand.needed(@counted)
 live tried = Trial(@past, catalog.varieties)
 
 pub live verdicts = @tried.verdicts(choices.sown, choices.demand)
+pub live kept = trial.kept(@verdicts)
+pub live too_risky = trial.too_risky(@verdicts)
 pub live kept_by_day = @tried.kept_by_day(choices.demand)

@@ -17,6 +17,9 @@ pub fn skyline(values: [Int], floor: Int) -> Text {
 
 expect skyline([0, 2, 2, 1], 3) == "M0 3H1V1H3V2H4V3Z"
 
+// A dot in the middle of each day, at the height that's given with it.
+pub fn dots(points: [(Int, Int)]) -> Text { points.map(((day, y)) => "M{day}.5 {y}h0").join("") }
+
 // The chart's own units run from 0 at the top to `height` at the bottom.
 pub view Layer(height: Int, children: view(), ...svg) {
   <svg

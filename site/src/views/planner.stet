@@ -15,7 +15,7 @@ pub view Planner() {
 view SowingCalendar() {
   live frosts = plan.past.frosts_by_day()
   live total = plan.verdicts.size
-  live kept = plan.verdicts.count(verdict => verdict.is_kept)
+  live kept = plan.kept.size
 
   <div class="sowing">
     <div class="sowing-top">

@@ -1,6 +1,7 @@
 // The sentences that more than one view says.
-import ../rules/calendar { Calendar, nearest_day }
+import ../rules/calendar { Calendar, Day, nearest_day }
 import ../rules/history { History, Season }
+import ../rules/trial { Verdict }
 
 // A longer list of years would crowd the page.
 const most_years_named = 3
@@ -25,4 +26,22 @@ pub fn gap(dates: Calendar, season: Season) -> Text {
   date = dates.short_date(nearest_day(first))
   days = season.missing_days()
   if days == 1 { "{year} lacks {date}." } else { "{year} lacks {days} days, starting with {date}." }
+}
+
+pub fn date_range(dates: Calendar, first: Day, last: Day) -> Text {
+  if first == last { return dates.short_date(first) }
+  "{dates.short_date(first)} – {dates.short_date(last)}"
+}
+
+// A window in several pieces is named by its longest, since the days between them aren't safe.
+pub fn short_window(dates: Calendar, verdict: Verdict) -> Text {
+  longest = verdict.window.max_by(span => span.length()) else return "No date is sure enough"
+  others = verdict.window.size - 1
+  more = if others == 0 { "" } else { " (+{others.with_noun("spell", "spells")})" }
+  "Sow {date_range(dates, longest.first, longest.last)}{more}"
+}
+
+pub fn short_harvest(dates: Calendar, verdict: Verdict) -> Text {
+  spread = verdict.harvest else return "No harvest"
+  "Ripe {date_range(dates, spread.earliest, spread.latest)}"
 }

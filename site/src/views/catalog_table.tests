@@ -1,0 +1,95 @@
+import test_tabs { BrowserTab, css, in_row, open_tab }
+import ../farm { move_date, offer_file, open_farm, rows }
+
+with test_tabs
+
+fn names(tab: BrowserTab) -> List<Text> { tab.texts(css(".varieties .name")) }
+
+fn row_text(tab: BrowserTab, name: Str) -> List<Text> {
+  [".variety small", ".count", ".window-text", ".harvest-text"].flat_map(
+    part => tab.texts(in_row(name, css(part)))
+  )
+}
+
+fn drawn(tab: BrowserTab, name: Str, part: Str, attribute: Str) -> Text {
+  tab.attribute(in_row(name, css(part)), attribute) else ""
+}
+
+test "each variety is on just one of the two shelves" {
+  tab = open_farm()
+  kept = names(tab)
+  expect kept.size == 12 and kept.has("Russet Burbank") and not kept.has("Provider")
+  expect tab.is_visible("Ripen in time (12)")
+  tab.click("Too risky (24)")
+  expect names(tab).size == 24 and names(tab).all(name => not kept.has(name))
+}
+
+// Provider needs 500 degree-days, which is 50 days, or 65 with the whole of the cool June. Sown on
+// 11 April it's ripe on the eve of the May frost, and on 22 July of the September one. From
+// 11 or 12 September there are still 50 days before November.
+test "a row gives the count, the sowing window and the harvest, in words and in its chart" {
+  tab = open_farm()
+  tab.click("Too risky (24)")
+  expect row_text(tab, "Provider") == [
+    "Bean · 50 days, 50 here",
+    "3 of 4",
+    "Sow 1 Jun – 22 Jul (+2 spells)",
+    "Ripe 12 Jul – 27 Jul",
+  ]
+
+  windows = [1, 2, 3].map(n => {
+    part = "rect.window:nth-of-type({n})"
+    (drawn(tab, "Provider", part, "x"), drawn(tab, "Provider", part, "width"))
+  })
+
+  expect windows == [("91", "11"), ("152", "52"), ("254", "2")]
+  expect drawn(tab, "Provider", ".spread", "x") == "193"
+    and drawn(tab, "Provider", ".spread", "width") == "16"
+  expect drawn(tab, "Provider", ".dots", "d") == "M193.5 5h0M208.5 5h0M193.5 5h0"
+  expect drawn(tab, "Provider", ".pips [data-fate=late_frost]", "d") == "M0 0h3v1h-3Z"
+}
+
+test "a variety that never ripens says so" {
+  tab = open_farm()
+  move_date(tab, 70)
+  tab.click(css("[role=tab]", showing: "Too risky"))
+  expect row_text(tab, "Habanero")
+    == ["Pepper · 100 days", "0 of 4", "No date is sure enough", "No harvest"]
+}
+
+test "the search finds a crop, and stays as the date moves" {
+  tab = open_farm()
+  move_date(tab, 8)
+  tab.type(css(".catalog input[type=search]"), "sweet corn")
+  expect names(tab) == ["Yukon Chief", "Earlivee", "Golden Bantam"]
+
+  // From 15 June, 2022 has 870 degree-days, and Golden Bantam needs 880.
+  move_date(tab, 13)
+  expect names(tab).size == 3
+  move_date(tab, 1)
+  expect names(tab) == ["Yukon Chief", "Earlivee"]
+}
+
+test "the table sorts by the usual harvest" {
+  tab = open_farm()
+  tab.click(test_tabs.role(:button, "Sowing window and harvest"))
+  expect names(tab)[..3] == ["Sugar Ann", "Early Wonder", "Mokum"]
+}
+
+test "an empty shelf offers the date that keeps the most" {
+  tab = open_farm()
+  tab.press_in("Sowing date", "home")
+  expect names(tab).is_empty()
+  tab.click("Try 1 June")
+  expect names(tab).size == 32
+}
+
+test "where nothing ever ripens, no date is offered" {
+  tab = open_tab("/")
+  tab.click("Use my own")
+  offer_file(tab, "pole.csv", rows(2025, 2025, _ => "-30,-20"))
+  tab.click("Use these temperatures")
+  expect tab.is_visible(
+    "Nothing ripens this often here, on any date. Try asking for fewer seasons."
+  )
+}
