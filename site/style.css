@@ -2,6 +2,7 @@
 @import "./styles/planner.css";
 @import "./styles/charts.css";
 @import "./styles/catalog.css";
+@import "./styles/panel.css";
 @import "./styles/dialogs.css";
 
 @palette { color: #3d6b35; gray: warm }
@@ -33,7 +34,22 @@ h1, h2, h3 { font-family: var(--font-heading) }
 .masthead h1 { font-size: 2.1rem; line-height: 1.15; letter-spacing: -0.01em }
 .source { display: grid; gap: 0.3rem }
 .source select { flex: 1; width: 14.5rem; text-overflow: ellipsis }
+button > svg { width: 1rem; height: 1rem }
 .coverage { font-size: 0.8rem; color: var(--muted-foreground) }
+
+.shelves { display: grid; grid-template-columns: minmax(0, 1fr) clamp(28rem, 39vw, 36rem); gap: 1rem; align-items: start }
+
+/* The panel rides just under the planner. */
+.beside {
+  position: sticky;
+  top: 12rem;
+  max-height: calc(100dvh - 12.5rem);
+  overflow: auto;
+  padding: 1rem 1.25rem;
+  background: var(--sheet);
+  border: 1px solid var(--rule);
+  border-radius: 0.75rem;
+}
 
 @media (max-width: 40rem) {
   .page { padding: 1rem 0.75rem 2rem }

@@ -1,9 +1,11 @@
 // A seed catalog that's filtered by how many past seasons would have ripened each variety.
 import site
 import widgets/toasts
+import ./state/plan
 import ./views/catalog_table { CatalogTable }
 import ./views/masthead { Masthead }
 import ./views/planner { Planner }
+import ./views/variety_panel { VarietyPanel }
 
 const config = site.Config { base: "./" }
 
@@ -11,7 +13,12 @@ view Page() {
   <main class="page">
     <Masthead/>
     <Planner/>
-    <CatalogTable/>
+    <div class="shelves">
+      <CatalogTable/>
+      <aside class="beside" aria-label="The picked variety">
+        <VarietyPanel verdict={plan.picked}/>
+      </aside>
+    </div>
   </main>
   <toasts.ToastList/>
 }

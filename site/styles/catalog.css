@@ -4,8 +4,10 @@
 .catalog-top input { width: 9rem }
 .catalog [role=tabpanel] { padding: 0; margin: 0 }
 
-.varieties { --row-background: var(--sheet); background: var(--sheet); border: 1px solid var(--rule); border-radius: 0.75rem }
+.varieties { margin: 0; padding: 0; --row-background: var(--sheet); background: var(--sheet); border: 1px solid var(--rule); border-radius: 0.75rem }
 .varieties td { padding-block: 0.45rem }
+.varieties :is(th, td):first-child { padding-left: 0.9rem }
+.varieties :is(th, td):last-child { padding-right: 0.9rem }
 .varieties td.year { width: 100%; min-width: 18rem }
 
 .variety { display: flex; gap: 0.65rem; align-items: center }
@@ -15,6 +17,7 @@
 .count { font-weight: 600 }
 .pips { display: block; width: 5.5rem; height: 0.55rem; margin: 0.2rem 0 0 auto }
 .pips path { fill: var(--fate) }
+.pips [data-fate=ripe] { fill: var(--leaf-pale) }
 
 .strip { height: 1.15rem }
 .initials { display: flex; height: 100%; font-size: 0.6rem; line-height: 1.15rem; color: var(--stunted); text-align: center }

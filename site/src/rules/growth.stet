@@ -88,3 +88,22 @@ pub fn grow(needs: Needs, season: Season, sown: Day) -> Outcome {
 pub fn days_taken(season: Season, sown: Day, ended: Day) -> Int {
   season.days[sown..ended + 1].count(weather => weather != :no_such_day)
 }
+
+// The warmth that a sowing had gathered by the end of each day that it lived through.
+pub fn running_warmth(needs: Needs, season: Season, sown: Day, outcome: Outcome) -> List<Warmth> {
+  var totals = List<Warmth>(), warmth: Warmth = 0
+  for weather in season.days[sown..outcome.ended + 1] {
+    if needs.is_killed_by(weather) { break }
+    warmth += needs.warmth_on(weather)
+    totals.push(warmth)
+  }
+
+  totals
+}
+
+pub fn Needs.percent_of(self, warmth: Warmth) -> Int {
+  // A sowing that fell short is never rounded up to 100%.
+  claim 0 <= result <= 100 and (result == 100) == (warmth >= @total)
+
+  min(warmth, @total) * 100 / @total
+}

@@ -12,6 +12,12 @@ pub data Season { key year: Int, days: List<Weather> } where days.size == year_l
 
 pub fn Season.missing_days(self) -> Int { @days.count(weather => weather == :missing) }
 
+// For charts alone. A year with no 29 February repeats the day before, or it would look like a
+// thaw.
+pub fn Season.drawn_on(self, day: Day) -> Weather {
+  @days[if day > 0 and @days[day] == :no_such_day { day - 1 } else { day }]
+}
+
 // Every count that the page shows is taken over `counted`. Other files can't write it, so a year
 // with a missing reading can't get into either number, and a complete one can't be dropped.
 pub type History {
@@ -81,10 +87,8 @@ fn mean_in(readings: Map<time.Date, Reading>, month: time.Month) -> Int? {
 }
 
 // For each night of the year, the number of counted seasons in which it fell to freezing.
-// Few years have a 29 February, so that repeats the night before, in place of looking mild.
 pub fn History.frosts_by_day(self) -> List<Int> {
   List.filled_by(year_length, day => {
-    night = if day == @calendar.leap_day { day - 1 } else { day }
-    @counted.count(season => season.days[night] is :measured(reading) and reading.low <= 0)
+    @counted.count(season => season.drawn_on(day) is :measured(reading) and reading.low <= 0)
   })
 }

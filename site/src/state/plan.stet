@@ -21,3 +21,6 @@ pub live verdicts = @tried.verdicts(choices.sown, choices.demand)
 pub live kept = trial.kept(@verdicts)
 pub live too_risky = trial.too_risky(@verdicts)
 pub live kept_by_day = @tried.kept_by_day(choices.demand)
+
+pub live picked =
+  @verdicts.first_where(it => it.variety.id() == choices.picked_id) else @verdicts[0]

@@ -98,7 +98,13 @@ view NameCell(verdict: Verdict) {
   <div class="variety">
     <Glyph crop={variety.crop}/>
     <div>
-      <span class="name">{variety.name}</span>
+      <button
+        class="plain name row-link"
+        aria-current={variety.id() == plan.picked.variety.id()}
+        on.click={choices.pick(variety.id())}
+      >
+        {variety.name}
+      </button>
       <small>
         "{variety.crop.label} · {variety.packet_days.with_noun("day", "days")}"
         if verdict.usual_days is some(days) { ", {days} here" }

@@ -17,6 +17,11 @@ pub fn skyline(values: [Int], floor: Int) -> Text {
 
 expect skyline([0, 2, 2, 1], 3) == "M0 3H1V1H3V2H4V3Z"
 
+// A stripe of full height on each day that's marked.
+pub fn bands(marks: [Bool], height: Int) -> Text {
+  skyline(marks.map(is_marked => if is_marked { height } else { 0 }), height)
+}
+
 // A dot in the middle of each day, at the height that's given with it.
 pub fn dots(points: [(Int, Int)]) -> Text { points.map(((day, y)) => "M{day}.5 {y}h0").join("") }
 

@@ -6,17 +6,17 @@ import ../rules/trial { Verdict }
 // A longer list of years would crowd the page.
 const most_years_named = 3
 
+// As in "a, b and c".
+pub fn listed(items: [Text]) -> Text {
+  if items.size <= 1 { return items.join("") }
+  "{items[..items.size - 1].join(", ")} and {items[items.size - 1]}"
+}
+
 pub fn coverage(past: History) -> Text {
   counted = "{past.counted.size.with_noun("season", "seasons")} counted."
   names = past.left_out().map(season => past.calendar.year_name(season.year))
-  which = match names {
-    [] => return counted
-    [only] => only
-    [.., last] if names.size <= most_years_named =>
-      "{names[..names.size - 1].join(", ")} and {last}"
-    else => "{names.size} years"
-  }
-
+  if names.is_empty() { return counted }
+  which = if names.size <= most_years_named { listed(names) } else { "{names.size} years" }
   "{counted} {which} left out for missing readings."
 }
 

@@ -1,0 +1,96 @@
+// All that's known about the variety that's been picked from the catalog.
+import ../rules/catalog { Start }
+import ../rules/growth { Fate }
+import ../rules/trial { Verdict }
+import ../state/choices
+import ../state/plan
+import ./glyph { Glyph }
+import ./wording
+import ./years_chart { YearsChart }
+
+pub view VarietyPanel(verdict: Verdict) {
+  <article class="panel">
+    <header>
+      <Glyph crop={verdict.variety.crop}/>
+      <div>
+        <h2>{verdict.variety.name}</h2>
+        <small>"{verdict.variety.crop.label}, {how_started(verdict.variety.crop.start)}"</small>
+      </div>
+      if verdict.is_kept {
+        <span class="badge success">"Ripens in time"</span>
+      } else {
+        <span class="badge warning">"Too risky"</span>
+      }
+    </header>
+    <p class="tally">
+      <strong>"Ripe in {verdict.ripe} of {verdict.counted.with_noun("season", "seasons")}."</strong>
+      {losses(verdict)}
+    </p>
+    <Facts verdict={verdict}/>
+    <YearsChart verdict={verdict}/>
+  </article>
+}
+
+table how_started(start: Start) -> Str {
+  :seeds  => "sown outdoors"
+  :plants => "set out as young plants"
+  :tubers => "planted as tubers"
+}
+
+fn losses(verdict: Verdict) -> Text {
+  causes = [
+    (Fate.late_frost, "a late frost"),
+    (:early_frost, "an early frost"),
+    (:too_cool, "want of warmth"),
+  ]
+  lost = causes.filter_map(((fate, cause)) => {
+    count = verdict.outcomes.count(outcome => outcome.fate == fate)
+    if count == 0 { none } else { some("{count} to {cause}") }
+  })
+
+  if lost.is_empty() { "" } else { " Lost {wording.listed(lost)}." }
+}
+
+view Facts(verdict: Verdict) {
+  (needs, scale, dates) = (verdict.variety.needs(), choices.scale, plan.calendar)
+
+  <dl class="facts">
+    <dt>"Needs"</dt>
+    <dd>
+      "{scale.degree_days(needs.total).with_commas()} degree-days above {scale.show(needs.base)}, and dies at {scale.show(needs.killed_at)}"
+    </dd>
+    <dt>"Sow"</dt>
+    <dd>
+      if verdict.window.is_empty() {
+        <BestChance verdict={verdict}/>
+      } else {
+        {
+          wording.listed(
+            verdict.window.map(span => wording.date_range(dates, span.first, span.last))
+          )
+        }
+      }
+    </dd>
+    <dt>"Harvest"</dt>
+    <dd>
+      if verdict.harvest is some(spread) {
+        {wording.date_range(dates, spread.earliest, spread.latest)}
+        if spread.earliest != spread.latest {
+          ", and half the time by {dates.short_date(spread.middle)}"
+        }
+      } else {
+        "None from this sowing date"
+      }
+    </dd>
+  </dl>
+}
+
+view BestChance(verdict: Verdict) {
+  if trial.best_day(verdict.counts) is some(day) {
+    "No date is sure enough. The best is "
+    <button class="link" on.click={choices.sow_on(day)}>{plan.calendar.short_date(day)}</button>
+    ", with {verdict.counts[day]} of {verdict.counted}."
+  } else {
+    "No date would have ripened it."
+  }
+}
