@@ -7,3 +7,5 @@
 .preview select { width: auto }
 .preview button { height: auto; white-space: normal; overflow-wrap: anywhere }
 .remarks { margin: 0; padding-left: 1.1rem; font-size: 0.85rem; color: var(--muted-foreground) }
+
+.variety-dialog { width: min(26rem, 100vw - 1.5rem) }

@@ -33,3 +33,5 @@
 .all-days { fill: var(--leaf-pale) }
 .demanded { stroke: var(--ink); stroke-width: 1; stroke-dasharray: 3 3 }
 .years .month-names { font-size: 0.62rem; line-height: 1.25rem }
+
+.panel > button { justify-self: start }

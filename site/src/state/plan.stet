@@ -1,8 +1,8 @@
 // All that follows from the grower's choices. Nothing here is stored.
-import ../rules/catalog
 import ../rules/history
 import ../rules/trial { Trial }
 import ./choices
+import ./own_varieties
 import ./own_weather
 
 live own = if choices.prefers_own_weather { own_weather.weather } else { none }
@@ -15,7 +15,7 @@ pub live calendar = @past.calendar
 pub live counted = @past.counted.size
 pub live needed = choices.demand.needed(@counted)
 
-live tried = Trial(@past, catalog.varieties)
+live tried = Trial(@past, own_varieties.all)
 
 pub live verdicts = @tried.verdicts(choices.sown, choices.demand)
 pub live kept = trial.kept(@verdicts)

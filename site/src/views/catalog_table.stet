@@ -1,5 +1,6 @@
 // The catalog, split into the varieties that ripen reliably enough and those that don't.
 import fields
+import icons { Icon }
 import extra/data_table { Query }
 import widgets/tabs
 import ../rules/calendar { Day }
@@ -8,6 +9,7 @@ import ../state/choices
 import ../state/plan
 import ./glyph { Glyph }
 import ./strips { SeasonPips, YearStrip }
+import ./variety_dialog { VarietyDialog }
 import ./wording
 
 type Shelf = kept | too_risky
@@ -36,9 +38,17 @@ fn row_of(verdict: Verdict) -> Row {
 pub view CatalogTable() {
   var shelf = Shelf.kept
   var query = Query { page_size: 100 }
+  var is_adding = false
 
   live rows = (if @shelf == :kept { plan.kept } else { plan.too_risky }).map(row_of)
   live table = data_table.table(@rows, row => row.id, columns, @query, on.query: @query = value)
+
+  fn reveal_added(id: Str) {
+    choices.pick(id)
+    @shelf = if plan.picked.is_kept { :kept } else { :too_risky }
+    @query = Query { page_size: @query.page_size }
+    @is_adding = false
+  }
 
   <section class="catalog" aria-label="Catalog">
     <div class="catalog-top">
@@ -59,6 +69,7 @@ pub view CatalogTable() {
       </tabs.Tabs>
       <data_table.Search table={@table}/>
       <data_table.Filter table={@table} field="crop"/>
+      <button on.click={@is_adding = true}><Icon name={icons.plus}/>"Add a variety"</button>
     </div>
     <tabs.Panel id="shelves">
       if @rows.is_empty() {
@@ -71,6 +82,9 @@ pub view CatalogTable() {
       }
     </tabs.Panel>
   </section>
+  if @is_adding {
+    <VarietyDialog on.close={@is_adding = false} on.add={reveal_added(value)}/>
+  }
 }
 
 view Cell(id: Str, field: Str) {

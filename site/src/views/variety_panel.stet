@@ -1,8 +1,10 @@
 // All that's known about the variety that's been picked from the catalog.
-import ../rules/catalog { Start }
+import widgets/toasts
+import ../rules/catalog { Start, Variety }
 import ../rules/growth { Fate }
 import ../rules/trial { Verdict }
 import ../state/choices
+import ../state/own_varieties
 import ../state/plan
 import ./glyph { Glyph }
 import ./wording
@@ -28,7 +30,20 @@ pub view VarietyPanel(verdict: Verdict) {
     </p>
     <Facts verdict={verdict}/>
     <YearsChart verdict={verdict}/>
+    if own_varieties.is_own(verdict.variety) {
+      <button class="small" on.click={remove(verdict.variety)}>"Remove this variety"</button>
+    }
   </article>
+}
+
+action remove(variety: Variety) {
+  overlap if running
+
+  own_varieties.remove(variety.id())
+  if await toasts.show_with_button("Removed {variety.name}.", "Undo") {
+    // If she has added it again since, that one stays.
+    _ = own_varieties.add(variety)
+  }
 }
 
 table how_started(start: Start) -> Str {

@@ -1,0 +1,89 @@
+import test_tabs { BrowserTab, css, open_tab, role }
+import ../farm { open_farm }
+
+with test_tabs
+
+const days_field = "Days to maturity on the packet"
+
+fn fill_in(tab: BrowserTab, name: Str, crop: Str, days: Str) {
+  tab.type("Name", name)
+  tab.type(css("dialog select"), crop)
+  tab.type(days_field, days)
+}
+
+fn add(tab: BrowserTab, name: Str, crop: Str, days: Str) {
+  tab.click("Add a variety")
+  fill_in(tab, name, crop, days)
+  tab.click("Add it")
+}
+
+fn first_name(tab: BrowserTab) -> Text { tab.texts(css(".varieties .name"))[0] }
+
+test "a new variety is tried like any other, and is shown on the shelf where it lands" {
+  tab = open_farm()
+  tab.type(css(".catalog input[type=search]"), "carrot")
+  tab.click("Add a variety")
+  fill_in(tab, " Gran's runner ", "Bean", "60")
+  expect tab.is_visible("Left blank, they're estimated at 600.")
+  tab.click("Add it")
+  expect tab.is_visible("Too risky (25)") and first_name(tab) == "Gran's runner"
+  expect tab.texts(css(".tally")) == ["Ripe in 3 of 4 seasons. Lost 1 to a late frost."]
+  tab.reload()
+  expect tab.texts(css(".panel h2")) == ["Gran's runner"]
+}
+
+test "degree-days that she knows are read in her scale, and used in place of the estimate" {
+  tab = open_farm()
+  tab.click("°F")
+  tab.click("Add a variety")
+  fill_in(tab, "Quick", "Bean", "60")
+  expect tab.is_visible("It grows above 50 °F, and dies at 32 °F.")
+  tab.type(css("dialog label:has(.estimate) input"), "126")
+  tab.click("Add it")
+
+  // That's 70 in Celsius, which is reached on the eve of the May frost.
+  expect tab.texts(css(".facts dd"))[2] == "30 May"
+  expect first_name(tab) == "Quick" and tab.is_visible("Ripen in time (13)")
+}
+
+test "a form that's half filled or wrong adds nothing" {
+  tab = open_tab("/")
+  add(tab, " ", "Tomato", "60")
+  expect tab.texts(role(:alert)).has("Give the variety a name.")
+  fill_in(tab, "Mine", "Tomato", "")
+  tab.click("Add it")
+  expect tab.is_visible("Give the days to maturity from the packet.")
+  for days in ["0", "366", "soon"] {
+    fill_in(tab, "Mine", "Tomato", days)
+    tab.click("Add it")
+  }
+
+  fill_in(tab, "SUNGOLD", "Tomato", "60")
+  tab.click("Add it")
+  expect tab.is_visible("That variety is already in the catalog.")
+  tab.click("Cancel")
+  expect tab.texts(css(".headline strong")) == ["22 of 36"]
+}
+
+test "only her own varieties can be removed, and that can be undone" {
+  tab = open_tab("/")
+  expect not tab.is_visible("Remove this variety")
+  add(tab, "Mine", "Pea", "60")
+  tab.click("Remove this variety")
+  expect tab.texts(css(".headline strong")) == ["22 of 36"]
+  tab.click("Undo")
+  expect tab.texts(css(".headline strong")) == ["23 of 37"]
+  expect tab.texts(css(".panel h2")) == ["Mine"]
+}
+
+test "two tabs that are adding at once keep both varieties, but not the same one twice" {
+  (one, other) = (open_tab("/"), open_tab("/"))
+  other.click("Add a variety")
+  fill_in(other, "Mine", "Pea", "60")
+  add(one, "Mine", "Pea", "60")
+  other.click("Add it")
+  expect other.is_visible("That variety is already in the catalog.")
+  other.type("Name", "Yours")
+  other.click("Add it")
+  expect one.texts(css(".varieties .name"))[..2] == ["Yours", "Mine"]
+}
