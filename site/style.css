@@ -51,6 +51,10 @@ button > svg { width: 1rem; height: 1rem }
   border-radius: 0.75rem;
 }
 
+.method { display: grid; grid-template-columns: repeat(auto-fit, minmax(16rem, 1fr)); gap: 1.25rem 2.5rem; margin-top: 1.5rem; padding-top: 1.5rem; border-top: 1px solid var(--rule) }
+.method h2 { font-size: 1.1rem }
+.method p { margin-top: 0.3rem; color: var(--muted-foreground) }
+
 @media (max-width: 40rem) {
   .page { padding: 1rem 0.75rem 2rem }
   .masthead h1 { font-size: 1.75rem }

@@ -4,6 +4,7 @@ import widgets/toasts
 import ./state/plan
 import ./views/catalog_table { CatalogTable }
 import ./views/masthead { Masthead }
+import ./views/method { Method }
 import ./views/planner { Planner }
 import ./views/variety_panel { VarietyPanel }
 
@@ -19,6 +20,7 @@ view Page() {
         <VarietyPanel verdict={plan.picked}/>
       </aside>
     </div>
+    <Method/>
   </main>
   <toasts.ToastList/>
 }

@@ -2,6 +2,7 @@
 .catalog-top { display: flex; flex-wrap: wrap; gap: 0.5rem; align-items: center; margin-bottom: 0.6rem }
 .catalog-top [role=tablist] { margin-right: auto }
 .catalog-top input { width: 9rem }
+.catalog-bottom { display: flex; flex-wrap: wrap; gap: 0.5rem; align-items: center; justify-content: space-between; margin-top: 0.75rem }
 .catalog [role=tabpanel] { padding: 0; margin: 0 }
 
 .varieties { margin: 0; padding: 0; --row-background: var(--sheet); background: var(--sheet); border: 1px solid var(--rule); border-radius: 0.75rem }

@@ -36,8 +36,9 @@
 
 .legend { display: flex; flex-wrap: wrap; gap: 0 0.9rem; margin: 0; padding: 0; list-style: none; font-size: 0.75rem; color: var(--muted-foreground) }
 .legend li { display: flex; gap: 0.35rem; align-items: center; margin: 0 }
-.swatch { width: 0.7rem; height: 0.7rem; border-radius: 2px }
-.swatch.dot { width: 0.5rem; height: 0.5rem; border-radius: 50%; background: var(--fate) }
+.swatch { width: 0.7rem; height: 0.7rem; border-radius: 2px; background: var(--fate) }
+.swatch.dot { width: 0.5rem; height: 0.5rem; border-radius: 50% }
+.swatch.pale-leaf { background: var(--leaf-pale) }
 .swatch.frost { background: var(--frost-pale) }
 .swatch.leaf { background: color-mix(in srgb, var(--leaf) 55%, transparent) }
 

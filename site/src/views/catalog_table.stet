@@ -8,7 +8,8 @@ import ../rules/trial { Verdict }
 import ../state/choices
 import ../state/plan
 import ./glyph { Glyph }
-import ./strips { SeasonPips, YearStrip }
+import ./seed_list { SeedListButton }
+import ./strips { PipLegend, SeasonPips, YearStrip }
 import ./variety_dialog { VarietyDialog }
 import ./wording
 
@@ -81,6 +82,7 @@ pub view CatalogTable() {
         if @table.page_count > 1 { <data_table.Footer table={@table}/> }
       }
     </tabs.Panel>
+    <div class="catalog-bottom"><PipLegend/><SeedListButton/></div>
   </section>
   if @is_adding {
     <VarietyDialog on.close={@is_adding = false} on.add={reveal_added(value)}/>

@@ -17,6 +17,16 @@ pub view SeasonPips(outcomes: [Outcome]) {
   </svg>
 }
 
+pub view PipLegend() {
+  <ul class="legend">
+    <li>"Each mark is a season:"</li>
+    <li><i class="swatch pale-leaf"></i>"Ripe"</li>
+    <li><i class="swatch" data-fate="late_frost"></i>"Late frost"</li>
+    <li><i class="swatch" data-fate="early_frost"></i>"Early frost"</li>
+    <li><i class="swatch" data-fate="too_cool"></i>"Too cool"</li>
+  </ul>
+}
+
 fn pips(outcomes: [Outcome], fate: Fate) -> Text {
   var path = ""
   for position, outcome in outcomes {

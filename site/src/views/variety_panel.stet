@@ -79,11 +79,7 @@ view Facts(verdict: Verdict) {
       if verdict.window.is_empty() {
         <BestChance verdict={verdict}/>
       } else {
-        {
-          wording.listed(
-            verdict.window.map(span => wording.date_range(dates, span.first, span.last))
-          )
-        }
+        {wording.whole_window(dates, verdict)}
       }
     </dd>
     <dt>"Harvest"</dt>

@@ -33,6 +33,10 @@ pub fn date_range(dates: Calendar, first: Day, last: Day) -> Text {
   "{dates.short_date(first)} – {dates.short_date(last)}"
 }
 
+pub fn whole_window(dates: Calendar, verdict: Verdict) -> Text {
+  listed(verdict.window.map(span => date_range(dates, span.first, span.last)))
+}
+
 // A window in several pieces is named by its longest, since the days between them aren't safe.
 pub fn short_window(dates: Calendar, verdict: Verdict) -> Text {
   longest = verdict.window.max_by(span => span.length()) else return "No date is sure enough"
