@@ -26,6 +26,9 @@
 }
 
 html, body { background: var(--paper); color: var(--ink) }
+/* Whatever gets the focus has to clear the planner. */
+html { scroll-padding-top: 14rem }
+
 h1, h2, h3 { font-family: var(--font-heading) }
 
 .page { display: grid; grid-template-columns: minmax(0, 1fr); gap: 1rem; max-width: 90rem; margin: 0 auto; padding: 1.25rem 1.5rem 3rem }
@@ -34,7 +37,6 @@ h1, h2, h3 { font-family: var(--font-heading) }
 .masthead h1 { font-size: 2.1rem; line-height: 1.15; letter-spacing: -0.01em }
 .source { display: grid; gap: 0.3rem }
 .source select { flex: 1; width: 14.5rem; text-overflow: ellipsis }
-button > svg { width: 1rem; height: 1rem }
 .coverage { font-size: 0.8rem; color: var(--muted-foreground) }
 
 .shelves { display: grid; grid-template-columns: minmax(0, 1fr) clamp(28rem, 39vw, 36rem); gap: 1rem; align-items: start }
@@ -54,6 +56,12 @@ button > svg { width: 1rem; height: 1rem }
 .method { display: grid; grid-template-columns: repeat(auto-fit, minmax(16rem, 1fr)); gap: 1.25rem 2.5rem; margin-top: 1.5rem; padding-top: 1.5rem; border-top: 1px solid var(--rule) }
 .method h2 { font-size: 1.1rem }
 .method p { margin-top: 0.3rem; color: var(--muted-foreground) }
+
+/* Here the panel opens as a sheet. app.stet has the same width. */
+@media (max-width: 72rem) {
+  .shelves { grid-template-columns: minmax(0, 1fr) }
+  .beside { display: none }
+}
 
 @media (max-width: 40rem) {
   .page { padding: 1rem 0.75rem 2rem }

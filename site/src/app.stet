@@ -1,6 +1,8 @@
 // A seed catalog that's filtered by how many past seasons would have ripened each variety.
 import site
+import widgets/dialog
 import widgets/toasts
+import ./state/choices
 import ./state/plan
 import ./views/catalog_table { CatalogTable }
 import ./views/masthead { Masthead }
@@ -10,17 +12,38 @@ import ./views/variety_panel { VarietyPanel }
 
 const config = site.Config { base: "./" }
 
+// Below this width, style.css has no room for the panel beside the catalog.
+const narrow_screen = "(max-width: 72rem)"
+
 view Page() {
+  var is_sheet_open = false
+
+  fn pick(id: Str) {
+    choices.pick(id)
+    @is_sheet_open = Window.matches_media(narrow_screen)
+  }
+
   <main class="page">
     <Masthead/>
     <Planner/>
     <div class="shelves">
-      <CatalogTable/>
+      <CatalogTable on.pick={pick(value)}/>
       <aside class="beside" aria-label="The picked variety">
         <VarietyPanel verdict={plan.picked}/>
       </aside>
     </div>
     <Method/>
   </main>
+  if @is_sheet_open {
+    <dialog.Sheet
+      side={:bottom}
+      class="panel-sheet"
+      aria-label={plan.picked.variety.name}
+      on.close={@is_sheet_open = false}
+    >
+      <VarietyPanel verdict={plan.picked} on.remove={@is_sheet_open = false}/>
+      <button on.click={@is_sheet_open = false}>"Back to the catalog"</button>
+    </dialog.Sheet>
+  }
   <toasts.ToastList/>
 }

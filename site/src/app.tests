@@ -1,4 +1,5 @@
-import test_tabs { css, open_tab }
+import test_tabs { css, open_tab, role }
+import ./farm { offer_file, rows }
 
 with test_tabs
 
@@ -19,4 +20,52 @@ test "the choices are still there after a reload" {
   expect tab.screen() == before
   expect tab.value("Weather") == "plain" and tab.value("Seasons that must ripen") == "9"
   expect tab.attribute("Sowing date", "aria-valuetext") == "31 May"
+}
+
+test "on a phone the page fits, and a variety opens in a sheet" {
+  tab = open_tab("/")
+  tab.click("Sungold")
+  expect not tab.is_visible(role(:dialog))
+  tab.resize(360, 740)
+  expect not tab.overflows_horizontally(css("html"))
+  tab.click("Stupice")
+  expect tab.texts(css("dialog h2")) == ["Stupice"]
+  expect not tab.overflows_horizontally(css("dialog"))
+  tab.click("Back to the catalog")
+  expect not tab.is_visible(role(:dialog))
+}
+
+test "a century of weather is counted, and outlasts a reload" {
+  set_time_limit(120s)
+  tab = open_tab("/")
+  tab.click("Use my own")
+
+  // Every tenth year has a frost in June, which kills all but the 12 hardy varieties.
+  offer_file(tab, "century.csv", rows(1926, 2025, date => {
+    if date.year % 10 == 0 and date.month == 6 { "-1,21" } else { "15,25" }
+  }))
+
+  tab.click("Use these temperatures")
+  tab.reload()
+  expect tab.value("Seasons that must ripen") == "80"
+  expect tab.texts(css(".tally")) == ["Ripe in 90 of 100 seasons. Lost 10 to a late frost."]
+  tab.type("Seasons that must ripen", "91")
+  expect tab.texts(css(".headline strong")) == ["12 of 36"]
+}
+
+test "saved data that's damaged or empty doesn't break the page" {
+  tab = open_tab("/")
+  tab.store(:local, "choices", `{"sown":9000}`)
+  tab.reload()
+  expect tab.attribute("Sowing date", "aria-valuetext") == "24 May"
+  tab.store(:local, "choices", `{"prefers_own_weather":true,"picked_id":"gone"}`)
+  tab.store(:local, "weather", `{"weather":{"name":"Nothing","readings":{}}}`)
+  tab.reload()
+  expect tab.texts(css(".headline strong")) == ["0 of 36"]
+  expect tab.texts(css(".tally")) == ["Ripe in 0 of 0 seasons."]
+}
+
+test "random use never makes the page panic" {
+  set_time_limit(120s)
+  open_tab("/").run_random_steps(80)
 }

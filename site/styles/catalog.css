@@ -1,7 +1,7 @@
 .catalog { min-width: 0 }
 .catalog-top { display: flex; flex-wrap: wrap; gap: 0.5rem; align-items: center; margin-bottom: 0.6rem }
 .catalog-top [role=tablist] { margin-right: auto }
-.catalog-top input { width: 9rem }
+.catalog-top input { width: 8.5rem }
 .catalog-bottom { display: flex; flex-wrap: wrap; gap: 0.5rem; align-items: center; justify-content: space-between; margin-top: 0.75rem }
 .catalog [role=tabpanel] { padding: 0; margin: 0 }
 
@@ -11,8 +11,20 @@
 .varieties :is(th, td):last-child { padding-right: 0.9rem }
 .varieties td.year { width: 100%; min-width: 18rem }
 
+/* On a phone, each row's chart goes on a line of its own. */
+@media (max-width: 48rem) {
+  .catalog-top [role=tablist] { width: 100% }
+  .catalog-top input { width: 6.5rem }
+  .varieties :is(table, thead, tbody) { display: block; min-width: 0 }
+  .varieties tr { display: grid; grid-template-columns: minmax(0, 1fr) auto; padding: 0.5rem 0.75rem; border-bottom: 1px solid var(--rule) }
+  .varieties tr :is(th, td):nth-child(n) { display: block; height: auto; padding: 0; border: 0; box-shadow: none; white-space: normal }
+  .varieties tr :is(th, td):last-child { grid-column: 1 / -1; width: auto; min-width: 0; padding-top: 0.35rem }
+  .varieties thead tr { display: flex; gap: 0.5rem; justify-content: space-between; padding-block: 0.25rem }
+  .varieties thead tr th:last-child { padding-top: 0 }
+}
+
 .variety { display: flex; gap: 0.65rem; align-items: center }
-.variety .name { font: 700 1.05rem/1.25 var(--font-heading) }
+.variety .name { width: max-content; max-width: 11rem; white-space: normal; overflow-wrap: break-word; text-align: left; font: 700 1.05rem/1.25 var(--font-heading) }
 .variety small { display: block; font-size: 0.75rem; font-weight: 400; color: var(--muted-foreground) }
 
 .count { font-weight: 600 }
@@ -32,10 +44,11 @@
 .dates { display: flex; gap: 1rem; justify-content: space-between; margin-top: 0.15rem; font-size: 0.75rem }
 .window-text { color: var(--primary-text) }
 .harvest-text { color: var(--ripe-text) }
+.dates .none { color: var(--muted-foreground) }
 
-.glyph { flex: none; width: 1.9rem; height: 1.9rem; overflow: visible }
-.glyph .body { fill: var(--crop) }
-.glyph .greens { fill: none; stroke: #3f7a33; stroke-width: 1.7; stroke-linecap: round; stroke-linejoin: round }
+.crop-picture { flex: none; width: 1.9rem; height: 1.9rem; overflow: visible }
+.crop-picture .body { fill: var(--crop) }
+.crop-picture .greens { fill: none; stroke: #3f7a33; stroke-width: 1.7; stroke-linecap: round; stroke-linejoin: round }
 [data-crop=tomato] { --crop: #dd4a32 }
 [data-crop=pepper] { --crop: #ee8a22 }
 [data-crop=corn] { --crop: #efc43c }

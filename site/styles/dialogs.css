@@ -1,3 +1,5 @@
+dialog h2 { font-size: 1.45rem }
+
 .weather-dialog { width: min(36rem, 100vw - 1.5rem); max-width: none }
 .weather-dialog .drop-zone { padding: 1rem }
 .weather-dialog textarea { field-sizing: fixed; height: 5rem; font-family: ui-monospace, monospace; font-size: 0.8rem }
@@ -9,3 +11,6 @@
 .remarks { margin: 0; padding-left: 1.1rem; font-size: 0.85rem; color: var(--muted-foreground) }
 
 .variety-dialog { width: min(26rem, 100vw - 1.5rem) }
+
+.panel-sheet { max-height: 94dvh; padding: 1rem max(1rem, 50vw - 22rem); background: var(--sheet) }
+.panel-sheet > button { width: 100%; margin-top: 0.75rem }

@@ -1,7 +1,7 @@
 .panel { display: grid; grid-template-columns: minmax(0, 1fr); gap: 0.5rem }
 .panel > * { margin: 0 }
 .panel header { display: flex; gap: 0.75rem; align-items: center }
-.panel header .glyph { width: 2.5rem; height: 2.5rem }
+.panel header .crop-picture { width: 2.5rem; height: 2.5rem }
 .panel header div { display: grid; gap: 0.1rem; flex: 1; min-width: 0 }
 .panel h2 { margin: 0; font-size: 1.45rem; line-height: 1.1; overflow-wrap: anywhere }
 .panel small { color: var(--muted-foreground) }
@@ -35,3 +35,7 @@
 .years .month-names { font-size: 0.62rem; line-height: 1.25rem }
 
 .panel > button { justify-self: start }
+
+@media (max-width: 30rem) {
+  .years .month-names span:nth-child(even) { visibility: hidden }
+}

@@ -36,7 +36,7 @@ fn row_of(verdict: Verdict) -> Row {
   }
 }
 
-pub view CatalogTable() {
+pub view CatalogTable(on.pick: Text) {
   var shelf = Shelf.kept
   var query = Query { page_size: 100 }
   var is_adding = false
@@ -45,7 +45,7 @@ pub view CatalogTable() {
   live table = data_table.table(@rows, row => row.id, columns, @query, on.query: @query = value)
 
   fn reveal_added(id: Str) {
-    choices.pick(id)
+    on.pick(id)
     @shelf = if plan.picked.is_kept { :kept } else { :too_risky }
     @query = Query { page_size: @query.page_size }
     @is_adding = false
@@ -76,8 +76,10 @@ pub view CatalogTable() {
       if @rows.is_empty() {
         <EmptyShelf shelf={@shelf}/>
       } else {
-        <data_table.Table table={@table} label="Varieties" class="varieties">
-          view cell(row, field) { <Cell id={row.id} field={field}/> }
+        <data_table.Table table={@table} label="Varieties" class="varieties" cards={false}>
+          view cell(row, field) {
+            <Cell id={row.id} field={field} on.pick={on.pick(row.id)}/>
+          }
         </data_table.Table>
         if @table.page_count > 1 { <data_table.Footer table={@table}/> }
       }
@@ -89,11 +91,11 @@ pub view CatalogTable() {
   }
 }
 
-view Cell(id: Str, field: Str) {
+view Cell(id: Str, field: Str, on.pick) {
   verdict = plan.verdicts.first_where(it => it.variety.id() == id) else return
 
   match field {
-    "name" => <NameCell verdict={verdict}/>
+    "name" => <NameCell verdict={verdict} on.pick={on.pick()}/>
     "ripe" => {
       <span class="count">"{verdict.ripe} of {verdict.counted}"</span>
       <SeasonPips outcomes={verdict.outcomes}/>
@@ -101,14 +103,18 @@ view Cell(id: Str, field: Str) {
     else => {
       <YearStrip verdict={verdict}/>
       <div class="dates">
-        <span class="window-text">{wording.short_window(plan.calendar, verdict)}</span>
-        <span class="harvest-text">{wording.short_harvest(plan.calendar, verdict)}</span>
+        <span class="window-text" class.none={verdict.window.is_empty()}>
+          {wording.short_window(plan.calendar, verdict)}
+        </span>
+        <span class="harvest-text" class.none={verdict.harvest is none}>
+          {wording.short_harvest(plan.calendar, verdict)}
+        </span>
       </div>
     }
   }
 }
 
-view NameCell(verdict: Verdict) {
+view NameCell(verdict: Verdict, on.pick) {
   variety = verdict.variety
 
   <div class="variety">
@@ -117,7 +123,7 @@ view NameCell(verdict: Verdict) {
       <button
         class="plain name row-link"
         aria-current={variety.id() == plan.picked.variety.id()}
-        on.click={choices.pick(variety.id())}
+        on.click={on.pick()}
       >
         {variety.name}
       </button>

@@ -2,7 +2,7 @@
 import ../rules/catalog { Crop }
 
 pub view Glyph(crop: Crop) {
-  <svg class="glyph" data-crop={crop} viewBox="0 0 24 24" aria-hidden="true">
+  <svg class="crop-picture" data-crop={crop} viewBox="0 0 24 24" aria-hidden="true">
     <path class="body" d={body(crop)}/>
     <path class="greens" d={greens(crop)}/>
   </svg>

@@ -7,7 +7,7 @@ pub view Method() {
     <section>
       <h2>"Warmth, not days"</h2>
       <p>
-        "A day gives a plant one degree-day for each degree that the mean of its low and its high is above the plant's base. Heat past {choices.scale.show(ceiling)} adds nothing. That's why a packet's 60 days can take 90 in a cool valley."
+        "A day gives a plant one degree-day for each degree that the mean of its low and its high is above the plant's base. Heat past {choices.scale.show(ceiling)} adds nothing. That's why each variety has the packet's days, and then the days that it typically took here when it did ripen."
       </p>
     </section>
     <section>

@@ -10,7 +10,7 @@ import ./glyph { Glyph }
 import ./wording
 import ./years_chart { YearsChart }
 
-pub view VarietyPanel(verdict: Verdict) {
+pub view VarietyPanel(verdict: Verdict, on.remove) {
   <article class="panel">
     <header>
       <Glyph crop={verdict.variety.crop}/>
@@ -31,7 +31,15 @@ pub view VarietyPanel(verdict: Verdict) {
     <Facts verdict={verdict}/>
     <YearsChart verdict={verdict}/>
     if own_varieties.is_own(verdict.variety) {
-      <button class="small" on.click={remove(verdict.variety)}>"Remove this variety"</button>
+      <button
+        class="small"
+        on.click={
+          remove(verdict.variety)
+          on.remove()
+        }
+      >
+        "Remove this variety"
+      </button>
     }
   </article>
 }
@@ -86,9 +94,7 @@ view Facts(verdict: Verdict) {
     <dd>
       if verdict.harvest is some(spread) {
         {wording.date_range(dates, spread.earliest, spread.latest)}
-        if spread.earliest != spread.latest {
-          ", and half the time by {dates.short_date(spread.middle)}"
-        }
+        if spread.earliest != spread.latest { ", and typically {dates.short_date(spread.middle)}" }
       } else {
         "None from this sowing date"
       }

@@ -33,7 +33,7 @@ test "the panel says how each year ended" {
   expect tab.texts(css(".facts dd")) == [
     "1,200 degree-days above 10 °C, and dies at 0 °C",
     "No date is sure enough. The best is 1 Apr, with 3 of 4.",
-    "20 Sep – 5 Oct, and half the time by 5 Oct",
+    "20 Sep – 5 Oct, and typically 5 Oct",
   ]
 }
 

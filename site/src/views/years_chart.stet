@@ -34,8 +34,8 @@ pub view YearsChart(verdict: Verdict) {
     </Scrubber>
   </div>
   <ul class="legend">
-    <li><i class="swatch frost"></i>"Nights that would kill it"</li>
-    <li><i class="swatch leaf"></i>"Warmth gathered"</li>
+    <li><i class="swatch frost"></i>"Killing nights"</li>
+    <li><i class="swatch leaf"></i>"Warmth"</li>
     <li><i class="swatch dot" data-fate="ripe"></i>"Ripe"</li>
     <li><i class="swatch dot" data-fate="late_frost"></i>"Late frost"</li>
     <li><i class="swatch dot" data-fate="early_frost"></i>"Early frost"</li>
