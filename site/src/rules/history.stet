@@ -40,15 +40,39 @@ pub fn History.left_out(self) -> List<Season> {
 
 // Sorts readings into the growing years that they fall in, from the earliest to the latest.
 pub fn from_readings(readings: Map<time.Date, Reading>) -> History {
+  // In a season that's counted, every date has a reading, and it's the one that was given.
+  claim every season in result.counted { has_every_reading(season, result.calendar, readings) }
+
   calendar = calendar_for(readings)
   years = Set.of(readings.keys().map(date => calendar.year_of(date)))
   var seasons = List<Season>()
-  for year in years { seasons.push(season_of(readings, calendar, year)) }
+  for year in years {
+    invariant every season in seasons {
+      season.days.has(:missing) or has_every_reading(season, calendar, readings)
+    }
+
+    seasons.push(season_of(readings, calendar, year))
+  }
+
   seasons.sort_by(season => season.year)
   History(calendar, seasons)
 }
 
+spec fn has_every_reading(
+  season: Season,
+  calendar: Calendar,
+  readings: Map<time.Date, Reading>,
+) -> Bool {
+  every day in 0..year_length {
+    if calendar.date(season.year, day) is some(date) {
+      readings.get(date) is some(reading) and season.days[day] == :measured(reading)
+    }
+  }
+}
+
 fn season_of(readings: Map<time.Date, Reading>, calendar: Calendar, year: Int) -> Season {
+  claim result.days.has(:missing) or has_every_reading(result, calendar, readings)
+
   Season {
     year,
     days: List.filled_by(year_length, day => weather_on(readings, calendar, year, day)),

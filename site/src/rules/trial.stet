@@ -51,6 +51,9 @@ spec fn is_reliable(variety: Variety, history: History, day: Int, demand: Demand
 spec fn is_true_verdict(verdict: Verdict, history: History, sown: Day, demand: Demand) -> Bool {
   verdict.ripe == ripe_count(verdict.variety.needs(), history.counted, sown)
     and verdict.counted == history.seasons.count(season => not season.days.has(:missing))
+    and verdict.outcomes
+      == history.counted.map(season => grow(verdict.variety.needs(), season, sown))
+    and verdict.harvest == harvest_spread(verdict.outcomes)
     and verdict.is_kept == is_reliable(verdict.variety, history, sown, demand)
     and every day in 0..year_length {
       verdict.window.any(span => span.has(day))
@@ -69,6 +72,8 @@ fn judge(entry: Entry, history: History, sown: Day, demand: Demand) -> Verdict {
   proved require is_counted_over(entry, history)
   claim result.variety == entry.variety
   claim is_true_verdict(result, history, sown, demand)
+
+  claim if result.is_kept { result.harvest is not none }
 
   // The count agrees with the seasons that are drawn one by one.
   claim result.outcomes.size == result.counted
@@ -123,7 +128,14 @@ fn usual_days(history: History, sown: Day, outcomes: [Outcome]) -> Int? {
   days.sorted().get(days.size / 2)
 }
 
-pub fn kept(verdicts: [Verdict]) -> List<Verdict> { verdicts.filter(verdict => verdict.is_kept) }
+pub fn kept(verdicts: [Verdict]) -> List<Verdict> {
+  claim every verdict in result { verdict.is_kept }
+
+  // Every variety is on one shelf or the other.
+  claim is_permutation(result + too_risky(verdicts), verdicts)
+
+  verdicts.filter(verdict => verdict.is_kept)
+}
 
 pub fn too_risky(verdicts: [Verdict]) -> List<Verdict> {
   verdicts.filter(verdict => not verdict.is_kept)
