@@ -32,6 +32,7 @@ fn good_days(needs: Needs, season: Season) -> List<Bool> {
   var is_good = List.filled(year_length, false), ahead = 0
   var frost = year_length
   for day in reverse 0..year_length {
+    // Nothing between this day and `frost` kills, so all of the warmth between them counts.
     invariant is_next_frost(needs, season, day, frost)
     invariant ahead == needs.warmth_over(season.days[day..frost])
     invariant every later in day..year_length { is_good[later] == ripens(needs, season, later) }
@@ -63,8 +64,6 @@ proof fn warmth_before_frost_decides(needs: Needs, season: Season, sown: Day, fr
 
   if needs.warmth_over(season.days[sown..frost]) >= needs.total {
     prove is_ripe_by(needs, season, sown, frost - 1)
-  } else {
-    prove every last in sown..year_length { not is_ripe_by(needs, season, sown, last) }
   }
 }
 

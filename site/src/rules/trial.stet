@@ -72,7 +72,6 @@ fn judge(entry: Entry, history: History, sown: Day, demand: Demand) -> Verdict {
   proved require is_counted_over(entry, history)
   claim result.variety == entry.variety
   claim is_true_verdict(result, history, sown, demand)
-
   claim if result.is_kept { result.harvest is not none }
 
   // The count agrees with the seasons that are drawn one by one.
