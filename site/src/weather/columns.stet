@@ -1,7 +1,7 @@
 // Finds the date, the low and the high among the columns of a file, and reads their cells.
 import time
 
-pub data Columns { date: Size, low: Size, high: Size }
+pub data Columns { date: Size, low: Size, high: Size, count: Size }
 
 // Columns with these words hold some other temperature than the air's, or a note about one.
 const other_words: List<Text> = [
@@ -17,7 +17,7 @@ pub fn from_header(cells: [Text]) -> Columns? {
   low = try names.find_where(words => names_temperature(words, ["min", "low", "tn"]))
   high = try names.find_where(words => names_temperature(words, ["max", "high", "tx"]))
   date = names.find_where(words => words.any(word => word.starts_with("date")) or words == ["time"])
-  if low == high { none } else { Columns { date: date else 0, low, high } }
+  if low == high { none } else { Columns { date: date else 0, low, high, count: cells.size } }
 }
 
 fn words_in(name: Str) -> List<Text> {

@@ -13,7 +13,7 @@ pub table Unreadable | message: Str {
 }
 
 data Line { number: Int, cells: List<Text> }
-data Row { line: Int, date: time.Date?, low: F64?, high: F64? }
+data Row { line: Int, date: time.Date?, low: F64?, high: F64?, has_extra_cells: Bool }
 
 // A file's numbers, before it's known which scale they're on.
 pub type Sheet { rows: List<Row> }
@@ -61,13 +61,13 @@ fn find_columns(lines: [Line]) -> (Columns, Size)? {
 
 // With no header, the high is whichever column is usually the larger.
 fn unnamed_columns(lines: [Line]) -> Columns {
-  low_first = Columns { date: 0, low: 1, high: 2 }
+  low_first = Columns { date: 0, low: 1, high: 2, count: 3 }
   reversed = lines.count(line => {
     row = row_of(line, low_first, :day_first)
     row.low is some(low) and row.high is some(high) and low > high
   })
 
-  if 2 * reversed > lines.size { Columns { date: 0, low: 2, high: 1 } } else { low_first }
+  if 2 * reversed > lines.size { Columns { ..low_first, low: 2, high: 1 } } else { low_first }
 }
 
 fn row_of(line: Line, layout: Columns, order: DateOrder) -> Row {
@@ -76,6 +76,9 @@ fn row_of(line: Line, layout: Columns, order: DateOrder) -> Row {
     date: columns.date(line.cells.get(layout.date) else "", order),
     low: columns.number(line.cells.get(layout.low) else ""),
     high: columns.number(line.cells.get(layout.high) else ""),
+    has_extra_cells: line.cells[min(layout.count, line.cells.size)..].any(
+      cell => not cell.is_blank()
+    ),
   }
 }
 
@@ -89,6 +92,7 @@ pub fn Sheet.likely_scale(self) -> Scale {
 
 pub table Flaw | description: Str {
   no_date      | "has no date that can be read"
+  extra_cells  | "has more cells than there are columns"
   no_reading   | "lacks a believable low or high"
   reversed     | "has a low above its high"
   conflict     | "gives a second, different reading for its date"
@@ -117,6 +121,8 @@ pub fn Sheet.findings(self, scale: Scale) -> Findings {
 }
 
 fn Row.measurement(self, scale: Scale) -> (time.Date, Reading) {
+  // A stray comma, as in "-1,5", would move every number after it into the wrong column.
+  if @has_extra_cells { fail Flaw.extra_cells }
   date = @date else fail Flaw.no_date
   low = scale.temperature(@low else fail Flaw.no_reading) else fail Flaw.no_reading
   high = scale.temperature(@high else fail Flaw.no_reading) else fail Flaw.no_reading

@@ -49,6 +49,11 @@ test "a doubtful reading is left missing, and its line is named" {
   ]
 }
 
+test "a row that a stray comma has shifted isn't believed" {
+  text = "date,low,high\n2020-05-01,-1,5,12\n2020-05-02,3,12,"
+  expect kept(text) == ["2020-05-02 3 °C 12 °C"] and flaws(text) == [(2, :extra_cells)]
+}
+
 test "a date may be repeated, but one with two different readings has none" {
   expect kept("2020-05-01,3,12\n2020-05-01,3,12") == ["2020-05-01 3 °C 12 °C"]
   text = "2020-05-01,3,12\n2020-05-01,-3,12\n2020-05-01,3,12"
