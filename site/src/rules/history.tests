@@ -48,3 +48,9 @@ test "the first and the last year of the calendar can't be complete in the south
   for day, reading in daily("9999-07-01", "9999-12-31", warm_month: 1) { readings[day] = reading }
   expect from_readings(readings).counted.is_empty()
 }
+
+test "a night of exactly 0 °C is a frost, and those of a year that's left out aren't counted" {
+  var readings = daily("2022-01-01", "2023-12-30")
+  for night in ["2022-01-02", "2023-01-03"] { readings[date(night)] = Reading { low: 0, high: 0 } }
+  expect from_readings(readings).frosts_by_day()[..4] == [0, 1, 0, 0]
+}

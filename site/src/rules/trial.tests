@@ -36,6 +36,7 @@ test "the harvest spread leaves out the seasons that failed" {
   verdicts = four_seasons_and_a_gap().verdicts(100, Demand { ripe: 1, out_of: 4 })
   expect verdicts[0].harvest == Spread { earliest: 149, middle: 159, latest: 159 }
   expect verdicts[1].harvest == Spread { earliest: 199, middle: 209, latest: 209 }
+  expect verdicts.map(verdict => verdict.usual_days) == [some(60), some(110)]
 }
 
 test "the number kept on each day agrees with that day's verdicts" (day: Day, demand: Demand) {

@@ -45,6 +45,7 @@ test "a row gives the count, the sowing window and the harvest, in words and in 
   expect windows == [("91", "11"), ("152", "52"), ("254", "2")]
   expect drawn(tab, "Provider", ".spread", "x") == "193"
     and drawn(tab, "Provider", ".spread", "width") == "16"
+  expect drawn(tab, "Provider", ".sown", "d") == "M144.5 -1v12"
   expect drawn(tab, "Provider", ".dots", "d") == "M193.5 5h0M208.5 5h0M193.5 5h0"
   expect drawn(tab, "Provider", ".pips [data-fate=late_frost]", "d") == "M0 0h3v1h-3Z"
 }
@@ -74,6 +75,21 @@ test "the table sorts by the usual harvest" {
   tab = open_farm()
   tab.click(test_tabs.role(:button, "Sowing window and harvest"))
   expect names(tab)[..3] == ["Sugar Ann", "Early Wonder", "Mokum"]
+}
+
+// Of the 24 tender varieties, only these two also lose the September of 2022.
+test "the table sorts by the count of seasons" {
+  tab = open_farm()
+  tab.click("Too risky (24)")
+  tab.click(test_tabs.role(:button, "Ripened"))
+  expect names(tab)[..3] == ["Habanero", "Moon and Stars", "Sub-Arctic Plenty"]
+}
+
+test "the crop filter narrows the shelf" {
+  tab = open_farm()
+  tab.click("Filter by Crop")
+  tab.click(css("label", showing: "Beet"))
+  expect names(tab) == ["Early Wonder", "Lutz Green Leaf"]
 }
 
 test "an empty shelf offers the date that keeps the most" {

@@ -40,6 +40,12 @@ test "the date follows a drag, even past the edge, and stays where it's let go" 
   expect (line.x + line.width / 2.0 - tab.bounding_box(slider).x - pixel_of(tab, 182)).abs() < 1.0
 }
 
+test "a right click leaves the date alone" {
+  tab = open_tab("/")
+  tab.right_click(slider)
+  expect sowing_date(tab) == "24 May"
+}
+
 test "Escape gives up a drag" {
   tab = open_tab("/")
   tab.point_at(slider, pixel_of(tab, 100), 40.0)

@@ -65,6 +65,7 @@ test "the chart draws each year's own frosts and warmth" {
   expect drawn(tab, "[data-year='2024'] .killing-nights") == "M0 100H0V0H91V100H305V0H366V100Z"
   expect drawn(tab, "[data-year='2022'] .killing-nights").contains("H253V0H254V100")
   expect drawn(tab, "[data-year='2023'] .gaps") == "M0 100H359V0H360V100H366V100Z"
+  expect tab.count(css(".wedge[data-fate=ripe]")) == 3
   expect tab.count(css("[data-year='2023'] .wedge")) == 0
 }
 
