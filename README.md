@@ -73,8 +73,9 @@ These hold for any weather, variety, sowing date and demand. The claims are in s
 ## What's only tested
 
 - The formula for a day's warmth. The proofs above take it as given, and only bound it.
-- Reading files, converting °F, the calendar's dates, and finding which years there are and which
-  hemisphere they're from.
+- Reading files, converting °F and the calendar's dates.
+- Finding which years there are and which hemisphere they're from, and that a day which has a
+  reading is never marked as missing.
 - The "typical" harvest date and the days that a variety takes "here", the best date that's offered,
   the two hills on the calendar, and whether a frost is called late or early.
 - All that the page shows and does. Its tests load a small farm (site/src/farm.tests), and compare

@@ -59,6 +59,10 @@ pub fn grow(needs: Needs, season: Season, sown: Day) -> Outcome {
 
   // A frost that gets the blame did happen, and it was the first.
   claim (result.fate is :late_frost | :early_frost) == needs.is_killed_by(season.days[result.ended])
+  claim if result.fate is :late_frost | :early_frost {
+    season.days[result.ended] is :measured(reading) and reading.low <= needs.killed_at
+  }
+
   claim every day in sown..result.ended { not needs.is_killed_by(season.days[day]) }
 
   // Nobody is promised a harvest from a plant that had frozen.
