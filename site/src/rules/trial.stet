@@ -129,6 +129,9 @@ fn usual_days(history: History, sown: Day, outcomes: [Outcome]) -> Int? {
 
 pub fn kept(verdicts: [Verdict]) -> List<Verdict> {
   claim every verdict in result { verdict.is_kept }
+  claim every verdict in verdicts {
+    if verdict.is_kept { result.has(verdict) }
+  }
 
   // Every variety is on one shelf or the other.
   claim is_permutation(result + too_risky(verdicts), verdicts)
@@ -137,7 +140,29 @@ pub fn kept(verdicts: [Verdict]) -> List<Verdict> {
 }
 
 pub fn too_risky(verdicts: [Verdict]) -> List<Verdict> {
+  claim every verdict in result { not verdict.is_kept }
+
   verdicts.filter(verdict => not verdict.is_kept)
+}
+
+// From the catalog to the shelves: one has just the varieties that are reliable enough, and the
+// other has just the rest.
+pub proof fn shelves_go_by_reliability(
+  history: History,
+  varieties: [Variety],
+  sown: Day,
+  demand: Demand,
+) {
+  claim if Trial(history, varieties).verdicts(sown, demand) returns verdicts {
+    every variety in varieties {
+      is_on(kept(verdicts), variety) == is_reliable(variety, history, sown, demand)
+        and is_on(too_risky(verdicts), variety) != is_reliable(variety, history, sown, demand)
+    }
+  }
+}
+
+spec fn is_on(shelf: [Verdict], variety: Variety) -> Bool {
+  any verdict in shelf { verdict.variety == variety }
 }
 
 // For each sowing day, how many of the varieties would be kept.
