@@ -6,6 +6,9 @@ pub const year_length = 366
 
 pub type Day = Int where 0 <= it < year_length
 
+// The year in which a growing year starts. In the south, the earliest dates are in the one before.
+pub type Year = Int where -1 <= it <= 9999
+
 // A frost before this day is a late one from the spring, and any other is an early one from the
 // autumn. It's in the middle of July, or of January in the south.
 pub const high_summer: Day = 196
@@ -26,7 +29,42 @@ pub fn Month.short_name(self) -> Str { @name().first_bytes(3) }
 
 pub fn Month.initial(self) -> Str { @name().first_bytes(1) }
 
+// The days before each month in a year that has 29 February.
+spec fn days_before(month: Int) -> Int {
+  match month {
+    1 => 0
+    2 => 31
+    3 => 60
+    4 => 91
+    5 => 121
+    6 => 152
+    7 => 182
+    8 => 213
+    9 => 244
+    10 => 274
+    11 => 305
+    12 => 335
+    else => year_length
+  }
+}
+
+spec fn Calendar.start_of(self, month: Int) -> Int {
+  start = days_before(month) - days_before(@first_month)
+  if month < @first_month { start + year_length } else { start }
+}
+
+// A date's place in its growing year.
+pub spec fn Calendar.day_of(self, date: time.Date) -> Int { @start_of(date.month) + date.day - 1 }
+
 pub fn Calendar.months(self) -> List<Month> {
+  claim never panics
+  claim result.size == 12
+  claim every offset, month in result {
+    month.number == (@first_month - 1 + offset) % 12 + 1
+      and month.first == @start_of(month.number)
+      and month.length == days_before(month.number + 1) - days_before(month.number)
+  }
+
   var months = List<Month>(), first = 0
   for offset in 0..12 {
     number = (@first_month - 1 + offset) % 12 + 1
@@ -40,20 +78,44 @@ pub fn Calendar.months(self) -> List<Month> {
 
 // Returns the month that a day is in, and its day of that month.
 fn Calendar.locate(self, day: Day) -> (Month, Int) {
+  claim never panics
+  claim @start_of(result.0.number) + result.1 - 1 == day
+  claim 1 <= result.1 <= days_before(result.0.number + 1) - days_before(result.0.number)
+
   month = @months().last_where(it => it.first <= day) else panic("the first month starts at 0")
   (month, day - month.first + 1)
 }
 
 // The date of a day in the growing year that starts in `year`. It's none for 29 February, unless
 // that year has one.
-pub fn Calendar.date(self, year: Int, day: Day) -> time.Date? {
+pub fn Calendar.date(self, year: Year, day: Day) -> time.Date? {
+  claim never panics
+
+  // Each date has one place in one growing year, and is found there.
+  claim if result is some(date) { @year_of(date) == year and @day_of(date) == day }
+  claim every date: time.Date {
+    if @year_of(date) == year and @day_of(date) == day { result == some(date) }
+  }
+
+  // The other years run past the dates that can be written.
+  claim if 0 <= year < 9999 {
+    (result is none) == (day == @leap_day and not @has_leap_day(year))
+  }
+
   (month, day_of_month) = @locate(day)
   calendar_year = if month.number < @first_month { year + 1 } else { year }
   time.Date.of(calendar_year, month.number, day_of_month)
 }
 
+pub spec fn Calendar.has_leap_day(self, year: Int) -> Bool {
+  february = if self == :southern { year + 1 } else { year }
+  february % 4 == 0 and (february % 100 != 0 or february % 400 == 0)
+}
+
 // The year in which the growing year that holds `date` starts.
-pub fn Calendar.year_of(self, date: time.Date) -> Int {
+pub fn Calendar.year_of(self, date: time.Date) -> Year {
+  claim result == if self == :southern and date.month <= 6 { date.year - 1 } else { date.year }
+
   if date.month < @first_month { date.year - 1 } else { date.year }
 }
 

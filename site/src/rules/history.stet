@@ -1,6 +1,6 @@
 // The weather of past years, and which of those years can be counted.
 import time
-import ./calendar { Calendar, Day, year_length }
+import ./calendar { Calendar, Day, Year, year_length }
 import ./units { Temperature }
 
 pub data Reading { low: Temperature, high: Temperature } where low <= high
@@ -8,7 +8,7 @@ pub data Reading { low: Temperature, high: Temperature } where low <= high
 // `no_such_day` is 29 February in a year that has none.
 pub type Weather = measured(Reading) | missing | no_such_day
 
-pub data Season { key year: Int, days: List<Weather> } where days.size == year_length
+pub data Season { key year: Year, days: List<Weather> } where days.size == year_length
 
 pub fn Season.missing_days(self) -> Int { @days.count(weather => weather == :missing) }
 
@@ -70,7 +70,7 @@ spec fn has_every_reading(
   }
 }
 
-fn season_of(readings: Map<time.Date, Reading>, calendar: Calendar, year: Int) -> Season {
+fn season_of(readings: Map<time.Date, Reading>, calendar: Calendar, year: Year) -> Season {
   claim result.days.has(:missing) or has_every_reading(result, calendar, readings)
 
   Season {
@@ -82,7 +82,7 @@ fn season_of(readings: Map<time.Date, Reading>, calendar: Calendar, year: Int) -
 fn weather_on(
   readings: Map<time.Date, Reading>,
   calendar: Calendar,
-  year: Int,
+  year: Year,
   day: Day,
 ) -> Weather {
   date = calendar.date(year, day) else {
