@@ -66,6 +66,9 @@ spec fn has_every_reading(
   every day in 0..year_length {
     if calendar.date(season.year, day) is some(date) {
       readings.get(date) is some(reading) and season.days[day] == :measured(reading)
+    } else {
+      // Only 29 February may be without a date, and then it brings neither warmth nor frost.
+      day == calendar.leap_day and season.days[day] == :no_such_day
     }
   }
 }
