@@ -97,14 +97,18 @@ pub fn Calendar.date(self, year: Year, day: Day) -> time.Date? {
     if @year_of(date) == year and @day_of(date) == day { result == some(date) }
   }
 
-  // The other years run past the dates that can be written.
-  claim if 0 <= year < 9999 {
+  claim if @is_in_range(year) {
     (result is none) == (day == @leap_day and not @has_leap_day(year))
   }
 
   (month, day_of_month) = @locate(day)
   calendar_year = if month.number < @first_month { year + 1 } else { year }
   time.Date.of(calendar_year, month.number, day_of_month)
+}
+
+// Whether all of a growing year falls in the years 0 to 9999, which a date can have.
+pub spec fn Calendar.is_in_range(self, year: Int) -> Bool {
+  0 <= year <= if self == :southern { 9998 } else { 9999 }
 }
 
 pub spec fn Calendar.has_leap_day(self, year: Int) -> Bool {

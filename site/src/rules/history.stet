@@ -28,13 +28,16 @@ pub type History {
   claim @counted == @seasons.filter(season => not season.days.has(:missing))
 
 pub fn History.new(calendar: Calendar, take seasons: List<Season>) -> History {
-  claim result.seasons == seasons
+  claim result.calendar == calendar and result.seasons == seasons
 
   counted = seasons.filter(season => not season.days.has(:missing))
   History { calendar, seasons, counted }
 }
 
 pub fn History.left_out(self) -> List<Season> {
+  // Every season that isn't counted is owned up to.
+  claim is_permutation(@counted + result, @seasons)
+
   @seasons.filter(season => season.days.has(:missing))
 }
 
@@ -42,6 +45,22 @@ pub fn History.left_out(self) -> List<Season> {
 pub fn from_readings(readings: Map<time.Date, Reading>) -> History {
   // In a season that's counted, every date has a reading, and it's the one that was given.
   claim every season in result.counted { has_every_reading(season, result.calendar, readings) }
+
+  // A year is counted once if all of its dates have readings, and otherwise not at all.
+  claim every year: Year {
+    result.counted.count(season => season.year == year)
+      == Int(is_complete(readings, result.calendar, year))
+  }
+
+  // No reading is lost, even from a year that's left out, and none is made up.
+  claim every date, _ in readings {
+    result.seasons.any(season => season.year == result.calendar.year_of(date))
+  }
+
+  claim every season in result.seasons { is_as_given(season, result.calendar, readings) }
+
+  // The seasons are in order, and no year has two.
+  claim every i in 1..result.seasons.size { result.seasons[i - 1].year < result.seasons[i].year }
 
   calendar = calendar_for(readings)
   years = Set.of(readings.keys().map(date => calendar.year_of(date)))
@@ -51,11 +70,59 @@ pub fn from_readings(readings: Map<time.Date, Reading>) -> History {
       season.days.has(:missing) or has_every_reading(season, calendar, readings)
     }
 
+    invariant every season in seasons {
+      is_as_given(season, calendar, readings)
+        and season.days.has(:missing) != is_complete(readings, calendar, season.year)
+    }
+
+    invariant every other: Year {
+      seasons.count(season => season.year == other)
+        == Int(years.has(other) and not _rest.has(other))
+    }
+
     seasons.push(season_of(readings, calendar, year))
   }
 
   seasons.sort_by(season => season.year)
-  History(calendar, seasons)
+  past = History(calendar, seasons)
+  prove every year: Year {
+    past.counted.count(season => season.year == year) == Int(is_complete(readings, calendar, year))
+  } by {
+    prove past.seasons.count(season => season.year == year) == Int(years.has(year))
+    prove if is_complete(readings, calendar, year) {
+      calendar.date(year, 0) is some(first) and readings.has(first) and years.has(year)
+    }
+
+    count_of_year(past.seasons, year, is_complete(readings, calendar, year))
+  }
+
+  past
+}
+
+// Leaving out the seasons with gaps keeps all of a complete year's, and none of another's.
+proof fn count_of_year(seasons: [Season], year: Int, is_whole: Bool) {
+  require every season in seasons {
+    if season.year == year { season.days.has(:missing) != is_whole }
+  }
+
+  claim seasons.filter(season => not season.days.has(:missing)).count(season => season.year == year)
+    == if is_whole { seasons.count(season => season.year == year) } else { 0 }
+}
+
+spec fn is_complete(readings: Map<time.Date, Reading>, calendar: Calendar, year: Int) -> Bool {
+  calendar.is_in_range(year) and every date: time.Date {
+    if calendar.year_of(date) == year { readings.has(date) }
+  }
+}
+
+// Each date of the season holds its reading, and is marked as missing just when it has none.
+spec fn is_as_given(season: Season, calendar: Calendar, readings: Map<time.Date, Reading>) -> Bool {
+  every date: time.Date {
+    if calendar.year_of(date) == season.year {
+      season.days[calendar.day_of(date)]
+        == if readings.get(date) is some(reading) { :measured(reading) } else { :missing }
+    }
+  }
 }
 
 spec fn has_every_reading(
@@ -75,6 +142,8 @@ spec fn has_every_reading(
 
 fn season_of(readings: Map<time.Date, Reading>, calendar: Calendar, year: Year) -> Season {
   claim result.days.has(:missing) or has_every_reading(result, calendar, readings)
+  claim result.year == year and is_as_given(result, calendar, readings)
+  claim result.days.has(:missing) != is_complete(readings, calendar, year)
 
   Season {
     year,
