@@ -37,7 +37,12 @@ pub fn Crop.total_for(self, packet_days: PacketDays) -> Total {
 
 pub fn Variety.id(self) -> Text { "{@crop.name}/{@name}" }
 
+// The count and its claims both start from this, so it has a claim of its own.
 pub fn Variety.needs(self) -> Needs {
+  claim result.total == @total
+  claim result.base == @crop.base * Scale.celsius.steps
+  claim result.killed_at == @crop.killed_at * Scale.celsius.steps
+
   Needs { base: celsius(@crop.base), total: @total, killed_at: celsius(@crop.killed_at) }
 }
 

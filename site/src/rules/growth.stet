@@ -1,7 +1,7 @@
 // How one sowing turns out in one season.
 import ./calendar { Day, high_summer, year_length }
-import ./history { Season, Weather }
-import ./units { Temperature, Warmth, steps_per_celsius }
+import ./history { Reading, Season, Weather }
+import ./units { Scale, Temperature, Warmth, celsius, steps_per_celsius }
 
 // Heat above this doesn't make a plant grow any faster.
 pub const ceiling: Temperature = 30 * steps_per_celsius
@@ -12,6 +12,10 @@ pub data Needs { base: Temperature, total: Warmth, killed_at: Temperature } wher
 
 // A day is worth as much as the mean of its low and its high is above the base.
 pub fn Needs.warmth_on(self, weather: Weather) -> Warmth {
+  claim if weather is :measured(reading) {
+    result == max(0, rise(reading.low, @base) + rise(reading.high, @base))
+  }
+
   // A day that never gets above the base gives nothing.
   claim if weather is :measured(reading) and reading.high <= @base { result == 0 }
 
@@ -24,6 +28,27 @@ pub fn Needs.warmth_on(self, weather: Weather) -> Warmth {
 
   :measured(reading) = weather else return 0
   max(0, min(reading.low, ceiling) + min(reading.high, ceiling) - 2 * @base)
+}
+
+// How far a temperature is above the base, or below it, with heat past 30 °C ignored. It doesn't
+// name `ceiling`, so that a slip there is caught too. The mean of two rises, in Warmth's half
+// steps, is their sum.
+spec fn rise(temperature: Temperature, base: Temperature) -> Int {
+  if temperature > celsius(30) { celsius(30) - base } else { temperature - base }
+}
+
+// Ties the formula's units to those that a total is given in.
+pub proof fn warmth_is_in_degree_days(needs: Needs, day: Reading, scale: Scale, degrees: u16) {
+  require day.high <= celsius(30)
+  require day.low + day.high == 2 * (needs.base + degrees * scale.steps)
+  claim needs.warmth_on(:measured(day)) == scale.warmth(degrees)
+}
+
+// Warmer weather never makes a variety look worse, and so colder weather never flatters it.
+pub proof fn warmer_is_never_worse(needs: Needs, cooler: Reading, warmer: Reading) {
+  require cooler.low <= warmer.low and cooler.high <= warmer.high
+  claim needs.warmth_on(:measured(cooler)) <= needs.warmth_on(:measured(warmer))
+  claim if needs.is_killed_by(:measured(warmer)) { needs.is_killed_by(:measured(cooler)) }
 }
 
 pub fn Needs.is_killed_by(self, weather: Weather) -> Bool {

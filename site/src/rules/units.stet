@@ -44,3 +44,9 @@ pub fn Scale.degree_days(self, warmth: Warmth) -> Int { warmth / (2 * @steps) }
 pub proof fn degree_days_read_back(scale: Scale, degree_days: u16) {
   claim scale.degree_days(scale.warmth(degree_days)) == degree_days
 }
+
+// Five degrees Celsius are nine Fahrenheit, in a temperature and in a total.
+pub proof fn scales_agree(fives: u8) {
+  claim Scale.celsius.steps == celsius(1) and 9 * Scale.fahrenheit.steps == celsius(5)
+  claim Scale.celsius.warmth(5 * u16(fives)) == Scale.fahrenheit.warmth(9 * u16(fives))
+}
