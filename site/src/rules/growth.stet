@@ -115,7 +115,14 @@ pub fn grow(needs: Needs, season: Season, sown: Day) -> Outcome {
 
 // Counts the day of sowing and the day of the harvest, as the warmth does.
 pub fn days_taken(season: Season, sown: Day, ended: Day) -> Int {
+  claim result == dates_between(season, sown, ended)
+
   season.days[sown..ended + 1].count(weather => weather != :no_such_day)
+}
+
+pub spec fn dates_between(season: Season, first: Int, last: Int) -> Int {
+  if first > last { return 0 }
+  last - first + 1 - season.days[first..last + 1].count(weather => weather == :no_such_day)
 }
 
 // The warmth that a sowing had gathered by the end of each day that it lived through.

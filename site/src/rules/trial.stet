@@ -1,7 +1,7 @@
 // Tries every variety in every counted season, and decides which to keep.
 import ./calendar { Day, year_length }
 import ./catalog { Variety }
-import ./growth { Outcome, days_taken, grow, ripens }
+import ./growth { Outcome, dates_between, days_taken, grow, ripens }
 import ./history { History }
 import ./reliability { Demand, Span, ripe_count, ripe_counts, sowing_window }
 
@@ -54,6 +54,7 @@ spec fn is_true_verdict(verdict: Verdict, history: History, sown: Day, demand: D
     and verdict.outcomes
       == history.counted.map(season => grow(verdict.variety.needs(), season, sown))
     and verdict.harvest == harvest_spread(verdict.outcomes)
+    and is_usual(verdict.usual_days, history, sown, verdict.outcomes)
     and verdict.is_kept == is_reliable(verdict.variety, history, sown, demand)
     and every day in 0..year_length {
       verdict.window.any(span => span.has(day))
@@ -110,21 +111,67 @@ fn harvest_spread(outcomes: [Outcome]) -> Spread? {
     }
   }
 
+  claim if result is some(spread) { is_middle(spread.middle, harvest_days(outcomes)) }
+
   days = outcomes.filter(outcome => outcome.fate == :ripe).map(outcome => outcome.ended).sorted()
   if days.is_empty() { return none }
+  proof halfway_is_middle(days)
   Spread { earliest: days[0], middle: days[days.size / 2], latest: days[days.size - 1] }
+}
+
+spec fn harvest_days(outcomes: [Outcome]) -> [Int] {
+  outcomes.filter(outcome => outcome.fate == :ripe).map(outcome => Int(outcome.ended))
+}
+
+// No more than half of the values are below the middle one, and fewer than half are above it. So
+// just one number fits, and with an even count that's the later of the two in the middle.
+spec fn is_middle(middle: Int, values: [Int]) -> Bool {
+  2 * values.count(value => value < middle) <= values.size
+    and 2 * values.count(value => value > middle) < values.size
+}
+
+proof fn halfway_is_middle(values: [Int]) {
+  require values.size > 0 and values.sorted((a, b) => a < b)
+  claim is_middle(values[values.size / 2], values)
+
+  half = values.size / 2
+  middle = values[half]
+  prove values[half..].count(value => value < middle) == 0
+  prove values[..half + 1].count(value => value > middle) == 0
+  count_join(values[..half], values[half..], value => value < middle)
+  count_join(values[..half + 1], values[half + 1..], value => value > middle)
 }
 
 // The days to maturity that a packet would print if they'd been counted here.
 fn usual_days(history: History, sown: Day, outcomes: [Outcome]) -> Int? {
+  proved require outcomes.size == history.counted.size
+  claim is_usual(result, history, sown, outcomes)
+
   var days = List<Int>()
   for position, outcome in outcomes {
+    invariant days == days_to_harvests(history, sown, outcomes, position)
+
     if outcome.fate == :ripe {
       days.push(days_taken(history.counted[position], sown, outcome.ended))
     }
   }
 
-  days.sorted().get(days.size / 2)
+  in_order = days.sorted()
+  if in_order.is_empty() { return none }
+  proof halfway_is_middle(in_order)
+  in_order[in_order.size / 2]
+}
+
+spec fn is_usual(usual: Int?, history: History, sown: Day, outcomes: [Outcome]) -> Bool {
+  taken = days_to_harvests(history, sown, outcomes, outcomes.size)
+  if usual is some(days) { is_middle(days, taken) } else { taken.size == 0 }
+}
+
+// The days taken in each of the first `count` seasons, if it ripened.
+spec fn days_to_harvests(history: History, sown: Day, outcomes: [Outcome], count: Int) -> [Int] {
+  range_list(0, count)
+    .filter(i => outcomes[i].fate == :ripe)
+    .map(i => dates_between(history.counted[i], sown, outcomes[i].ended))
 }
 
 pub fn kept(verdicts: [Verdict]) -> List<Verdict> {

@@ -5,10 +5,10 @@ fn bean(days: u8) -> Variety {
   Variety { name: "{days} days", crop: :bean, packet_days: 60, total: tender(days).total }
 }
 
-// It loses ten days' warmth to a cold spell.
-fn slow_season(year: Int) -> Season {
+// It loses some days' warmth to a cold spell.
+fn slow_season(year: Int, lost: Int = 10) -> Season {
   var season = mild_season(year)
-  for day in 110..120 { season.days[day] = weather(5, 10) }
+  for day in 110..110 + lost { season.days[day] = weather(5, 10) }
   season
 }
 
@@ -37,6 +37,19 @@ test "the harvest spread leaves out the seasons that failed" {
   expect verdicts[0].harvest == Spread { earliest: 149, middle: 159, latest: 159 }
   expect verdicts[1].harvest == Spread { earliest: 199, middle: 209, latest: 209 }
   expect verdicts.map(verdict => verdict.usual_days) == [some(60), some(110)]
+}
+
+fn after_cold_spells(lost: [Int]) -> Verdict {
+  seasons = List.filled_by(lost.size, i => slow_season(2000 + i, lost: lost[i]))
+  Trial(History(:northern, seasons), [bean(50)]).verdicts(100, Demand { ripe: 1, out_of: 1 })[0]
+}
+
+test "the typical harvest is the middle one, or the later of the two in the middle" {
+  odd = after_cold_spells([30, 0, 1, 9, 4])
+  expect odd.harvest == Spread { earliest: 149, middle: 153, latest: 179 } and odd.usual_days == 54
+  even = after_cold_spells([30, 0, 9, 4])
+  expect even.harvest == Spread { earliest: 149, middle: 158, latest: 179 }
+  expect even.usual_days == 59
 }
 
 test "the number kept on each day agrees with that day's verdicts" (day: Day, demand: Demand) {
