@@ -90,6 +90,17 @@ pub fn grow(needs: Needs, season: Season, sown: Day) -> Outcome {
 
   claim every day in sown..result.ended { not needs.is_killed_by(season.days[day]) }
 
+  claim if result.fate == :late_frost { result.ended < high_summer }
+  claim if result.fate == :early_frost { result.ended >= high_summer }
+
+  // Want of warmth only gets the blame if the plant lived to the end of the year.
+  claim if result.fate == :too_cool { result.ended == year_length - 1 }
+
+  // The day of a killing frost adds nothing, and only a success has the whole total.
+  claim result.warmth
+    == needs.warmth_over(season.days[sown..result.ended + Int(result.fate is :ripe | :too_cool)])
+  claim (result.warmth >= needs.total) == (result.fate == :ripe)
+
   // Nobody is promised a harvest from a plant that had frozen.
   claim if result.fate == :ripe {
     every day in sown..=result.ended {
@@ -127,6 +138,9 @@ pub spec fn dates_between(season: Season, first: Int, last: Int) -> Int {
 
 // The warmth that a sowing had gathered by the end of each day that it lived through.
 pub fn running_warmth(needs: Needs, season: Season, sown: Day, outcome: Outcome) -> List<Warmth> {
+  claim every i, total in result { total == needs.warmth_over(season.days[sown..sown + i + 1]) }
+  claim if outcome == grow(needs, season, sown) { (result.last() else 0) == outcome.warmth }
+
   var totals = List<Warmth>(), warmth: Warmth = 0
   for weather in season.days[sown..outcome.ended + 1] {
     if needs.is_killed_by(weather) { break }
@@ -140,6 +154,7 @@ pub fn running_warmth(needs: Needs, season: Season, sown: Day, outcome: Outcome)
 pub fn Needs.percent_of(self, warmth: Warmth) -> Int {
   // A sowing that fell short is never rounded up to 100%.
   claim 0 <= result <= 100 and (result == 100) == (warmth >= @total)
+  claim if warmth < @total { result * @total <= 100 * warmth < (result + 1) * @total }
 
   min(warmth, @total) * 100 / @total
 }

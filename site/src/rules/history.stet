@@ -184,6 +184,14 @@ fn mean_in(readings: Map<time.Date, Reading>, month: time.Month) -> Int? {
 
 // For each night of the year, the number of counted seasons in which it fell to freezing.
 pub fn History.frosts_by_day(self) -> List<Int> {
+  claim result.size == year_length
+  claim every day in 0..year_length {
+    if @counted.all(season => season.days[day] != :no_such_day) {
+      result[day]
+        == @counted.count(season => season.days[day] is :measured(reading) and reading.low <= 0)
+    }
+  }
+
   List.filled_by(year_length, day => {
     @counted.count(season => season.drawn_on(day) is :measured(reading) and reading.low <= 0)
   })

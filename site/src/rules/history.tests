@@ -54,3 +54,9 @@ test "a night of exactly 0 °C is a frost, and those of a year that's left out a
   for night in ["2022-01-02", "2023-01-03"] { readings[date(night)] = Reading { low: 0, high: 0 } }
   expect from_readings(readings).frosts_by_day()[..4] == [0, 1, 0, 0]
 }
+
+test "a year with no 29 February is drawn with the night before in its place" {
+  var readings = daily("2023-01-01", "2024-12-31")
+  for night in ["2023-02-28", "2024-02-28"] { readings[date(night)] = Reading { low: 0, high: 0 } }
+  expect from_readings(readings).frosts_by_day()[57..61] == [0, 2, 1, 0]
+}

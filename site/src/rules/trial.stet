@@ -56,6 +56,7 @@ spec fn is_true_verdict(verdict: Verdict, history: History, sown: Day, demand: D
     and verdict.harvest == harvest_spread(verdict.outcomes)
     and is_usual(verdict.usual_days, history, sown, verdict.outcomes)
     and verdict.is_kept == is_reliable(verdict.variety, history, sown, demand)
+    and is_counted_over(Entry { variety: verdict.variety, counts: verdict.counts }, history)
     and every day in 0..year_length {
       verdict.window.any(span => span.has(day))
         == is_reliable(verdict.variety, history, day, demand)
@@ -214,12 +215,26 @@ spec fn is_on(shelf: [Verdict], variety: Variety) -> Bool {
 
 // For each sowing day, how many of the varieties would be kept.
 pub fn Trial.kept_by_day(self, demand: Demand) -> List<Int> {
+  claim result.size == year_length
+  claim every day in 0..year_length {
+    result[day] == @entries.count(entry => is_reliable(entry.variety, @history, day, demand))
+  }
+
   needed = demand.needed(@history.counted.size)
   List.filled_by(year_length, day => @entries.count(entry => entry.counts[day] >= needed))
 }
 
 // The earliest day that has the highest count, unless every count is zero.
 pub fn best_day(counts: [Int]) -> Day? {
+  require counts.size == year_length
+  claim if result is some(best) {
+    counts[best] != 0 and every day, count in counts {
+      if day < best { count < counts[best] } else { count <= counts[best] }
+    }
+  } else {
+    every count in counts { count <= 0 }
+  }
+
   most = try counts.max()
   if most == 0 { none } else { Day.of(try counts.find(most)) }
 }
