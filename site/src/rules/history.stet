@@ -43,6 +43,8 @@ pub fn History.left_out(self) -> List<Season> {
 
 // Sorts readings into the growing years that they fall in, from the earliest to the latest.
 pub fn from_readings(readings: Map<time.Date, Reading>) -> History {
+  claim (result.calendar == :southern) == is_january_warmer(readings)
+
   // In a season that's counted, every date has a reading, and it's the one that was given.
   claim every season in result.counted { has_every_reading(season, result.calendar, readings) }
 
@@ -166,14 +168,36 @@ fn weather_on(
 
 // Where January is warmer than July, a summer would be cut in two by the new year.
 fn calendar_for(readings: Map<time.Date, Reading>) -> Calendar {
+  claim (result == :southern) == is_january_warmer(readings)
+
   january = mean_in(readings, 1) else return :northern
   july = mean_in(readings, 7) else return :northern
   if january > july { :southern } else { :northern }
 }
 
+spec fn is_january_warmer(readings: Map<time.Date, Reading>) -> Bool {
+  mean_of(readings, 1) is some(january) and mean_of(readings, 7) is some(july) and january > july
+}
+
+// The mean of all of a month's lows and highs, in whole steps.
+spec fn mean_of(readings: Map<time.Date, Reading>, month: Int) -> Int? {
+  entries = readings.entry_list()
+  days = entries.count(it => it.key.month == month)
+  total = entries.sum(it => if it.key.month == month { it.value.low + it.value.high } else { 0 })
+  if days == 0 { none } else { total / (2 * days) }
+}
+
 fn mean_in(readings: Map<time.Date, Reading>, month: time.Month) -> Int? {
+  claim result == mean_of(readings, month)
+
   var total = 0, count = 0
   for date, reading in readings {
+    spec done = readings.entry_list()[..readings.size - _rest.size()]
+
+    invariant count == 2 * done.count(it => it.key.month == month)
+    invariant total
+      == done.sum(it => if it.key.month == month { it.value.low + it.value.high } else { 0 })
+
     if date.month != month { continue }
     total += reading.low + reading.high
     count += 2

@@ -102,9 +102,33 @@ pub data Skipped { key line: Int, flaw: Flaw }
 pub data Findings { readings: Map<time.Date, Reading>, skipped: List<Skipped> }
 
 pub fn Sheet.findings(self, scale: Scale) -> Findings {
+  // Nothing is filled in or guessed at: each reading is one that a line gave for that date.
+  claim every date, reading in result.readings {
+    @rows.any(row => gives(row, scale, date, reading))
+  }
+
+  // A reading that a line gives is used, unless another line disagrees, and then neither is.
+  claim every row in @rows {
+    if row.measurement(scale) returns (date, reading) {
+      result.readings.get(date)
+        == if is_disputed(@rows, scale, date, reading) { none } else { some(reading) }
+    }
+  }
+
   var readings = Map<time.Date, Reading>(), skipped = List<Skipped>()
   var disputed = List<time.Date>()
-  for row in @rows {
+  for at, row in @rows {
+    invariant every date, reading in readings { @rows.any(it => gives(it, scale, date, reading)) }
+    invariant every date in disputed {
+      readings.get(date) is some(first) and is_disputed(@rows, scale, date, first)
+    }
+
+    invariant every done in @rows[..at] {
+      if done.measurement(scale) returns (date, reading) {
+        readings.get(date) == reading or disputed.has(date)
+      }
+    }
+
     (date, reading) = row.measurement(scale) catch flaw {
       skipped.push(Skipped { line: row.line, flaw })
       continue
@@ -116,11 +140,42 @@ pub fn Sheet.findings(self, scale: Scale) -> Findings {
     }
   }
 
-  for date in disputed { _ = readings.swap_remove(date) }
+  spec firsts = readings
+  for at, date in disputed {
+    invariant every other: time.Date {
+      readings.get(other) == if disputed[..at].has(other) { none } else { firsts.get(other) }
+    }
+
+    _ = readings.swap_remove(date)
+  }
+
   Findings { readings, skipped }
 }
 
+// Whether a line says, beyond doubt, that this was the reading on that date.
+spec fn gives(row: Row, scale: Scale, date: time.Date, reading: Reading) -> Bool {
+  row.date == date
+    and not row.has_extra_cells
+    and row.low is some(low)
+    and scale.temperature(low) == reading.low
+    and row.high is some(high)
+    and scale.temperature(high) == reading.high
+}
+
+spec fn is_disputed(rows: [Row], scale: Scale, date: time.Date, reading: Reading) -> Bool {
+  any row in rows {
+    any other: Reading { other != reading and gives(row, scale, date, other) }
+  }
+}
+
 fn Row.measurement(self, scale: Scale) -> (time.Date, Reading) {
+  claim if succeeds { gives(self, scale, result.0, result.1) }
+  claim every date: time.Date {
+    every reading: Reading {
+      if gives(self, scale, date, reading) { succeeds }
+    }
+  }
+
   // A stray comma, as in "-1,5", would move every number after it into the wrong column.
   if @has_extra_cells { fail Flaw.extra_cells }
   date = @date else fail Flaw.no_date
