@@ -12,10 +12,14 @@ import ./views/variety_panel { VarietyPanel }
 
 const config = site.Config { base: "./" }
 
+// A grower's data is sent nowhere, not even to the page's own site.
+claim never uses network
+
 // Below this width, style.css has no room for the panel beside the catalog.
 const narrow_screen = "(max-width: 72rem)"
 
-view Page() {
+// The list rules out the other ways that data could leave, such as a cookie or the page's address.
+view Page() uses Storage, Files, Window, Intl {
   var is_sheet_open = false
 
   fn pick(id: Str) {

@@ -69,3 +69,15 @@ test "random use never makes the page panic" {
   set_time_limit(120s)
   open_tab("/").run_random_steps(80)
 }
+
+const page_html: Str = embed "../index.html"
+const main_styles: [u8] = embed "../style.css"
+const other_styles = embed "../styles/"
+
+// The compiler doesn't look at these when it checks that nothing is sent.
+test "no script, style sheet or error report could carry a grower's data away" {
+  expect config.report_errors_to == "" and config.permissions.is_empty()
+  expect not page_html.lower_ascii().contains("<script")
+  expect not main_styles.contains("url(")
+  for (_, styles) in other_styles { expect not styles.contains("url(") }
+}
