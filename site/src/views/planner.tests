@@ -1,5 +1,5 @@
-import test_tabs { BrowserTab, css }
-import ../farm { move_date, open_farm }
+import test_tabs { BrowserTab, css, open_tab }
+import ../farm { move_date, open_farm, rows }
 
 with test_tabs
 
@@ -40,4 +40,25 @@ test "the calendar draws the frosts of the counted seasons, and the number kept 
   // Of 36, there are 32 on day 152, which is 1 June.
   hill = tab.attribute(css(".planner .green-hill"), "d") else ""
   expect hill.starts_with("M0 36H91V") and hill.contains("H152V4H")
+}
+
+test "the demand runs from one season to all of those that are counted" {
+  tab = open_farm()
+  expect ["min", "max"].map(end => tab.attribute("Seasons that must ripen", end) else "")
+    == ["1", "4"]
+
+  // Three of the farm's four is 13.5 of the valley's 18.
+  tab.type("Seasons that must ripen", "3")
+  tab.type("Weather", "A cool valley (made up)")
+  expect tab.texts(css(".demand-text strong")) == ["14 of 18 seasons"]
+}
+
+// The 222 days from 24 May give 599 degree-days above 4 °C, and only Sugar Ann needs so few.
+test "with one season there's no demand to set, and one variety is spoken of as one" {
+  tab = open_tab("/")
+  tab.click("Use my own")
+  tab.paste("Or paste rows from a spreadsheet", rows(2025, 2025, _ => "5,8.4"))
+  tab.click("Use these temperatures")
+  expect tab.is_disabled("Seasons that must ripen")
+  expect headline(tab) == "Sown on 24 May, 1 of 36 ripens in time"
 }

@@ -1,4 +1,5 @@
 import test_tabs { BrowserTab, css, open_blank_tab, open_tab }
+import ../model { random_record }
 
 with test_tabs
 
@@ -14,13 +15,16 @@ test "the keys move the date by a day or a week, and stop at the ends of the yea
   tab = open_tab("/")
   steps = [
     ("right", "25 May"), ("pagedown", "18 May"), ("left", "17 May"), ("home", "1 Jan"),
-    ("left", "1 Jan"), ("end", "31 Dec"), ("pageup", "31 Dec"),
+    ("left", "1 Jan"), ("end", "31 Dec"), ("pageup", "31 Dec"), ("down", "30 Dec"),
+    ("alt+left", "30 Dec"), ("up", "31 Dec"),
   ]
 
   for (key, date) in steps {
     tab.press_in(slider, key)
     expect sowing_date(tab) == date
   }
+
+  expect tab.attribute(slider, "aria-valuenow") == "365"
 }
 
 test "the date follows a drag, even past the edge, and stays where it's let go" {
@@ -65,4 +69,22 @@ test "a second finger is ignored, and a touch that's canceled puts the date back
   expect sowing_date(tab) == "10 Apr"
   tab.cancel_touch()
   expect sowing_date(tab) == "24 May"
+}
+
+test "every chart's months are as wide as their days, and start in July in the south" {
+  tab = open_tab("/")
+  tab.click("Use my own")
+  tab.paste("Or paste rows from a spreadsheet", random_record(1, 1, is_southern: true).csv())
+  tab.click("Use these temperatures")
+  expect tab.attribute(css(".planner .month-lines"), "d")
+    == [31, 62, 92, 123, 153, 184, 215, 244, 275, 305, 336].map(day => "M{day} 0V1").join("")
+
+  tab.click(css("[role=tab]", showing: "Too risky"))
+  for (position, initial, days) in [(1, "J", 31), (3, "S", 30), (8, "F", 29)] {
+    in_strip = css(".varieties tbody tr:first-child .initials span:nth-child({position})")
+    expect tab.attribute(in_strip, "data-initial") == initial
+    for month in [in_strip, css(".planner .month-names span:nth-child({position})")] {
+      expect tab.attribute(month, "style") == "flex-grow: {days};"
+    }
+  }
 }

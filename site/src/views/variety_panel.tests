@@ -1,4 +1,4 @@
-import test_tabs { BrowserTab, css, open_tab }
+import test_tabs { BrowserTab, css, in_row, open_tab }
 import ../farm { move_date, offer_file, open_farm, rows }
 
 with test_tabs
@@ -12,6 +12,12 @@ fn open_risky(name: Str) -> BrowserTab {
 
 fn drawn(tab: BrowserTab, selector: Str) -> Text {
   tab.attribute(css(".panel {selector}"), "d") else ""
+}
+
+fn pips(tab: BrowserTab, name: Str) -> List<Text> {
+  ["ripe", "late_frost", "early_frost", "too_cool"].map(fate => {
+    tab.attribute(in_row(name, css(".pips [data-fate={fate}]")), "d") else ""
+  })
 }
 
 // Habanero needs 1,200 degree-days. It has 70 by the May frost and 1,090 by the September one, and
@@ -69,6 +75,28 @@ test "the chart draws each year's own frosts and warmth" {
   expect tab.count(css("[data-year='2023'] .wedge")) == 0
 }
 
+test "each year is colored by how it ended, in the panel and in the variety's row" {
+  tab = open_risky("Habanero")
+  fates = [("2021", 1, "late_frost"), ("2022", 2, "early_frost"), ("2024", 4, "ripe")]
+  for (year, position, fate) in fates {
+    expect tab.attribute(css(".panel [data-year='{year}'] .dots"), "data-fate") == fate
+    expect tab.attribute(css(".year-labels li:nth-child({position})"), "data-fate") == fate
+  }
+
+  expect tab.attribute(css(".panel .left-out"), "data-year") == "2023"
+  expect tab.attribute(in_row("Habanero", css(".pips")), "viewBox") == "0 0 16 1"
+  expect pips(tab, "Habanero") == ["M8 0h3v1h-3ZM12 0h3v1h-3Z", "M0 0h3v1h-3Z", "M4 0h3v1h-3Z", ""]
+}
+
+// The frost of −1 °C on 31 May 2021 does a pea no harm.
+test "a hardy variety is shown with its own killing nights" {
+  tab = open_farm()
+  tab.click("Sugar Ann")
+  expect tab.texts(css(".panel header small")) == ["Pea, sown outdoors"]
+  expect tab.texts(css(".facts dd"))[0] == "572 degree-days above 4 °C, and dies at −5 °C"
+  expect drawn(tab, "[data-year='2021'] .killing-nights") == "M0 100H0V0H91V100H305V0H366V100Z"
+}
+
 test "the odds are drawn for every sowing date, against the demand" {
   tab = open_risky("Provider")
   expect drawn(tab, ".all-days") == "M0 4H91V0H102V1H152V0H204V1H254V0H256V4H366V4Z"
@@ -76,6 +104,8 @@ test "the odds are drawn for every sowing date, against the demand" {
   expect tab.texts(css(".facts dd"))[1] == "1 Apr – 11 Apr, 1 Jun – 22 Jul and 11 Sep – 12 Sep"
   tab.type("Seasons that must ripen", "3")
   expect drawn(tab, ".demanded") == "M0 1H366"
+  expect drawn(tab, ".odds .window") == drawn(tab, ".all-days")
+  expect tab.attribute(css(".odds svg"), "viewBox") == "0 0 366 4"
 }
 
 test "the panel's own date moves the calendar's" {
@@ -94,4 +124,7 @@ test "a place with no frost can still be too cool" {
   expect tab.texts(css(".year-labels li")) == ["2025 Too cool, 32%"]
   expect tab.texts(css(".facts dd"))[1..]
     == ["No date would have ripened it.", "None from this sowing date"]
+  expect tab.texts(css(".panel header small")) == ["Tomato, set out as young plants"]
+  tab.click(css("[role=tab]", showing: "Too risky"))
+  expect pips(tab, "Moskvich") == ["", "", "", "M0 0h3v1h-3Z"]
 }
