@@ -1,5 +1,11 @@
-import test_tabs { BrowserTab, css, in_row, open_tab }
+import json
+import test_tabs { BrowserTab, css, in_row, open_blank_tab, open_tab }
 import ../farm { move_date, offer_file, open_farm, rows }
+import ../rules/catalog { Variety }
+import ../rules/history
+import ../rules/reliability { Demand }
+import ../rules/trial { Trial }
+import ../weather/made_up { Place }
 
 with test_tabs
 
@@ -77,6 +83,17 @@ test "the table sorts by the usual harvest" {
   expect names(tab)[..3] == ["Sugar Ann", "Early Wonder", "Mokum"]
 }
 
+// With the cool June in one year of four, the earliest, the typical and the latest harvest all put
+// the farm's varieties in much the same order. In the valley they don't.
+test "sorting by the harvest goes by the typical date, and not the earliest or the latest" {
+  tab = open_tab("/")
+  tab.click(test_tabs.role(:button, "Sowing window and harvest"))
+  past = history.from_readings(Place.valley.readings())
+  verdicts = Trial(past, catalog.varieties).verdicts(144, Demand { ripe: 4, out_of: 5 })
+  expect names(tab)
+    == trial.kept(verdicts).sorted_by(it => it.harvest?.middle else 0).map(it => it.variety.name)
+}
+
 // Of the 24 tender varieties, only these two also lose the September of 2022.
 test "the table sorts by the count of seasons" {
   tab = open_farm()
@@ -108,4 +125,42 @@ test "where nothing ever ripens, no date is offered" {
   expect tab.is_visible(
     "Nothing ripens this often here, on any date. Try asking for fewer seasons."
   )
+}
+
+test "where everything ripens, the other shelf says so" {
+  tab = open_tab("/")
+  tab.click("Use my own")
+  tab.paste("Or paste rows from a spreadsheet", rows(2025, 2025, _ => "15,25"))
+  tab.click("Use these temperatures")
+  tab.click("Too risky (0)")
+  expect tab.is_visible("Everything in the catalog ripens often enough from this date.")
+}
+
+// Each of these is a pea that ripens on the day that it's sown.
+fn open_with_peas(pea_names: [Text]) -> BrowserTab {
+  saved = pea_names.map(name => json.encode(Variety { name, crop: :pea, packet_days: 1, total: 1 }))
+  tab = open_blank_tab()
+  tab.store(:local, "varieties", "\{\"varieties\":[{saved.join(",")}]}")
+  tab.visit("/")
+  tab
+}
+
+test "a shelf that's longer than a page loses none of its varieties" {
+  tab = open_with_peas(List.filled_by(80, number => "Pea {number}"))
+  expect tab.is_visible("Ripen in time (102)") and names(tab).size == 100
+  tab.click("Next page")
+  expect names(tab) == ["Sugar Ann", "Alderman"]
+}
+
+test "a variety of hers stands in for the catalog's, but not for its namesake in another crop" {
+  tab = open_with_peas(["Alderman", "Moskvich"])
+  expect tab.texts(css(".headline strong")) == ["23 of 37"]
+  expect names(tab).count(name => name == "Alderman") == 1
+  expect names(tab)[..6]
+    == ["Alderman", "Moskvich", "Sub-Arctic Plenty", "Stupice", "Sungold", "Moskvich"]
+  counts = tab.texts(css(".varieties .count"))
+  expect (counts[1], counts[5]) == ("18 of 18", "15 of 18")
+
+  // The tomato is the one that's picked.
+  expect tab.texts(css(".variety:has([aria-current=true]) small")) == ["Tomato · 62 days, 87 here"]
 }

@@ -38,6 +38,7 @@ test "degree-days that she knows are read in her scale, and used in place of the
   tab.click("Add a variety")
   fill_in(tab, "Quick", "Bean", "60")
   expect tab.is_visible("It grows above 50 °F, and dies at 32 °F.")
+  expect tab.is_visible("Left blank, they're estimated at 1,080.")
   tab.type(css("dialog label:has(.estimate) input"), "126")
   tab.click("Add it")
 
@@ -74,6 +75,25 @@ test "only her own varieties can be removed, and that can be undone" {
   tab.click("Undo")
   expect tab.texts(css(".headline strong")) == ["23 of 37"]
   expect tab.texts(css(".panel h2")) == ["Mine"]
+}
+
+test "another crop may have a name that's taken, and removing that one leaves her others" {
+  tab = open_tab("/")
+  add(tab, "Mine", "Pea", "60")
+  tab.click("Add a variety")
+  fill_in(tab, "Sungold", "Pea", "60")
+  expect tab.is_visible("It grows above 4 °C, and dies at −5 °C.")
+  tab.click("Add it")
+  expect tab.texts(css(".headline strong")) == ["24 of 38"]
+  tab.click("Remove this variety")
+  expect tab.texts(css(".headline strong")) == ["23 of 37"] and first_name(tab) == "Mine"
+}
+
+test "a name that a spreadsheet would run as a formula is plain text in the seed list" {
+  tab = open_tab("/")
+  add(tab, "=1+1", "Pea", "60")
+  tab.click("Download my seed list")
+  expect tab.downloads()[0].text().lines()[1].starts_with(`"Pea","'=1+1",`)
 }
 
 test "two tabs that are adding at once keep both varieties, but not the same one twice" {
