@@ -24,4 +24,5 @@ test "days are named from January in the north, and from July in the south" {
 test "a southern season is named for both of its years" {
   expect Calendar.northern.year_name(1999) == "1999"
   expect Calendar.southern.year_name(1999) == "1999–00"
+  expect Calendar.southern.year_name(2024) == "2024–25"
 }

@@ -17,6 +17,20 @@ test "a station's marks for no reading aren't temperatures" (scale: Scale) {
   for mark in [-99.0, -99.9, -9999.0, 999.9, 1e300] { expect scale.temperature(mark) is none }
 }
 
+test "a temperature is believed from −70 °C to 60 °C" {
+  believed = [-70.1, -70.0, 60.0, 60.1].map(it => Scale.celsius.temperature(it) is not none)
+  expect believed == [false, true, true, false]
+}
+
+test "a finer reading goes to the nearest step" {
+  expect [-0.006, -0.005, 0.005, 0.006].map(it => Scale.celsius.temperature(it) else 99)
+    == [-1, 0, 0, 1]
+}
+
+test "part of a degree-day isn't shown as a whole one" (scale: Scale) {
+  expect scale.degree_days(scale.warmth(10) - 1) == 9
+}
+
 test "temperatures are shown with a real minus sign, and never as minus zero" {
   expect Scale.celsius.show(-225) == "−2.5 °C"
   expect Scale.celsius.show(-9) == "−0.1 °C"

@@ -134,3 +134,47 @@ test "temperatures that can't be saved are still used for this visit" {
   expect tab.attribute("Sowing date", "aria-valuetext") == "25 May"
   expect coverage(tab) == farm_coverage
 }
+
+// In Celsius this ripens the whole catalog, and in Fahrenheit it kills it all.
+test "the scale that she picks is the one that her readings are kept in" {
+  tab = open_dialog()
+  tab.paste(paste_field, rows(2025, 2025, _ => "15,25"))
+  tab.type("Scale of the readings", "Read as °F")
+  tab.click("Use these temperatures")
+  expect tab.texts(css(".headline strong")) == ["0 of 36"]
+}
+
+test "clearing what was pasted takes its preview away" {
+  tab = open_dialog()
+  tab.paste(paste_field, rows(2025, 2025, _ => "15,25"))
+  expect tab.is_visible("Use these temperatures")
+  tab.type(paste_field, " ")
+  expect not tab.is_visible("Use these temperatures")
+}
+
+test "many years that are left out are given as a number" {
+  tab = open_dialog()
+  tab.paste(paste_field, rows(2021, 2025, date => if date.year < 2025 and date.day_of_year() == 9 {
+    ","
+  } else {
+    "5,15"
+  }))
+
+  expect tab.texts(css(".preview [role=status]"))
+    == ["1 season counted. 4 years left out for missing readings."]
+}
+
+test "the example is in her own scale" {
+  tab = open_tab("/")
+  tab.click("°F")
+  tab.click("Use my own")
+  tab.click("Download an example")
+  expect tab.downloads()[0].text().lines()[0].ends_with("date,low °F,high °F")
+}
+
+test "a file that's too large isn't read" {
+  tab = open_dialog()
+  tab.add_file("huge.csv", "text/csv", List.filled(30_000_001, u8('1')))
+  tab.type(css("input[type=file]"), "huge.csv")
+  expect tab.is_visible("That file is over 30 MB, which is too large.")
+}

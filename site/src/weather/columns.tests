@@ -9,11 +9,16 @@ test "the headers that weather services write are recognized" {
   expect found("Climate ID,Date/Time,Max Temp Flag,Max Temp (°C),Min Temp (°C)") == (1, 4, 3)
   expect found("time,temperature_2m_max (°F),temperature_2m_min (°F)") == (0, 2, 1)
   expect found("Datum, Minimum °C , Maximum °C") == (0, 1, 2)
+  expect found("STAID,DATE,TX,TN") == (1, 3, 2)
 }
 
 test "another measurement isn't taken for the air's temperature" {
   expect found("date,min humidity,max humidity") is none
   expect found("date,soil temp min,apparent_temperature_max,tempmin,tempmax") == (0, 3, 4)
+  for other in ["dew point", "feels like", "grass", "water", "time of", "quality of"] {
+    expect found("date,{other} min temp,{other} max temp,min temp,max temp") == (0, 3, 4)
+  }
+
   expect found("min and max temperatures for Elm Farm") is none
 }
 
@@ -25,7 +30,7 @@ test "dates are read in the usual forms" {
   }
 
   expect date("3/4/2020", :month_first) == time.Date.of(2020, 3, 4)
-  for cell in ["", "2021-02-29", "4/3/20", "0220-03-04", "March", "2020-03"] {
+  for cell in ["", "2021-02-29", "4/3/20", "0220-03-04", "2920-03-04", "March", "2020-03"] {
     expect date(cell, :day_first) is none
   }
 }

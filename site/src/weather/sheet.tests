@@ -30,6 +30,42 @@ test "one date that can only be month first settles the order of the rest" {
   expect kept("5/6/2020,1,2\n5/13/2020,1,2") == ["2020-05-06 1 °C 2 °C", "2020-05-13 1 °C 2 °C"]
 }
 
+test "dates that could be either way are read day first" {
+  expect kept("5/6/2020,1,2") == ["2020-06-05 1 °C 2 °C"]
+  expect kept("5/6/2020,1,2\n13/5/2020,1,2") == ["2020-06-05 1 °C 2 °C", "2020-05-13 1 °C 2 °C"]
+}
+
+test "with no header, one reversed line doesn't turn the others round" {
+  text = "2020-05-01,3,12\n2020-05-02,12,3\n2020-05-03,4,12"
+  expect kept(text) == ["2020-05-01 3 °C 12 °C", "2020-05-03 4 °C 12 °C"]
+  expect flaws(text) == [(2, :reversed)]
+}
+
+test "the mark that a spreadsheet puts before UTF-8 doesn't lose the first line" {
+  for header in ["", "date,low,high\n"] {
+    expect kept("\u{feff}{header}2020-05-01,3,12") == ["2020-05-01 3 °C 12 °C"]
+  }
+}
+
+test "a line that's cut short or has a mark for no reading gives nothing, in either order" {
+  for header in ["date,low,high", "date,high,low"] {
+    text = "{header}\n2020-05-01,3\n2020-05-02,3,999\n2020-05-03,3,-99\n2020-05-04"
+    expect kept(text).is_empty() and flaws(text).map(it => it.1) == List.filled(4, Flaw.no_reading)
+  }
+}
+
+// A hundred days, of which some have the first high and the rest have the second.
+fn scale_of(count: Int, high: Int, usual: Int) -> Scale {
+  lines = List.filled_by(100, day => "2020-05-01,0,{if day < count { high } else { usual }}")
+  parse(lines.join("\n")).likely_scale()
+}
+
+test "a cold place's Fahrenheit is noticed, and a few slips or marks don't look like it" {
+  expect scale_of(10, 55, usual: 30) == :fahrenheit
+  expect scale_of(2, 55, usual: 30) == :celsius
+  expect scale_of(50, 999, usual: 30) == :celsius and scale_of(50, 48, usual: 30) == :celsius
+}
+
 test "a doubtful reading is left missing, and its line is named" {
   text = """
     date,low,high
@@ -58,6 +94,11 @@ test "a date may be repeated, but one with two different readings has none" {
   expect kept("2020-05-01,3,12\n2020-05-01,3,12") == ["2020-05-01 3 °C 12 °C"]
   text = "2020-05-01,3,12\n2020-05-01,-3,12\n2020-05-01,3,12"
   expect kept(text).is_empty() and flaws(text) == [(2, :conflict)]
+}
+
+test "a line that's skipped doesn't spoil a whole reading for the same date" {
+  text = "date,low,high\n2020-05-01,-3,\n2020-05-01,3,12"
+  expect kept(text) == ["2020-05-01 3 °C 12 °C"] and flaws(text) == [(2, :no_reading)]
 }
 
 test "text that isn't weather is refused with a reason" {
