@@ -8,6 +8,7 @@ test "the first visit shows the made-up valley, with its two broken years left o
   expect tab.texts(css(".headline")) == ["Sown on 24 May, 22 of 36 ripen in time"]
   expect tab.texts(css(".demand-text strong")) == ["15 of 18 seasons"]
   expect tab.is_visible("18 seasons counted. 2012 and 2019 left out for missing readings.")
+  expect tab.has_text(css(".method"), "Heat past 30 °C adds nothing.")
 }
 
 test "the choices are still there after a reload" {
