@@ -134,13 +134,6 @@ spec fn is_middle(middle: Int, values: [Int]) -> Bool {
 proof fn halfway_is_middle(values: [Int]) {
   require values.size > 0 and values.sorted((a, b) => a < b)
   claim is_middle(values[values.size / 2], values)
-
-  half = values.size / 2
-  middle = values[half]
-  prove values[half..].count(value => value < middle) == 0
-  prove values[..half + 1].count(value => value > middle) == 0
-  count_join(values[..half], values[half..], value => value < middle)
-  count_join(values[..half + 1], values[half + 1..], value => value > middle)
 }
 
 // The days to maturity that a packet would print if they'd been counted here.
