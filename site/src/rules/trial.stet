@@ -182,6 +182,7 @@ pub fn kept(verdicts: [Verdict]) -> List<Verdict> {
 
 pub fn too_risky(verdicts: [Verdict]) -> List<Verdict> {
   claim every verdict in result { not verdict.is_kept }
+  claim every verdict in verdicts { verdict.is_kept or result.has(verdict) }
 
   verdicts.filter(verdict => not verdict.is_kept)
 }
