@@ -42,11 +42,14 @@ Where the brief is silent:
   harvest, including both. A seed that's still underground gets no allowance.
 - One missing day leaves a year out, even in midwinter. A reading counts as missing if it's
   unreadable, is outside −70 °C to 60 °C, has its low above its high, or disagrees with another for
-  the same date. Gaps are never filled in.
+  the same date. Gaps are never filled in. A line that's skipped doesn't spoil a whole reading that
+  another line gives for its date, even if the part of it that can be read is different.
 - A year runs from January to December, or from July to June where January is the warmer month. A
   crop that's still unripe at its end has failed, so nothing overwinters.
 - The sowing window is every date that meets the demand. It can be in several pieces.
-- The harvest spread covers only the seasons that ripened.
+- The harvest spread covers only the seasons that ripened. The typical harvest is the middle one, or
+  the later of the two in the middle, and so are the days that a variety takes "here".
+- A killing frost is called late before 15 July, or 13 January in the south, and otherwise early.
 - With a longer or shorter record, the demand keeps its share, rounded up to whole seasons.
 
 **The catalog's figures are estimates.** Each warmth total is a typical packet's days, times the
@@ -55,31 +58,73 @@ rules of thumb for each crop. None was measured, and rain, soil and day length a
 
 ## What's proved
 
-These hold for any weather, variety, sowing date and demand. The claims are in site/src/rules.
+These hold for any weather, variety, sowing date and demand. The claims are in site/src/rules, apart
+from the first. They start from the dates and temperatures that were read from a file's cells, and
+stop at the figures that the page is given to show.
 
+- Every reading that's used is one that a line gave for that date. A whole, believable reading is
+  used unless another disagrees with it, and then neither is. (weather/sheet.stet)
+- Each date has its own place in one growing year, and the only place without a date is 29 February
+  in a year that has none. That day adds no warmth and no frost. (calendar.stet, history.stet,
+  growth.stet)
+- A year is counted exactly when every one of its dates has a reading, and it's counted once. Each
+  date holds the reading that was given for it, and is marked as missing only if it has none. A
+  year that has some readings and isn't counted is listed as left out. (history.stet)
+- Years run from July exactly when January's mean is above July's, with both taken to 1/90 °C.
+  (history.stet)
+- A day's warmth follows the formula above, in the same degree-days as a total, in either scale.
+  A warmer day never gives less. (growth.stet, units.stet)
+- A variety is tried with its own total, and its crop's base and killing temperature. (catalog.stet)
 - A season is called ripe exactly when the total is reached with no killing night from sowing to
-  harvest. The harvest is on the first day with enough warmth, and a frost that's blamed is the
-  first that could kill. (growth.stet)
-- The seasons that are counted are exactly those with no missing day, and each of their dates holds
-  the reading that was given for it. (history.stet)
-- In "15 of 18", 18 is the number of those seasons and 15 is the number that ripened. (trial.stet)
-- A variety is kept exactly when it ripened at least once, and in at least the share of seasons
-  that's demanded. Each variety is on one of the two shelves. (trial.stet)
+  harvest. The harvest is on the first day with enough warmth, a frost that's blamed is the first
+  that could kill, and "too cool" is only said of a plant that lived to the year's end. (growth.stet)
+- The percentage for a failed season is the warmth that it had gathered, rounded down, and is never
+  100%. (growth.stet)
+- In "15 of 18", 18 is the number of complete years and 15 is the number that ripened. (trial.stet)
+- A variety is on the kept shelf exactly when it ripened at least once, and in at least the share of
+  seasons that's demanded. Otherwise it's on the other shelf. None is lost or repeated. (trial.stet)
 - A date is in the sowing window exactly when a sowing on it would be kept. (reliability.stet,
   trial.stet)
-- The harvest spread covers every harvest, and its dates are those of real ones. (trial.stet)
-- A sowing that fell short is never put at 100%. (growth.stet)
+- The harvest spread covers every harvest, and its dates are those of real ones. The typical date
+  and the days "here" are the middle ones. (trial.stet)
+- For each sowing date, the charts are given the true number of ripe seasons and of varieties kept,
+  and the date that's offered is the earliest with the most. For each night but 29 February, they're
+  given the true number of frosts. (trial.stet, history.stet)
+
+Most of these are about calls that return. It isn't proved that the page never panics.
+
+## What the compiler checks
+
+The page's Stet code can't send anything, even to its own site. It can make no request, load no
+picture or style by an address, and have no link. All that it can use is the browser's storage, the
+files that a grower picks or downloads, the window, and the browser's formats for numbers and dates.
+See the claim and the `uses` list in site/src/app.stet, and the limits in package.stet.
+
+That doesn't cover Stet's own runtime, index.html or the style sheets. A test sees that index.html
+has no script of its own, the style sheets have no `url(…)`, and error reports are off. Stet makes
+every page list its own site in its limits, so the browser's content policy only blocks other sites.
+
+## What's checked as it runs
+
+- A temperature's range, a low that's no higher than its high, and the ranges of the sowing date and
+  the demand. They're checked when a file or saved data is read, and saved data that breaks one is
+  replaced by the defaults.
+- Any index or sum that the prover hasn't shown to be safe. If one fails, the page panics, and
+  doesn't show a wrong figure.
 
 ## What's only tested
 
-- The formula for a day's warmth. The proofs above take it as given, and only bound it.
-- Reading files, converting °F and the calendar's dates.
-- Finding which years there are and which hemisphere they're from, and that a day which has a
-  reading is never marked as missing.
-- The "typical" harvest date and the days that a variety takes "here", the best date that's offered,
-  the two hills on the calendar, and whether a frost is called late or early.
-- All that the page shows and does. Its tests load a small farm (site/src/farm.tests), and compare
-  the counts, dates and chart shapes with answers that were worked out by hand.
+- Splitting a file into cells, finding its columns, reading its dates and numbers, guessing its
+  scale, and turning a number of degrees into a temperature.
+- The names of dates and years, and which date divides a late frost from an early one.
+- The made-up weather, the estimate of a total from a packet's days, and 29 February on the chart of
+  frosts. Nothing checks the catalog's figures against real plants.
+- That the grower's choices reach the proved functions (state/plan.stet), and all that the page
+  shows, does and saves. There are two kinds of page test:
+  - Most load a small farm (site/src/farm.tests), and compare the counts, dates and chart shapes
+    with answers that were worked out by hand.
+  - Those in state/plan.tests paste records of 1 to 45 years, from both hemispheres, and compare
+    both shelves, the panel and the seed list with a plain model of the rules (site/src/model.tests).
 
 ## The code
 
