@@ -97,7 +97,7 @@ Most of these are about calls that return. It isn't proved that the page never p
 
 The page's Stet code can't send anything, even to its own site. It can make no request, load no
 picture or style by an address, and have no link. All that it can use is the browser's storage, the
-files that a grower picks or downloads, the window, and the browser's formats for numbers and dates.
+files that a grower picks or downloads, the window, and the browser's language settings.
 See the claim and the `uses` list in site/src/app.stet, and the limits in package.stet.
 
 That doesn't cover Stet's own runtime, index.html or the style sheets. A test sees that index.html
@@ -107,8 +107,8 @@ every page list its own site in its limits, so the browser's content policy only
 ## What's checked as it runs
 
 - A temperature's range, a low that's no higher than its high, and the ranges of the sowing date and
-  the demand. They're checked when a file or saved data is read, and saved data that breaks one is
-  replaced by the defaults.
+  the demand. They're checked when a file or saved data is read, and the defaults are used in place
+  of saved data that breaks one.
 - Any index or sum that the prover hasn't shown to be safe. If one fails, the page panics, and
   doesn't show a wrong figure.
 
