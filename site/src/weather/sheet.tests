@@ -96,8 +96,15 @@ test "a date may be repeated, but one with two different readings has none" {
   expect kept(text).is_empty() and flaws(text) == [(2, :conflict)]
 }
 
-test "a line that's skipped doesn't spoil a whole reading for the same date" {
-  text = "date,low,high\n2020-05-01,-3,\n2020-05-01,3,12"
+test "a frost on a line that's skipped isn't hidden by a mild line for the same date" {
+  frosty = "2020-05-01,{each("-3,", "-3,999", "12,-3", "-3,5,12")}"
+  expect kept("date,low,high\n{frosty}\n2020-05-01,3,12").is_empty()
+  expect flaws("date,low,high\n{frosty}\n2020-05-01,3,12") == [(2, :conflict)]
+  expect kept("date,low,high\n2020-05-01,3,12\n{frosty}").is_empty()
+}
+
+test "a line that's skipped doesn't spoil a whole reading that it agrees with" {
+  text = "date,low,high\n2020-05-01,{each(",", "3,", "-99,12")}\n2020-05-01,3,12"
   expect kept(text) == ["2020-05-01 3 °C 12 °C"] and flaws(text) == [(2, :no_reading)]
 }
 
