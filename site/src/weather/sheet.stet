@@ -115,6 +115,16 @@ pub fn Sheet.findings(self, scale: Scale) -> Findings {
     }
   }
 
+  // No frost is hidden: a night is never taken as milder than any line says, even a broken one.
+  claim every row in @rows {
+    if row.date is some(date)
+        and row.low is some(degrees)
+        and scale.temperature(degrees) is some(low)
+        and result.readings.get(date) is some(used) {
+      used.low <= low
+    }
+  }
+
   var readings = Map<time.Date, Reading>(), skipped = List<Skipped>()
   var disputed = List<time.Date>()
   for at, row in @rows {
