@@ -42,8 +42,8 @@ Where the brief is silent:
   harvest, including both. A seed that's still underground gets no allowance.
 - One missing day leaves a year out, even in midwinter. A reading counts as missing if it's
   unreadable, is outside −70 °C to 60 °C, has its low above its high, or disagrees with another for
-  the same date. Gaps are never filled in. A line that's skipped doesn't spoil a whole reading that
-  another line gives for its date, even if the part of it that can be read is different.
+  the same date. Gaps are never filled in. Even a line that's skipped can disagree, if it has a
+  believable low or high, so a corrected line has to replace the wrong one.
 - A year runs from January to December, or from July to June where January is the warmer month. A
   crop that's still unripe at its end has failed, so nothing overwinters.
 - The sowing window is every date that meets the demand. It can be in several pieces.

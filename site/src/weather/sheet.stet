@@ -3,7 +3,7 @@
 import csv
 import time
 import ../rules/history { Reading }
-import ../rules/units { Scale }
+import ../rules/units { Scale, Temperature }
 import ./columns { Columns, DateOrder }
 
 pub table Unreadable | message: Str {
@@ -125,41 +125,52 @@ pub fn Sheet.findings(self, scale: Scale) -> Findings {
     }
   }
 
-  var readings = Map<time.Date, Reading>(), skipped = List<Skipped>()
-  var disputed = List<time.Date>()
+  firsts = first_readings(@rows, scale)
+  var readings = copy firsts, skipped = List<Skipped>()
   for at, row in @rows {
-    invariant every date, reading in readings { @rows.any(it => gives(it, scale, date, reading)) }
-    invariant every date in disputed {
-      readings.get(date) is some(first) and is_disputed(@rows, scale, date, first)
+    invariant every date: time.Date {
+      readings.get(date)
+        == if firsts.get(date) is some(first) and is_disputed(@rows[..at], scale, date, first) {
+          none
+        } else {
+          firsts.get(date)
+        }
     }
 
-    invariant every done in @rows[..at] {
-      if done.measurement(scale) returns (date, reading) {
-        readings.get(date) == reading or disputed.has(date)
-      }
-    }
-
-    (date, reading) = row.measurement(scale) catch flaw {
-      skipped.push(Skipped { line: row.line, flaw })
-      continue
-    }
-
-    if readings.get_or_insert(date, reading) != reading {
+    if row.date is some(date) and firsts.get(date) is some(first) and row.differs(scale, first) {
       skipped.push(Skipped { line: row.line, flaw: :conflict })
-      disputed.push(date)
+      _ = readings.swap_remove(date)
+    } else {
+      _ = row.measurement(scale) catch flaw { skipped.push(Skipped { line: row.line, flaw }) }
     }
-  }
-
-  spec firsts = readings
-  for at, date in disputed {
-    invariant every other: time.Date {
-      readings.get(other) == if disputed[..at].has(other) { none } else { firsts.get(other) }
-    }
-
-    _ = readings.swap_remove(date)
   }
 
   Findings { readings, skipped }
+}
+
+// The first whole reading that's given for each date.
+fn first_readings(rows: [Row], scale: Scale) -> Map<time.Date, Reading> {
+  claim every date, reading in result { rows.any(row => gives(row, scale, date, reading)) }
+  claim every row in rows {
+    if row.measurement(scale) returns (date, _) { result.has(date) }
+  }
+
+  var readings = Map<time.Date, Reading>()
+  for row in rows {
+    (date, reading) = row.measurement(scale) catch _ { continue }
+    if not readings.has(date) { readings[date] = reading }
+  }
+
+  readings
+}
+
+// Even half of a reading can differ. A blank or a mark for no reading can't.
+fn Row.differs(self, scale: Scale, reading: Reading) -> Bool {
+  is_other(@low, scale, reading.low) or is_other(@high, scale, reading.high)
+}
+
+fn is_other(cell: F64?, scale: Scale, expected: Temperature) -> Bool {
+  cell is some(degrees) and scale.temperature(degrees) is some(found) and found != expected
 }
 
 // Whether a line says, beyond doubt, that this was the reading on that date.
@@ -172,9 +183,13 @@ spec fn gives(row: Row, scale: Scale, date: time.Date, reading: Reading) -> Bool
     and scale.temperature(high) == reading.high
 }
 
+// Whether some line, whole or not, gives that date another low or another high.
 spec fn is_disputed(rows: [Row], scale: Scale, date: time.Date, reading: Reading) -> Bool {
   any row in rows {
-    any other: Reading { other != reading and gives(row, scale, date, other) }
+    row.date == date and any other: Temperature {
+      (other != reading.low and row.low is some(low) and scale.temperature(low) == other)
+        or (other != reading.high and row.high is some(high) and scale.temperature(high) == other)
+    }
   }
 }
 
