@@ -125,6 +125,11 @@ pub fn Sheet.findings(self, scale: Scale) -> Findings {
     }
   }
 
+  // Nothing is dropped without a word: a line that gives no whole reading is listed.
+  claim every row in @rows {
+    row.measurement(scale) returns _ or result.skipped.any(it => it.line == row.line)
+  }
+
   firsts = first_readings(@rows, scale)
   var readings = copy firsts, skipped = List<Skipped>()
   for at, row in @rows {
