@@ -178,3 +178,11 @@ test "a file that's too large isn't read" {
   tab.type(css("input[type=file]"), "huge.csv")
   expect tab.is_visible("That file is over 30 MB, which is too large.")
 }
+
+test "a home station's indoor columns aren't taken for the garden's" {
+  tab = open_dialog()
+  header = "Date,Low Inside Temp,High Inside Temp,Low Temp,High Temp"
+  tab.paste(paste_field, rows(2025, 2025, _ => "18,22,-9,3").replace("date,low,high", header))
+  tab.click("Use these temperatures")
+  expect tab.texts(css(".headline strong")) == ["0 of 36"]
+}
