@@ -1,3 +1,4 @@
+import random
 import ./made_up { Place }
 
 // Each reading as text, in °C.
@@ -133,4 +134,48 @@ test "any readings read back exactly" (scale: Scale, first: Reading, second: Rea
 test "no cells can make the reader panic" (date: Text, low: Text, high: Text, scale: Scale) {
   sheet = parse("date,low,high\n2020-05-01,{low},{high}\n{date},1,2") catch _ { return }
   _ = history.from_readings(sheet.findings(scale).readings)
+}
+
+// No list could have everything that a station measures, so some of these are on none.
+table Measured | word: Str {
+  inside       | "Inside"
+  soil         | "Soil"
+  greenhouse   | "Greenhouse"
+  concrete     | "Concrete"
+  normal       | "Normal"
+  wet_bulb     | "Wet Bulb"
+}
+
+type Spelling = before | between | joined | snake
+
+fn column_name(spelling: Spelling, word: Str, end: Str) -> Text {
+  match spelling {
+    :before => "{word} {end} Temp"
+    :between => "{end} {word} Temperature (°C)"
+    :joined => "{word}Temp{end}"
+    :snake => "{word}_temperature_2m_{end}".lower_ascii()
+  }
+}
+
+test "the air's columns are read, whatever else is measured and wherever it stands" (
+  spelling: Spelling,
+  others: List<(Measured, Spelling)>,
+  seed: Int,
+) {
+  air = each("", "Air", "Outdoor")
+  var cells: List<(Text, Text)> = [
+    ("Date", "2020-05-01"),
+    (column_name(spelling, air, "Min"), "-3"),
+    (column_name(spelling, air, "Max"), "12"),
+  ]
+
+  for (other, its_spelling) in others {
+    cells.push((column_name(its_spelling, other.word, "Min"), "8"))
+    cells.push((column_name(its_spelling, other.word, "Max"), "22"))
+  }
+
+  var rng = random.new(seed)
+  rng.shuffle(edit cells)
+  text = "{cells.map(it => it.0).join(",")}\n{cells.map(it => it.1).join(",")}"
+  expect kept(text) == ["2020-05-01 −3 °C 12 °C"]
 }
