@@ -131,6 +131,9 @@ view Preview(name: Str, contents: Sheet, edit scale: Scale, on.done) {
       <p role="status">{wording.coverage(@past)}</p>
     }
     <ul class="remarks">
+      if contents.names is some(names) {
+        <li>"The lows are from “{names.low.trim()}”, and the highs from “{names.high.trim()}”."</li>
+      }
       for remark in remarks(@findings, @past, @scale) { <li>{remark}</li> }
     </ul>
     <button class="primary" disabled={@past.counted.is_empty()} on.click={use_them()}>

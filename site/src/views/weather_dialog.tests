@@ -20,6 +20,7 @@ test "a file is described before it's used, and closing the dialog changes nothi
   offer_file(tab, "farm.csv", farm_rows())
   expect tab.texts(css(".preview [role=status]")) == [farm_coverage]
   expect tab.texts(css(".remarks li")) == [
+    "The lows are from “low”, and the highs from “high”.",
     "The readings run from −10 °C to 25 °C.",
     "2023 lacks 25 Dec.",
     "Line 1090 lacks a believable low or high.",

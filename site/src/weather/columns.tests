@@ -9,11 +9,16 @@ test "the headers that weather services write are recognized" {
   expect found("Climate ID,Date/Time,Max Temp Flag,Max Temp (°C),Min Temp (°C)") == (1, 4, 3)
   expect found("time,temperature_2m_max (°F),temperature_2m_min (°F)") == (0, 2, 1)
   expect found("Datum, Minimum °C , Maximum °C") == (0, 1, 2)
+  expect found("Date,Max °F,Max °C,Min °C,Min °F") == (0, 3, 2)
+  expect found("fecha,Temperatura minima,Temperatura maxima") == (0, 1, 2)
+  expect found("DATE,MonthlyMinimumTemperature,DailyMinimumDryBulbTemperature,TMAX") == (0, 2, 3)
   expect found("STAID,DATE,TX,TN") == (1, 3, 2)
 }
 
 test "another measurement isn't taken for the air's temperature" {
   expect found("date,min humidity,max humidity") is none
+  expect found("date,Inside Temp Low,Indoor Temp High,Out Lo,Out Hi") is none
+  expect found("date,Mean of min and max temp,hours temp below 0,min,max") == (0, 3, 4)
   expect found("date,soil temp min,apparent_temperature_max,tempmin,tempmax") == (0, 3, 4)
   for other in ["dew point", "feels like", "grass", "water", "time of", "quality of"] {
     expect found("date,{other} min temp,{other} max temp,min temp,max temp") == (0, 3, 4)

@@ -4,11 +4,12 @@ import csv
 import time
 import ../rules/history { Reading }
 import ../rules/units { Scale, Temperature }
-import ./columns { Columns, DateOrder }
+import ./columns { Columns, DateOrder, Names }
 
 pub table Unreadable | message: Str {
   not_csv            | "That couldn't be read as rows and columns. Save it as CSV, and try again."
   no_columns         | "No columns of lows and highs were found. Start with a line such as “date,low,high”."
+  many_columns       | "Several columns could be the low or the high. Delete all but those of the outdoor air."
   no_dates           | "No dates were found. Write them with the year in full, as in 2024-05-31."
 }
 
@@ -16,18 +17,19 @@ data Line { number: Int, cells: List<Text> }
 data Row { line: Int, date: time.Date?, low: F64?, high: F64?, has_extra_cells: Bool }
 
 // A file's numbers, before it's known which scale they're on.
-pub type Sheet { rows: List<Row> }
+pub type Sheet { rows: List<Row>, pub readonly names: Names? }
 
 pub fn parse(text: Str) -> Sheet {
   lines = lines_of(text) catch _ { fail Unreadable.not_csv }
-  (layout, start) = find_columns(lines) else fail Unreadable.no_columns
+  found = find_columns(lines) catch _ { fail Unreadable.many_columns }
+  (layout, start) = found else fail Unreadable.no_columns
 
   // A whole year has days past the 12th, which only make dates in one of the two orders.
   by_day = lines[start..].map(line => row_of(line, layout, :day_first))
   by_month = lines[start..].map(line => row_of(line, layout, :month_first))
   rows = if dated_count(by_month) > dated_count(by_day) { by_month } else { by_day }
   if dated_count(rows) == 0 { fail Unreadable.no_dates }
-  Sheet { rows }
+  Sheet { rows, names: layout.names }
 }
 
 fn lines_of(text: Str) -> List<Line> {

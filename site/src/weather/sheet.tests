@@ -112,6 +112,10 @@ test "a line that's skipped doesn't spoil a whole reading that it agrees with" {
 test "text that isn't weather is refused with a reason" {
   expect parse("") fails Unreadable.no_columns
   expect parse("date,rain,sun\n2020-05-01,3,12") fails Unreadable.no_columns
+  expect parse(
+    "date,shed min temp,field min temp,max\n2020-05-01,8,-3,12"
+  ) fails Unreadable.many_columns
+  expect parse("date,low,high,high\n2020-05-01,3,22,12") fails Unreadable.many_columns
   expect parse("date,low,high\nMonday,3,12") fails Unreadable.no_dates
   expect parse("date,low,high\n\"2020-05-01,3,12") fails Unreadable.not_csv
 }
