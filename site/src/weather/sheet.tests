@@ -67,6 +67,14 @@ test "a cold place's Fahrenheit is noticed, and a few slips or marks don't look 
   expect scale_of(50, 999, usual: 30) == :celsius and scale_of(50, 48, usual: 30) == :celsius
 }
 
+test "a header that says °F is believed, even of a cold place" {
+  expect parse("date,low °F,high °F\n2020-05-01,25,45").likely_scale() == :fahrenheit
+}
+
+test "blank days don't make Fahrenheit look like Celsius" {
+  expect parse("2020-05-01,25,58" + "\n2020-05-02,,".repeat(20)).likely_scale() == :fahrenheit
+}
+
 test "a doubtful reading is left missing, and its line is named" {
   text = """
     date,low,high
