@@ -75,6 +75,12 @@ test "blank days don't make Fahrenheit look like Celsius" {
   expect parse("2020-05-01,25,58" + "\n2020-05-02,,".repeat(20)).likely_scale() == :fahrenheit
 }
 
+test "lines with no reading never change the guess at the scale" (high: u8, count: u8) {
+  text = "2020-05-01,0,{high}"
+  filler = each("2020-05-02,,", "2020-05-02,-99,-99", "2020-05-02,999,999", "Total,55,55")
+  expect parse(text + "\n{filler}".repeat(count)).likely_scale() == parse(text).likely_scale()
+}
+
 test "a doubtful reading is left missing, and its line is named" {
   text = """
     date,low,high
@@ -135,12 +141,14 @@ test "the made-up years read back exactly, and their scale is guessed" (scale: S
   expect sheet.findings(scale).readings == readings
 }
 
-test "any readings read back exactly" (scale: Scale, first: Reading, second: Reading) {
+test "any readings read back, with their scale" (scale: Scale, first: Reading, second: Reading) {
   readings = Map.of(
     [(1, first), (2, second)],
     ((day, reading)) => (time.Date { year: 2020, month: 5, day }, reading),
   )
-  expect parse(write(readings, scale)).findings(scale).readings == readings
+  sheet = parse(write(readings, scale))
+  expect sheet.likely_scale() == scale
+  expect sheet.findings(scale).readings == readings
 }
 
 test "no cells can make the reader panic" (date: Text, low: Text, high: Text, scale: Scale) {
