@@ -19,7 +19,8 @@ Your temperatures, varieties and choices are saved in your browser, and sent now
 A file needs a date, a low and a high for each day, in °C or °F. The columns are found by names such
 as `low`, `TMIN` or `Min Temp`, and a file of just those three needs no header. A plain name is
 preferred to one such as `Shed Min Temp`, and a file is refused if two are as likely as each other.
-Dates need a four-digit year. You're shown what was read, and what wasn't, before it's used.
+Dates need a four-digit year. The scale is the header's, or else a guess, and you can overrule it.
+You're shown what was read, and what wasn't, before it's used.
 
     stet run --watch    # serves the page, and needs Node 22.15 or later
     stet prove          # proves the claims

@@ -7,6 +7,9 @@ pub data Columns { date: Size, low: Size, high: Size, count: Size, names: Names?
 // What a header calls the low and the high.
 pub data Names { low: Text, high: Text }
 
+// The scale that the header states, as in "Min Temp (°F)".
+pub fn Names.scale(self) -> Scale? { scale_in(@low) else scale_in(@high) }
+
 // Two columns are as likely as each other to be the low, or the high.
 pub data Ambiguous {}
 

@@ -86,10 +86,14 @@ fn row_of(line: Line, layout: Columns, order: DateOrder) -> Row {
 
 fn dated_count(rows: [Row]) -> Int { rows.count(row => row.date is not none) }
 
-// Wherever anything grows, plenty of days pass 50 °F and hardly any pass 50 °C.
 pub fn Sheet.likely_scale(self) -> Scale {
-  warm_days = @rows.count(row => row.high is some(high) and 50.0 < high < 140.0)
-  if 20 * warm_days > @rows.size { :fahrenheit } else { :celsius }
+  if @names is some(names) and names.scale() is some(stated) { return stated }
+
+  // Wherever anything grows, plenty of days pass 50 °F and hardly any pass 50 °C.
+  highs = @rows
+    .filter_map(row => if row.date is none { none } else { row.high })
+    .filter(high => Scale.all.any(scale => scale.temperature(high) is not none))
+  if 20 * highs.count(high => high > 50.0) > highs.size { :fahrenheit } else { :celsius }
 }
 
 pub table Flaw | description: Str {
