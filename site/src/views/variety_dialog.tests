@@ -77,6 +77,13 @@ test "only her own varieties can be removed, and that can be undone" {
   expect tab.texts(css(".panel h2")) == ["Mine"]
 }
 
+test "a double click on Remove doesn't take her next variety too" {
+  tab = open_tab("/")
+  for name in ["First", "Second"] { add(tab, name, "Pea", "60") }
+  tab.double_click("Remove this variety")
+  expect tab.texts(css(".headline strong")) == ["23 of 37"] and first_name(tab) == "First"
+}
+
 test "another crop may have a name that's taken, and removing that one leaves her others" {
   tab = open_tab("/")
   add(tab, "Mine", "Pea", "60")
