@@ -84,6 +84,17 @@ test "a double click on Remove doesn't take her next variety too" {
   expect tab.texts(css(".headline strong")) == ["23 of 37"] and first_name(tab) == "First"
 }
 
+test "no tab offers to remove a variety that she didn't pick" {
+  (one, other) = (open_tab("/"), open_tab("/"))
+  for name in ["First", "Second", "Third"] { add(one, name, "Pea", "60") }
+  one.click(each("First", "Second", "Third"))
+  expect other.is_visible("Remove this variety")
+  one.click("Remove this variety")
+  expect not one.is_visible("Remove this variety") and not other.is_visible("Remove this variety")
+  one.reload()
+  expect not one.is_visible("Remove this variety")
+}
+
 test "another crop may have a name that's taken, and removing that one leaves her others" {
   tab = open_tab("/")
   add(tab, "Mine", "Pea", "60")
