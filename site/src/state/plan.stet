@@ -22,5 +22,8 @@ pub live kept = trial.kept(@verdicts)
 pub live too_risky = trial.too_risky(@verdicts)
 pub live kept_by_day = @tried.kept_by_day(choices.demand)
 
-pub live picked =
-  @verdicts.first_where(it => it.variety.id() == choices.picked_id) else @verdicts[0]
+// If her pick has gone, one of her own mustn't take its place, or a second press of Remove would
+// delete that too.
+pub live picked = @verdicts.first_where(it => it.variety.id() == choices.picked_id)
+  else @verdicts.first_where(it => not own_varieties.is_own(it.variety))
+  else @verdicts[0]
