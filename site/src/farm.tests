@@ -55,3 +55,9 @@ pub fn move_date(tab: BrowserTab, days: Int) {
     tab.press_in("Sowing date", if days > 0 { "right" } else { "left" })
   }
 }
+
+pub fn click_beside_dialog(tab: BrowserTab) {
+  tab.point_at(test_tabs.css("dialog"), -40.0, 20.0)
+  tab.pointer_down()
+  tab.pointer_up()
+}

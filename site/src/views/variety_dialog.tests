@@ -1,5 +1,5 @@
 import test_tabs { BrowserTab, css, open_tab, role }
-import ../farm { open_farm }
+import ../farm { click_beside_dialog, open_farm }
 
 with test_tabs
 
@@ -64,6 +64,16 @@ test "a form that's half filled or wrong adds nothing" {
   expect tab.is_visible("That variety is already in the catalog.")
   tab.click("Cancel")
   expect tab.texts(css(".headline strong")) == ["22 of 36"]
+}
+
+test "a stray click beside the dialog doesn't lose a variety that's half filled in" {
+  tab = open_tab("/")
+  tab.click("Add a variety")
+  tab.type("Name", "Gran's runner")
+  click_beside_dialog(tab)
+  expect tab.value("Name") == "Gran's runner"
+  tab.press("escape")
+  expect not tab.is_visible("Name")
 }
 
 test "only her own varieties can be removed, and that can be undone" {

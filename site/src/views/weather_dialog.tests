@@ -1,5 +1,5 @@
 import test_tabs { BrowserTab, css, open_tab, role }
-import ../farm { farm_rows, offer_file, open_farm, rows }
+import ../farm { click_beside_dialog, farm_rows, offer_file, open_farm, rows }
 
 with test_tabs
 
@@ -186,4 +186,12 @@ test "a home station's indoor columns aren't taken for the garden's" {
   tab.paste(paste_field, rows(2025, 2025, _ => "18,22,-9,3").replace("date,low,high", header))
   tab.click("Use these temperatures")
   expect tab.texts(css(".headline strong")) == ["0 of 36"]
+}
+
+test "a stray click beside the dialog doesn't lose the rows that she typed" {
+  tab = open_dialog()
+  tab.type(paste_field, "2025-05-01,3,12")
+  click_beside_dialog(tab)
+  tab.click("Use my own")
+  expect tab.value(paste_field) == "2025-05-01,3,12"
 }
