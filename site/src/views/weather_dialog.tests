@@ -195,3 +195,31 @@ test "a stray click beside the dialog doesn't lose the rows that she typed" {
   tab.click("Use my own")
   expect tab.value(paste_field) == "2025-05-01,3,12"
 }
+
+type Detour = escape | close | stray_click | good_file | wrong_file
+
+test "rows that she typed are kept until she uses them, whatever she does in between" {
+  tab = open_dialog()
+  typed = rows(2025, 2025, _ => "15,25")
+  tab.paste(paste_field, typed)
+  for detour in [each(Detour.all), Detour.close] {
+    match detour {
+      :escape => tab.press("escape")
+      :close => tab.click("Close")
+      :stray_click => click_beside_dialog(tab)
+      :good_file => {
+        offer_file(tab, "farm.csv", farm_rows())
+        tab.click("Use these temperatures")
+      }
+      :wrong_file => offer_file(tab, "recipes.csv", "dish,serves\nsoup,4")
+    }
+
+    if not tab.is_visible(role(:dialog)) { tab.click("Use my own") }
+    expect tab.value(paste_field) == typed
+  }
+
+  tab.click(css(".preview button"))
+  expect coverage(tab) == "1 season counted."
+  tab.click("Use my own")
+  expect tab.value(paste_field) == ""
+}
