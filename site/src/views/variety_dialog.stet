@@ -34,7 +34,8 @@ pub view VarietyDialog(on.close, on.add: Text) {
 
   fn refuse(reason: Str) { @problem = reason }
 
-  <dialog.Dialog class="variety-dialog" aria-label="Add a variety" on.close={on.close()}>
+  // This kind of dialog ignores a click beside it, which would lose what she had typed.
+  <dialog.AlertDialog class="variety-dialog" aria-label="Add a variety" on.close={on.close()}>
     <form on.submit={submit()} on.input={@problem = none}>
       <h2>"Add a variety"</h2>
       <label>"Name" <input autofocus maxlength="40" value={edit @name}/></label>
@@ -67,5 +68,5 @@ pub view VarietyDialog(on.close, on.add: Text) {
         <button class="primary">"Add it"</button>
       </footer>
     </form>
-  </dialog.Dialog>
+  </dialog.AlertDialog>
 }

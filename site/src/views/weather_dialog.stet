@@ -14,32 +14,37 @@ import ./wording
 const largest_file_megabytes = 30
 const most_listed = 4
 
-type Offer = nothing | refused(reason: Text) | understood(name: Text, contents: Sheet)
+// Rows that were pasted have no file's name.
+type Offer = nothing | refused(reason: Text) | understood(file_name: Text?, contents: Sheet)
+
+// This outlasts the dialog, since the rows may have been typed by hand.
+var pasted = ""
 
 pub view WeatherDialog(on.close) {
   var offer = Offer.nothing
-  var pasted = ""
   var scale = Scale.celsius
 
-  fn consider(name: Str, text: Str) {
+  task resume { consider_pasted() }
+
+  fn consider(file_name: Text?, text: Str) {
     contents = sheet.parse(text) catch problem {
       @offer = :refused(problem.message)
       return
     }
 
     @scale = contents.likely_scale()
-    @offer = :understood(name, contents)
+    @offer = :understood(file_name, contents)
   }
 
   fn consider_pasted() {
     open_file.stop()
-    if @pasted.is_blank() { @offer = :nothing } else { consider("Pasted readings", @pasted) }
+    if @pasted.is_blank() { @offer = :nothing } else { consider(none, @pasted) }
   }
 
   action open_file(files: List<File>) {
     restart if running
 
-    (@pasted, @offer) = ("", :nothing)
+    @offer = :nothing
     [file] = files else {
       @offer = :refused("Put all the years in one file, and choose just that one.")
       return
@@ -78,11 +83,14 @@ pub view WeatherDialog(on.close) {
     match @offer {
       :nothing => {}
       :refused(reason) => <p class="alert danger" role="alert">{reason}</p>
-      :understood(name, contents) => <Preview
-        name={name}
+      :understood(file_name, contents) => <Preview
+        name={file_name else "Pasted readings"}
         contents={contents}
         scale={edit @scale}
-        on.done={on.close()}
+        on.done={
+          if file_name is none { @pasted = "" }
+          on.close()
+        }
       />
     }
     <footer class="row">
