@@ -113,6 +113,16 @@ test "forgetting goes back to the valley in every tab, and can be undone" {
   expect coverage(tab) == farm_coverage and coverage(other) == farm_coverage
 }
 
+test "replacing her temperatures can be undone" {
+  tab = open_farm()
+  tab.click("Use my own")
+  tab.paste(paste_field, rows(2026, 2026, _ => "5,15"))
+  tab.click("Use these in place of “farm.csv”")
+  expect coverage(tab) == "1 season counted."
+  tab.click("Undo")
+  expect coverage(tab) == farm_coverage
+}
+
 test "a late Undo doesn't overwrite temperatures that were given since" {
   tab = open_farm()
   tab.click("Use my own")
