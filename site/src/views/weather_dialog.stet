@@ -3,7 +3,6 @@ import browser
 import icons { Icon }
 import uploads
 import widgets/dialog
-import widgets/toasts
 import ../rules/history { History }
 import ../rules/units { Scale }
 import ../state/choices
@@ -99,7 +98,7 @@ pub view WeatherDialog(on.close) {
         <button
           class="link"
           on.click={
-            forget()
+            own_weather.replace_with(none)
             on.close()
           }
         >
@@ -180,17 +179,4 @@ fn first_few(lines: [Text], what: Str) -> List<Text> {
 fn download_example() {
   text = sheet.write(choices.made_up_place.readings(), choices.scale)
   Files.download(File([text], "made-up-temperatures.csv"))
-}
-
-action forget() {
-  overlap if running
-
-  forgotten = copy own_weather.weather
-  own_weather.keep(none)
-  if not await toasts.show_with_button("Your temperatures were forgotten.", "Undo") { return }
-  if own_weather.weather is none {
-    own_weather.keep(forgotten)
-  } else {
-    toasts.show("The temperatures that you've given since were kept.")
-  }
 }
