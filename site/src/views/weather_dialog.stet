@@ -115,7 +115,7 @@ view Preview(name: Str, contents: Sheet, edit scale: Scale, on.done) {
   live past = history.from_readings(@findings.readings)
 
   fn use_them() {
-    own_weather.keep(OwnWeather { name, readings: @findings.readings })
+    own_weather.replace_with(OwnWeather { name, readings: @findings.readings })
     choices.set_place(none)
     choices.set_scale(@scale)
     on.done()

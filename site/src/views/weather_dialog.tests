@@ -135,6 +135,16 @@ test "a late Undo doesn't overwrite temperatures that were given since" {
   expect tab.is_visible("The temperatures that you've given since were kept.")
 }
 
+test "an Undo doesn't overwrite what another tab has given since" {
+  (one, other) = (open_farm(), open_dialog())
+  offer_file(other, "two.csv", rows(2024, 2025, _ => "5,15"))
+  one.click("Use my own")
+  offer_file(one, "one.csv", rows(2025, 2025, _ => "5,15"))
+  for tab in [one, other] { tab.click(css(".preview button")) }
+  one.click("Undo")
+  expect coverage(one) == "2 seasons counted." and coverage(other) == "2 seasons counted."
+}
+
 test "temperatures that can't be saved are still used for this visit" {
   tab = open_dialog()
   tab.set_storage_full(true)
