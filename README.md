@@ -4,6 +4,24 @@ A seed catalog that keeps only the varieties that past seasons would have ripene
 It's a web page with no server, written in Stet. Stet's pages are experimental, and this one has
 only been tried in Chromium.
 
+## Questions for the owner
+
+The brief doesn't settle these. Each says what the page does today.
+
+1. **Should files be read more strictly?** These can hide a frost: a dropped or stray comma that
+   moves a line's numbers into other columns, a mark for no reading that's a believable temperature
+   (99.9 °F), and a file that changes scale partway. Catching them would refuse some good files.
+2. **Should the grower choose when her year starts?** It's worked out from all of her readings, even
+   in years that are left out. So near the equator one stray reading can turn it, and change which
+   years are complete. In the south, one January to December counts as no season.
+3. **Should a crop go on into the next year?** Where it never freezes, a late sowing is called "too
+   cool" only because the year ends.
+4. **Should a gap in midwinter leave a year out, or a frost kill a seed that's underground?** Both
+   do. A year with no usable reading at all is left out without being named.
+5. **Should years that haven't happened be refused?** Dates up to 2200 count as past seasons.
+6. **Should she be able to download her data?** The browser has the only copy. If that's damaged,
+   or another page on the same site saves over it, the page uses its defaults and doesn't say so.
+
 ## Using it
 
 1. Pick one of three made-up places, each with twenty years of weather, or press **Use my own** and
@@ -14,7 +32,9 @@ only been tried in Chromium.
 4. Pick a variety to see it year by year. You can add your own from their packets, and download the
    list of those that are kept.
 
-Your temperatures, varieties and choices are saved in your browser, and sent nowhere.
+Your temperatures, varieties and choices are saved in your browser, and sent nowhere. Removing a
+variety, and replacing or forgetting your temperatures, can be undone for ten seconds. Rows that
+you've typed or pasted are kept until you use them or leave the page.
 
 A file needs a date, a low and a high for each day, in °C or °F. The columns are found by names such
 as `low`, `TMIN` or `Min Temp`, and a file of just those three needs no header. A plain name is
@@ -65,7 +85,9 @@ from the first. They start from the dates and temperatures that were read from a
 stop at the figures that the page is given to show.
 
 - Every reading that's used is one that a line gave for that date. A whole, believable reading is
-  used unless another disagrees with it, and then neither is. (weather/sheet.stet)
+  used unless another disagrees with it, and then neither is. No night is taken as milder than a
+  believable low that any line gives for it, and every line without a whole reading is on the list
+  of those skipped. (weather/sheet.stet)
 - Each date has its own place in one growing year, and the only place without a date is 29 February
   in a year that has none. That day adds no warmth and no frost. (calendar.stet, history.stet,
   growth.stet)
@@ -118,6 +140,8 @@ every page list its own site in its limits, so the browser's content policy only
 
 - Splitting a file into cells, finding its columns, reading its dates and numbers, guessing its
   scale, and turning a number of degrees into a temperature.
+- Why a line was skipped, and that the list of those has the disputed lines and no good ones.
+- How many days a year lacks, and which piece of a sowing window is named in a row.
 - The names of dates and years, and which date divides a late frost from an early one.
 - The made-up weather, the estimate of a total from a packet's days, and 29 February on the chart of
   frosts. Nothing checks the catalog's figures against real plants.

@@ -121,7 +121,7 @@ pub fn Sheet.findings(self, scale: Scale) -> Findings {
     }
   }
 
-  // No frost is hidden: a night is never taken as milder than any line says, even a broken one.
+  // One line can't hide another's frost: no night is milder than a low that's given for it.
   claim every row in @rows {
     if row.date is some(date)
         and row.low is some(degrees)
