@@ -4,24 +4,6 @@ A seed catalog that keeps only the varieties that past seasons would have ripene
 It's a web page with no server, written in Stet. Stet's pages are experimental, and this one has
 only been tried in Chromium.
 
-## Questions for the owner
-
-The brief doesn't settle these. Each says what the page does today.
-
-1. **Should files be read more strictly?** These can hide a frost: a dropped or stray comma that
-   moves a line's numbers into other columns, a mark for no reading that's a believable temperature
-   (99.9 °F), and a file that changes scale partway. Catching them would refuse some good files.
-2. **Should the grower choose when her year starts?** It's worked out from all of her readings, even
-   in years that are left out. So near the equator one stray reading can turn it, and change which
-   years are complete. In the south, one January to December counts as no season.
-3. **Should a crop go on into the next year?** Where it never freezes, a late sowing is called "too
-   cool" only because the year ends.
-4. **Should a gap in midwinter leave a year out, or a frost kill a seed that's underground?** Both
-   do. A year with no usable reading at all is left out without being named.
-5. **Should years that haven't happened be refused?** Dates up to 2200 count as past seasons.
-6. **Should she be able to download her data?** The browser has the only copy. If that's damaged,
-   or another page on the same site saves over it, the page uses its defaults and doesn't say so.
-
 ## Using it
 
 1. Pick one of three made-up places, each with twenty years of weather, or press **Use my own** and
@@ -73,6 +55,44 @@ Where the brief is silent:
   the later of the two in the middle, and so are the days that a variety takes "here".
 - A killing frost is called late before 15 July, or 13 January in the south, and otherwise early.
 - With a longer or shorter record, the demand keeps its share, rounded up to whole seasons.
+
+For the plan:
+
+- A sowing's count and harvests are exactly those that the catalog gives its variety on that date.
+- "Everything ripened" counts exactly the complete seasons in which every sowing ripened. Each other
+  complete season names the sowings that failed, and why. An empty plan has no count.
+- No change of weather, demand, scale or catalog date moves or loses a sowing. 1 June stays 1 June,
+  in the south too. Changing a sowing doesn't move the catalog's date.
+- A variety may have several dates, but never the same one twice.
+- Sowings are listed by date in the growing year, and jobs from the earliest. Ties go by crop and
+  then by name, alphabetically, whatever their capitals or accents.
+- A sowing that misses the demand stays, and is offered the nearest date in its window that its
+  variety doesn't have yet, or the earlier of two as near. The search stops at the growing year's
+  ends, and counts 29 February as a date like any other.
+- Tomatoes, peppers and cabbages are set out, potatoes are planted, and the rest are sown. Those
+  three are started indoors 6, 8 and 5 weeks earlier, unless a sowing has its own 1 to 12 weeks.
+- The weeks are counted back in years of 365 days, taking 29 February as 1 March. A start before the
+  growing year begins is marked "the year before", in the download too. Days indoors add no warmth
+  and meet no frost.
+- Removing a variety removes its sowings, and Undo brings back both. An Undo never replaces a sowing
+  that's been added since, or brings one back whose variety has gone, and it says when it hasn't.
+
+## Limits
+
+- Some faults in a file can hide a frost: a dropped or stray comma that moves a line's numbers into
+  other columns, a mark for no reading that's a believable temperature (99.9 °F), and a change of
+  scale partway.
+- A grower can't choose when her year starts. It's worked out from all of her readings, even in
+  years that are left out. So near the equator one stray reading can turn it, and change which years
+  are complete. In the south, one January to December counts as no season.
+- No crop goes on into the next year. Where it never freezes, a late sowing is called "too cool"
+  only because the year ends.
+- A gap in midwinter leaves a year out, and a frost kills a seed that's underground. A year with no
+  usable reading at all is left out without being named.
+- Years that haven't happened aren't refused. Dates up to 2200 count as past seasons.
+- The browser has the only copy of her data, and the downloads can't be read back in. If that copy
+  is damaged, or another page on the same site saves over it, the page uses its defaults and doesn't
+  say so.
 
 **The catalog's figures are estimates.** Each warmth total is a typical packet's days, times the
 warmth of a day in the kind of place where those are counted. The base and killing temperatures are
