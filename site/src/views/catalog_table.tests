@@ -56,6 +56,20 @@ test "a row gives the count, the sowing window and the harvest, in words and in 
   expect drawn(tab, "Provider", ".pips [data-fate=late_frost]", "d") == "M0 0h3v1h-3Z"
 }
 
+test "young plants are set out and potatoes are planted, in a row and in the panel" {
+  tab = open_tab("/")
+  verbs = [
+    ("Moskvich", "Set out"), ("Ace", "Set out"), ("Golden Acre", "Set out"),
+    ("Red Norland", "Plant"), ("Provider", "Sow"),
+  ]
+
+  for (name, verb) in verbs {
+    tab.click(name)
+    expect tab.texts(css(".facts dt")) == ["Needs", verb, "Harvest"]
+    expect row_text(tab, name)[2] == "{verb} {tab.texts(css(".facts dd"))[1]}"
+  }
+}
+
 test "a variety that never ripens says so" {
   tab = open_farm()
   move_date(tab, 70)

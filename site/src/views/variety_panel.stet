@@ -82,7 +82,7 @@ view Facts(verdict: Verdict) {
     <dd>
       "{scale.degree_days(needs.total).with_commas()} degree-days above {scale.show(needs.base)}, and dies at {scale.show(needs.killed_at)}"
     </dd>
-    <dt>"Sow"</dt>
+    <dt>{wording.verb(verdict.variety.crop.start)}</dt>
     <dd>
       if verdict.window.is_empty() {
         <BestChance verdict={verdict}/>

@@ -1,5 +1,6 @@
 // The sentences that more than one view says.
 import ../rules/calendar { Calendar, Day, nearest_day }
+import ../rules/catalog { Start }
 import ../rules/history { History, Season }
 import ../rules/trial { Verdict }
 
@@ -33,6 +34,13 @@ pub fn date_range(dates: Calendar, first: Day, last: Day) -> Text {
   "{dates.short_date(first)} – {dates.short_date(last)}"
 }
 
+// What a grower does outdoors on the sowing date.
+pub table verb(start: Start) -> Str {
+  :seeds  => "Sow"
+  :plants => "Set out"
+  :tubers => "Plant"
+}
+
 pub fn whole_window(dates: Calendar, verdict: Verdict) -> Text {
   listed(verdict.window.map(span => date_range(dates, span.first, span.last)))
 }
@@ -42,7 +50,7 @@ pub fn short_window(dates: Calendar, verdict: Verdict) -> Text {
   longest = verdict.window.max_by(span => span.length()) else return "No date is sure enough"
   others = verdict.window.size - 1
   more = if others == 0 { "" } else { " (+{others.with_noun("spell", "spells")})" }
-  "Sow {date_range(dates, longest.first, longest.last)}{more}"
+  "{verb(verdict.variety.crop.start)} {date_range(dates, longest.first, longest.last)}{more}"
 }
 
 pub fn short_harvest(dates: Calendar, verdict: Verdict) -> Text {
