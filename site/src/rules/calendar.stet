@@ -1,4 +1,5 @@
 // The growing year, which runs from midwinter to midwinter.
+import json { Json }
 import time
 
 // Every year has a place for 29 February, so that a Day is the same date in all of them.
@@ -22,6 +23,12 @@ pub table Calendar | first_month: time.Month | leap_day: Day {
 pub data Month { key number: time.Month, first: Int, length: Int }
 
 const leap_year = 2000
+
+// A date with no year. Unlike a Day, it means the same in both hemispheres.
+pub data MonthDay { month: time.Month, day: Int }
+  where 1 <= day <= time.days_in_month(leap_year, month)
+
+pub MonthDay is Json
 
 pub fn Month.name(self) -> Str { time.month_names[@number - 1] }
 
@@ -84,6 +91,26 @@ fn Calendar.locate(self, day: Day) -> (Month, Int) {
 
   month = @months().last_where(it => it.first <= day) else panic("the first month starts at 0")
   (month, day - month.first + 1)
+}
+
+pub fn Calendar.month_day(self, day: Day) -> MonthDay {
+  claim never panics
+  claim @place_of(result) == day
+
+  (month, day_of_month) = @locate(day)
+  MonthDay { month: month.number, day: day_of_month }
+}
+
+pub fn Calendar.place_of(self, date: MonthDay) -> Day {
+  claim never panics
+  claim result == @start_of(date.month) + date.day - 1
+
+  @months()[(date.month - @first_month + 12) % 12].first + date.day - 1
+}
+
+// 1 June stays 1 June, whichever month the year starts in.
+pub proof fn dates_keep_their_names(calendar: Calendar, date: MonthDay) {
+  claim calendar.month_day(calendar.place_of(date)) == date
 }
 
 // The date of a day in the growing year that starts in `year`. It's none for 29 February, unless

@@ -26,3 +26,13 @@ test "a southern season is named for both of its years" {
   expect Calendar.southern.year_name(1999) == "1999–00"
   expect Calendar.southern.year_name(2024) == "2024–25"
 }
+
+test "a date has another place in the south, and the same name" {
+  june = MonthDay { month: 6, day: 1 }
+  expect Calendar.all.map(calendar => Int(calendar.place_of(june))) == [152, 336]
+  for day in 0..year_length {
+    date = Calendar.northern.month_day(day)
+    expect Calendar.southern.short_date(Calendar.southern.place_of(date))
+      == Calendar.northern.short_date(day)
+  }
+}
