@@ -70,6 +70,22 @@ pub fn Trial.verdicts(self, sown: Day, demand: Demand) -> List<Verdict> {
   @entries.map(entry => judge(entry, @history, sown, demand))
 }
 
+// The catalog's verdict on one variety, without the work of judging the rest.
+pub fn Trial.verdict_for(self, id: Str, sown: Day, demand: Demand) -> Verdict? {
+  claim (result is not none) == @has_variety(id)
+  claim if result is some(verdict) {
+    verdict.variety.id() == id
+      and @verdicts(sown, demand).has(verdict)
+      and is_true_verdict(verdict, @history, sown, demand)
+  }
+
+  judge(try @entries.first_where(entry => entry.variety.id() == id), @history, sown, demand)
+}
+
+pub spec fn Trial.has_variety(self, id: Str) -> Bool {
+  @entries.any(entry => entry.variety.id() == id)
+}
+
 fn judge(entry: Entry, history: History, sown: Day, demand: Demand) -> Verdict {
   proved require is_counted_over(entry, history)
   claim result.variety == entry.variety

@@ -1,0 +1,47 @@
+import ./calendar { Calendar, MonthDay }
+import ./catalog { Crop }
+import ./history { History, Season }
+import ./samples { mild_season, tender }
+
+const every_season = Demand { ripe: 1, out_of: 1 }
+
+// It takes 50 days in a mild season.
+fn quick(crop: Crop, name: Str) -> Variety {
+  Variety { name, crop, packet_days: 50, total: tender(50).total }
+}
+
+// Each variety comes with the month and the day of its sowing.
+fn laid_out(past: History, wanted: [(Variety, Int, Int)]) -> List<Planned> {
+  var sowings = Sowings()
+  for (variety, month, day) in wanted {
+    expect sowings.add(Sowing { variety_id: variety.id(), date: MonthDay { month, day } })
+  }
+
+  lay_out(Trial(past, wanted.map(it => it.0)), sowings, every_season)
+}
+
+test "sowings go by date, and then by the names of their crops and their own" {
+  wanted = [
+    (quick(:tomato, "Aa"), 6, 1),
+    (quick(:corn, "Bb"), 6, 1),
+    (quick(:squash, "Zz"), 6, 1),
+    (quick(:squash, "early"), 6, 1),
+    (quick(:squash, "Écru"), 6, 1),
+    (quick(:tomato, "July"), 7, 1),
+    (quick(:tomato, "May"), 5, 31),
+  ]
+
+  orders = Calendar.all.map(calendar => {
+    laid_out(History(calendar, []), wanted).map(it => it.verdict.variety.name).join(" ")
+  })
+
+  expect orders == ["May early Écru Zz Bb Aa July", "July May early Écru Zz Bb Aa"]
+}
+
+test "a sowing has the catalog's verdict for its own date" {
+  bean = quick(:bean, "Bean")
+  past = History(:northern, [mild_season(2020), mild_season(2024, frosts: [151])])
+  planned = laid_out(past, [(bean, 5, 31), (bean, 6, 1)])
+  expect planned.map(it => (it.verdict.ripe, it.verdict.is_kept)) == [(1, false), (2, true)]
+  expect planned[1].verdict == Trial(past, [bean]).verdicts(152, every_season)[0]
+}
