@@ -3,6 +3,7 @@
 @import "./styles/charts.css";
 @import "./styles/catalog.css";
 @import "./styles/panel.css";
+@import "./styles/garden.css";
 @import "./styles/dialogs.css";
 
 @palette { color: #3d6b35; gray: warm }
@@ -39,6 +40,10 @@ h1, h2, h3 { font-family: var(--font-heading) }
 .source select { flex: 1; width: 14.5rem; text-overflow: ellipsis }
 .coverage { font-size: 0.8rem; color: var(--muted-foreground) }
 
+.screens [role=tab] { font: 700 1.15rem var(--font-heading) }
+.screen { display: grid; grid-template-columns: minmax(0, 1fr); gap: 1rem; margin: 0; padding: 0 }
+
+.shelves[hidden] { display: none }
 .shelves { display: grid; grid-template-columns: minmax(0, 1fr) clamp(28rem, 39vw, 36rem); gap: 1rem; align-items: start }
 
 /* The panel rides just under the planner. */

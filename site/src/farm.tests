@@ -7,8 +7,9 @@
 // - 2023 has no reading for 25 December, so it's left out
 // - 2024 has a cool June, from 10 °C to 20 °C, which gives five degree-days a day
 // - 2025 has nothing unusual
-import test_tabs { BrowserTab, open_tab }
+import test_tabs { BrowserTab, css, open_tab }
 import time
+import ./rules/calendar { Calendar }
 
 fn low_and_high(date: time.Date) -> Text {
   match (date.year, date.month, date.day) {
@@ -34,7 +35,7 @@ pub fn farm_rows() -> Text { rows(2021, 2025, low_and_high) }
 
 pub fn offer_file(tab: BrowserTab, name: Str, text: Str) {
   tab.add_file(name, "text/csv", text.bytes)
-  tab.drop_files(test_tabs.css(".drop-zone"), [name])
+  tab.drop_files(css(".drop-zone"), [name])
 }
 
 // The date starts on 24 May, and the demand at all four of the counted seasons.
@@ -57,7 +58,34 @@ pub fn move_date(tab: BrowserTab, days: Int) {
 }
 
 pub fn click_beside_dialog(tab: BrowserTab) {
-  tab.point_at(test_tabs.css("dialog"), -40.0, 20.0)
+  tab.point_at(css("dialog"), -40.0, 20.0)
   tab.pointer_down()
   tab.pointer_up()
+}
+
+pub fn show_catalog(tab: BrowserTab) { tab.click("Catalog") }
+
+pub fn show_plan(tab: BrowserTab) { tab.click(css("[role=tab]", showing: "My plan")) }
+
+// Adds a variety on a date of the northern year, from whichever shelf it's on, and opens the plan.
+pub fn add_sowing(tab: BrowserTab, name: Str, date: Str) {
+  show_catalog(tab)
+  wanted = List.filled_by(366, day => Calendar.northern.short_date(day)).find(date)
+  current = tab.attribute("Sowing date", "aria-valuenow")?.to_int()
+  move_date(tab, (wanted else panic("that's a date")) - (current else panic("that's a number")))
+  if not tab.texts(css(".varieties .name")).has(name) {
+    tab.click(css(".catalog [role=tab][aria-selected=false]"))
+  }
+
+  tab.click(css(".varieties .name", text: name))
+  tab.click("Add to my plan")
+  show_plan(tab)
+}
+
+// Each sowing in the plan, as in "Provider, Sow 24 May, 3 of 4, Too risky".
+pub fn sowings_shown(tab: BrowserTab) -> List<Text> {
+  List.filled_by(tab.count(css(".sowings .name")), row => {
+    tab.texts(css(".sowings tbody tr:nth-child({row + 1}) :is(.name, .outdoors, .count, .badge)"))
+      .join(", ")
+  })
 }

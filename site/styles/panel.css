@@ -10,6 +10,9 @@
 .facts dt { color: var(--muted-foreground); font-weight: 400 }
 .facts dd { margin: 0 }
 
+.add-to-plan { display: flex; gap: 0.75rem; align-items: center; font-size: 0.82rem }
+.add-to-plan > button { flex: none }
+
 /* The labels are a list that lies under the chart, with a gap down its middle for the rows. */
 .years { --row: 0.95rem; --left: 2.2rem; --right: 6.9rem; position: relative; padding: 0 var(--right) 0 var(--left); font-size: 0.72rem }
 .years.southern { --left: 3.3rem }

@@ -1,7 +1,9 @@
 // All that follows from the grower's choices. Nothing here is stored.
+import ../rules/garden
 import ../rules/history
 import ../rules/trial { Trial }
 import ./choices
+import ./own_sowings
 import ./own_varieties
 import ./own_weather
 
@@ -21,6 +23,8 @@ pub live verdicts = @tried.verdicts(choices.sown, choices.demand)
 pub live kept = trial.kept(@verdicts)
 pub live too_risky = trial.too_risky(@verdicts)
 pub live kept_by_day = @tried.kept_by_day(choices.demand)
+
+pub live sowings = garden.lay_out(@tried, own_sowings.saved, choices.demand)
 
 // If her pick has gone, one of her own mustn't take its place, or a second press of Remove would
 // delete that too.

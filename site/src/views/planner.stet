@@ -8,7 +8,7 @@ import ./scrubber { Scrubber }
 pub view Planner() {
   <section class="planner" aria-label="Sowing date and reliability">
     <SowingCalendar/>
-    <DemandSlider/>
+    <DemandSlider lead="Keep what ripened in at least"/>
   </section>
 }
 
@@ -40,14 +40,14 @@ view SowingCalendar() {
   </div>
 }
 
-view DemandSlider() {
+pub view DemandSlider(lead: Str) {
   fn demand(ripe: Int) {
     choices.set_demand(Demand { ripe: u16(ripe.clamp(1, plan.counted)), out_of: u16(plan.counted) })
   }
 
   <div class="demand">
     <p class="demand-text">
-      "Keep what ripened in at least "
+      "{lead} "
       <strong>"{plan.needed} of {plan.counted.with_noun("season", "seasons")}"</strong>
     </p>
     <input

@@ -1,16 +1,19 @@
 // All that's known about the variety that's been picked from the catalog.
+import icons { Icon }
 import widgets/toasts
 import ../rules/catalog { Start, Variety }
 import ../rules/growth { Fate }
+import ../rules/sowings { Sowing }
 import ../rules/trial { Verdict }
 import ../state/choices
+import ../state/own_sowings
 import ../state/own_varieties
 import ../state/plan
 import ./glyph { Glyph }
 import ./wording
 import ./years_chart { YearsChart }
 
-pub view VarietyPanel(verdict: Verdict, on.remove) {
+pub view VarietyPanel(verdict: Verdict, on.remove, on.see_plan) {
   <article class="panel">
     <header>
       <Glyph crop={verdict.variety.crop}/>
@@ -29,6 +32,7 @@ pub view VarietyPanel(verdict: Verdict, on.remove) {
       {losses(verdict)}
     </p>
     <Facts verdict={verdict}/>
+    <AddToPlan variety={verdict.variety} on.see_plan={on.see_plan()}/>
     <YearsChart verdict={verdict}/>
     if own_varieties.is_own(verdict.variety) {
       <button
@@ -42,6 +46,30 @@ pub view VarietyPanel(verdict: Verdict, on.remove) {
       </button>
     }
   </article>
+}
+
+view AddToPlan(variety: Variety, on.see_plan) {
+  live planned = plan.sowings.filter(it => it.sowing.variety_id == variety.id())
+  live dates = @planned.map(it => plan.calendar.short_date(it.day))
+
+  fn add() {
+    sowing = Sowing { variety_id: variety.id(), date: plan.calendar.month_day(choices.sown) }
+    if not own_sowings.add(sowing) {
+      toasts.show(wording.already_planned(variety.name, plan.calendar, choices.sown))
+    }
+  }
+
+  <div class="add-to-plan">
+    <button class="primary" on.click={add()}><Icon name={icons.plus}/>"Add to my plan"</button>
+    <p>
+      <span role="status">
+        if not @dates.is_empty() { "Planned for {wording.listed(@dates)}. " }
+      </span>
+      if not @dates.is_empty() {
+        <button class="link" on.click={on.see_plan()}>"See my plan"</button>
+      }
+    </p>
+  </div>
 }
 
 action remove(variety: Variety) {

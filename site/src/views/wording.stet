@@ -57,3 +57,7 @@ pub fn short_harvest(dates: Calendar, verdict: Verdict) -> Text {
   spread = verdict.harvest else return "No harvest"
   "Ripe {date_range(dates, spread.earliest, spread.latest)}"
 }
+
+pub fn already_planned(name: Str, dates: Calendar, day: Day) -> Text {
+  "{name} is already in your plan on {dates.short_date(day)}, and can't have the same date twice."
+}

@@ -1,0 +1,132 @@
+import test_tabs { BrowserTab, css, open_blank_tab, open_tab }
+import time
+import ../farm {
+  add_sowing, move_date, offer_file, open_farm, show_catalog, show_plan, sowings_shown,
+}
+
+with test_tabs
+
+fn three_sowings() -> BrowserTab {
+  tab = open_farm()
+  add_sowing(tab, "Moskvich", "1 Jun")
+  add_sowing(tab, "Provider", "1 Jun")
+  add_sowing(tab, "Sugar Ann", "1 Apr")
+  tab
+}
+
+fn whole_plan(tab: BrowserTab) -> List<Text> { tab.texts(css(".garden")) }
+
+test "what she saved before there were plans opens with an empty one, which says how to begin" {
+  tab = open_blank_tab()
+  tab.store(:local, "choices", `{"sown":152,"picked_id":"pea/Mine"}`)
+  tab.store(
+    :local,
+    "varieties",
+    `{"varieties":[{"name":"Mine","crop":"pea","packet_days":1,"total":1}]}`,
+  )
+  tab.visit("/")
+  tab.click("My plan (0)")
+  expect tab.has_text(css(".garden"), "press “Add to my plan”")
+  expect not tab.has_text(css(".garden"), " of ")
+  tab.click("Go to the catalog")
+  tab.click("Add to my plan")
+  expect tab.is_visible("Planned for 1 Jun.")
+  tab.click("See my plan")
+  expect sowings_shown(tab) == ["Mine, Sow 1 Jun, 18 of 18"] and tab.is_focused("My plan (1)")
+}
+
+test "sowings are listed by date and then by crop, each with its count and its harvests" {
+  tab = three_sowings()
+  expect sowings_shown(tab) == [
+    "Sugar Ann, Sow 1 Apr, 4 of 4",
+    "Provider, Sow 1 Jun, 4 of 4",
+    "Moskvich, Set out 1 Jun, 4 of 4",
+  ]
+  expect tab.texts(css(".sowings .harvest-text"))
+    == ["Ripe 6 May", "Ripe 20 Jul – 4 Aug", "Ripe 8 Aug – 23 Aug"]
+  expect tab.texts(css(".sowings .typical"))
+    == ["Typically 6 May", "Typically 20 Jul", "Typically 8 Aug"]
+}
+
+test "the catalog's date, the scale and a reload change nothing in the plan" {
+  tab = three_sowings()
+  before = whole_plan(tab)
+  show_catalog(tab)
+  move_date(tab, 100)
+  tab.click("°F")
+  show_plan(tab)
+  expect whole_plan(tab) == before
+  tab.reload()
+  show_plan(tab)
+  expect whole_plan(tab) == before
+}
+
+test "a sowing that's too risky is added, and a date that it already has is refused" {
+  tab = open_farm()
+  add_sowing(tab, "Provider", "1 Jun")
+  add_sowing(tab, "Provider", "24 May")
+  add_sowing(tab, "Provider", "1 Jun")
+  expect tab.is_visible(
+    "Provider is already in your plan on 1 Jun, and can't have the same date twice."
+  )
+  expect sowings_shown(tab)
+    == ["Provider, Sow 24 May, 3 of 4, Too risky", "Provider, Sow 1 Jun, 4 of 4"]
+}
+
+test "two tabs add to one plan, but not the same sowing twice" {
+  (one, other) = (open_tab("/"), open_tab("/"))
+  one.click("Add to my plan")
+  other.click("Add to my plan")
+  expect other.has_text(css(".toasts"), "Moskvich is already in your plan on 24 May")
+  add_sowing(other, "Ace", "24 May")
+  one.click("My plan (2)")
+  expect one.texts(css(".sowings .name")) == ["Ace", "Moskvich"]
+}
+
+fn go_south(tab: BrowserTab) {
+  dates =
+    time.Date { year: 2021, month: 7, day: 1 }.through(time.Date { year: 2023, month: 6, day: 30 })
+  lines = dates.map(date => "{date},{if 5 <= date.month <= 9 { "-10,0" } else { "15,25" }}")
+  use_file(tab, "south.csv", lines.join("\n"))
+}
+
+fn use_file(tab: BrowserTab, name: Str, text: Str) {
+  tab.click("Use my own")
+  offer_file(tab, name, text)
+  tab.click(css(".preview .primary"))
+}
+
+test "in the south the dates stay and the figures change, and back on the farm it's as before" {
+  tab = open_farm()
+  add_sowing(tab, "Provider", "1 Jun")
+  add_sowing(tab, "Provider", "1 Oct")
+  expect sowings_shown(tab)
+    == ["Provider, Sow 1 Jun, 4 of 4", "Provider, Sow 1 Oct, 0 of 4, Too risky"]
+  before = whole_plan(tab)
+  go_south(tab)
+  expect sowings_shown(tab)
+    == ["Provider, Sow 1 Oct, 2 of 2", "Provider, Sow 1 Jun, 0 of 2, Too risky"]
+  expect tab.texts(css(".sowings .harvest-text")) == ["Ripe 19 Nov", "No harvest"]
+  use_file(tab, "farm.csv", farm.farm_rows())
+  expect whole_plan(tab) == before
+}
+
+// The catalog's date keeps its place in the year, so 24 May has become 22 November.
+test "a sowing that's added in the south has the date that the catalog showed" {
+  tab = open_tab("/")
+  go_south(tab)
+  expect tab.attribute("Sowing date", "aria-valuetext") == "22 November"
+  tab.click("Add to my plan")
+  tab.type("Weather", "A cool valley (made up)")
+  show_plan(tab)
+  expect sowings_shown(tab) == ["Moskvich, Set out 22 Nov, 0 of 18, Too risky"]
+}
+
+test "the catalog keeps its search while she looks at the plan" {
+  tab = open_tab("/")
+  tab.type(css(".catalog input[type=search]"), "beet")
+  show_plan(tab)
+  expect not tab.is_visible("Early Wonder")
+  show_catalog(tab)
+  expect tab.texts(css(".varieties .name")) == ["Early Wonder", "Lutz Green Leaf"]
+}

@@ -1,0 +1,77 @@
+// The sowings in the plan, each with the figures for its own date.
+import fields
+import extra/data_table { Query }
+import ../rules/garden { Planned }
+import ../rules/trial { Verdict }
+import ../state/plan
+import ./glyph { Glyph }
+import ./strips { SeasonPips }
+import ./wording
+
+// The plan has an order of its own, so the table has nothing to sort by.
+data Row { id: Text, position: Int }
+Row is fields.Fields
+
+const columns: List<data_table.Column> = [
+  data_table.column("variety", "Variety", has_data: false),
+  data_table.column("when", "When", has_data: false),
+  data_table.column("ripe", "Ripened", has_data: false),
+  data_table.column("harvest", "Harvest", has_data: false),
+]
+
+pub view SowingsTable() {
+  var query = Query { page_size: 100 }
+
+  live rows = List.filled_by(plan.sowings.size, position => {
+    sowing = plan.sowings[position].sowing
+    Row { id: "{sowing.date.month}-{sowing.date.day} {sowing.variety_id}", position }
+  })
+
+  live table = data_table.table(@rows, row => row.id, columns, @query, on.query: @query = value)
+
+  <data_table.Table table={@table} label="Sowings" class="sowings" cards={false}>
+    view cell(row, field) {
+      planned = plan.sowings.get(row.position) else return
+      match field {
+        "variety" => <NameCell planned={planned}/>
+        "when" => <WhenCell planned={planned}/>
+        "ripe" => <CountCell verdict={planned.verdict}/>
+        else => <HarvestCell verdict={planned.verdict}/>
+      }
+    }
+  </data_table.Table>
+  if @table.page_count > 1 { <data_table.Footer table={@table}/> }
+}
+
+view NameCell(planned: Planned) {
+  variety = planned.verdict.variety
+
+  <div class="variety">
+    <Glyph crop={variety.crop}/>
+    <div>
+      <span class="name">{variety.name}</span>
+      <small>{variety.crop.label}</small>
+    </div>
+  </div>
+}
+
+view WhenCell(planned: Planned) {
+  verb = wording.verb(planned.verdict.variety.crop.start)
+
+  <span class="outdoors">"{verb} " <strong>{plan.calendar.short_date(planned.day)}</strong></span>
+}
+
+view CountCell(verdict: Verdict) {
+  <span class="count">"{verdict.ripe} of {verdict.counted}"</span>
+  if not verdict.is_kept { <span class="badge warning">"Too risky"</span> }
+  <SeasonPips outcomes={verdict.outcomes}/>
+}
+
+view HarvestCell(verdict: Verdict) {
+  <span class="harvest-text" class.none={verdict.harvest is none}>
+    {wording.short_harvest(plan.calendar, verdict)}
+  </span>
+  if verdict.harvest is some(spread) {
+    <small class="typical">"Typically {plan.calendar.short_date(spread.middle)}"</small>
+  }
+}
