@@ -89,3 +89,5 @@ pub fn sowings_shown(tab: BrowserTab) -> List<Text> {
       .join(", ")
   })
 }
+
+pub fn plan_headline(tab: BrowserTab) -> Text { tab.texts(css(".garden .headline")).join("") }

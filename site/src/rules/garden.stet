@@ -2,7 +2,9 @@
 import extra/text_order
 import ./calendar { Day }
 import ./catalog { Variety }
-import ./reliability { Demand }
+import ./growth { Outcome, grow, ripens }
+import ./history { History, Season }
+import ./reliability { Demand, ripe_count }
 import ./sowings { Sowing, Sowings }
 import ./trial { Trial, Verdict }
 
@@ -39,4 +41,62 @@ pub fn lay_out(tried: Trial, sowings: Sowings, demand: Demand) -> List<Planned> 
 
 fn crop_and_name(variety: Variety) -> (Text, Text) {
   (text_order.sort_key(variety.crop.label), text_order.sort_key(variety.name))
+}
+
+// A sowing that failed, and how it ended.
+pub data Loss { variety: Variety, sown: Day, outcome: Outcome }
+
+// A counted season in which something failed.
+pub data Setback { key year: Int, losses: List<Loss> }
+
+// Everything ripened in `ripe` of the `counted` seasons, and each of the others is a setback.
+pub data Tally { ripe: Int, counted: Int, setbacks: List<Setback> }
+
+spec fn Planned.ripens_in(self, season: Season) -> Bool {
+  ripens(@verdict.variety.needs(), season, @day)
+}
+
+spec fn is_all_ripe(planned: [Planned], season: Season) -> Bool {
+  every it in planned { it.ripens_in(season) }
+}
+
+pub fn tally(past: History, planned: [Planned]) -> Tally {
+  claim result.counted == past.seasons.count(season => not season.days.has(:missing))
+  claim result.ripe == past.counted.count(season => is_all_ripe(planned, season))
+  claim result.setbacks
+    == past.counted
+      .filter(season => not is_all_ripe(planned, season))
+      .map(season => Setback { year: season.year, losses: losses_in(season, planned) })
+
+  // The whole plan never looks safer than the riskiest sowing in it.
+  claim every it in planned {
+    result.ripe <= ripe_count(it.verdict.variety.needs(), past.counted, it.day)
+  }
+
+  var setbacks = List<Setback>()
+  for season in past.counted {
+    losses = losses_in(season, planned)
+    if not losses.is_empty() { setbacks.push(Setback { year: season.year, losses }) }
+  }
+
+  Tally { ripe: past.counted.size - setbacks.size, counted: past.counted.size, setbacks }
+}
+
+fn losses_in(season: Season, planned: [Planned]) -> List<Loss> {
+  claim result.is_empty() == is_all_ripe(planned, season)
+  claim result.map(loss => (loss.variety, loss.sown))
+    == planned.filter(it => not it.ripens_in(season)).map(it => (it.verdict.variety, it.day))
+  claim every loss in result {
+    loss.outcome == grow(loss.variety.needs(), season, loss.sown)
+  }
+
+  var losses = List<Loss>()
+  for it in planned {
+    outcome = grow(it.verdict.variety.needs(), season, it.day)
+    if outcome.fate != :ripe {
+      losses.push(Loss { variety: it.verdict.variety, sown: it.day, outcome })
+    }
+  }
+
+  losses
 }

@@ -45,3 +45,20 @@ test "a sowing has the catalog's verdict for its own date" {
   expect planned.map(it => (it.verdict.ripe, it.verdict.is_kept)) == [(1, false), (2, true)]
   expect planned[1].verdict == Trial(past, [bean]).verdicts(152, every_season)[0]
 }
+
+test "a season with two losses is lost once, and one with a gap is in neither number" {
+  var broken = mild_season(2023)
+  broken.days[0] = :missing
+  past = History(:northern, [
+    mild_season(2020),
+    mild_season(2021, frosts: [160]),
+    mild_season(2022, frosts: [210]),
+    broken,
+  ])
+
+  bean = quick(:bean, "Bean")
+  whole = tally(past, laid_out(past, [(bean, 5, 1), (bean, 6, 1), (bean, 7, 1)]))
+  expect (whole.ripe, whole.counted) == (1, 3)
+  expect whole.setbacks.map(it => (it.year, it.losses.map(loss => Int(loss.sown))))
+    == [(2021, [121, 152]), (2022, [182])]
+}

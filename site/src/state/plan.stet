@@ -25,6 +25,7 @@ pub live too_risky = trial.too_risky(@verdicts)
 pub live kept_by_day = @tried.kept_by_day(choices.demand)
 
 pub live sowings = garden.lay_out(@tried, own_sowings.saved, choices.demand)
+pub live tally = garden.tally(@past, @sowings)
 
 // If her pick has gone, one of her own mustn't take its place, or a second press of Remove would
 // delete that too.

@@ -1,7 +1,11 @@
 // The grower's own plan, in which each sowing has its own date.
+import ../rules/calendar { Calendar }
+import ../rules/garden { Loss }
+import ../rules/growth { Outcome }
 import ../state/plan
 import ./planner { DemandSlider }
 import ./sowings_table { SowingsTable }
+import ./wording
 
 pub view GardenPlan(on.browse) {
   <div class="garden" tabindex="-1">
@@ -14,12 +18,61 @@ pub view GardenPlan(on.browse) {
       </div>
     } else {
       <section class="planner" aria-label="The whole plan">
+        <Headline/>
         <DemandSlider lead="Each should ripen in at least"/>
       </section>
       <section class="garden-sowings">
         <h2>"Sowings"</h2>
         <SowingsTable/>
       </section>
+      if not plan.tally.setbacks.is_empty() { <Setbacks/> }
     }
   </div>
+}
+
+view Headline() {
+  live risky = plan.sowings.count(it => not it.verdict.is_kept)
+
+  <hgroup>
+    <h2 class="headline">
+      "Everything ripened in "
+      <strong>"{plan.tally.ripe} of {plan.tally.counted.with_noun("season", "seasons")}"</strong>
+    </h2>
+    <p class="risky-count">
+      {plan.sowings.size.with_noun("sowing", "sowings")}
+      if @risky > 0 { ", with {@risky} too risky" }
+    </p>
+  </hgroup>
+}
+
+view Setbacks() {
+  <section class="setbacks">
+    <h2>"What failed, and why"</h2>
+    <dl>
+      for setback in plan.tally.setbacks {
+        <div>
+          <dt>{plan.calendar.year_name(setback.year)}</dt>
+          for reason, names in by_cause(plan.calendar, setback.losses) {
+            <dd><strong>"{reason}: "</strong>{wording.listed(names)}</dd>
+          }
+        </div>
+      }
+    </dl>
+  </section>
+}
+
+// One frost often takes many sowings, so it's named once for all of them.
+fn by_cause(dates: Calendar, losses: [Loss]) -> Map<Text, List<Text>> {
+  var names = Map<Text, List<Text>>()
+  for loss in losses.sorted_by(it => it.outcome.ended) {
+    crop = loss.variety.crop.label.lower_ascii()
+    name = "{loss.variety.name} ({crop}, {dates.short_date(loss.sown)})"
+    names.get_or_insert(cause(dates, loss.outcome), []).push(name)
+  }
+
+  names
+}
+
+fn cause(dates: Calendar, outcome: Outcome) -> Text {
+  if outcome.fate == :too_cool { "Too cool" } else { "Frost on {dates.short_date(outcome.ended)}" }
 }

@@ -1,7 +1,8 @@
 import test_tabs { BrowserTab, css, open_blank_tab, open_tab }
 import time
 import ../farm {
-  add_sowing, move_date, offer_file, open_farm, show_catalog, show_plan, sowings_shown,
+  add_sowing, move_date, offer_file, open_farm, plan_headline, rows, show_catalog, show_plan,
+  sowings_shown,
 }
 
 with test_tabs
@@ -46,6 +47,8 @@ test "sowings are listed by date and then by crop, each with its count and its h
     == ["Ripe 6 May", "Ripe 20 Jul – 4 Aug", "Ripe 8 Aug – 23 Aug"]
   expect tab.texts(css(".sowings .typical"))
     == ["Typically 6 May", "Typically 20 Jul", "Typically 8 Aug"]
+  expect plan_headline(tab) == "Everything ripened in 4 of 4 seasons"
+  expect tab.count(css(".setbacks")) == 0
 }
 
 test "the catalog's date, the scale and a reload change nothing in the plan" {
@@ -107,6 +110,8 @@ test "in the south the dates stay and the figures change, and back on the farm i
   expect sowings_shown(tab)
     == ["Provider, Sow 1 Oct, 2 of 2", "Provider, Sow 1 Jun, 0 of 2, Too risky"]
   expect tab.texts(css(".sowings .harvest-text")) == ["Ripe 19 Nov", "No harvest"]
+  expect plan_headline(tab) == "Everything ripened in 0 of 2 seasons"
+  expect tab.texts(css(".setbacks dt")) == ["2021–22", "2022–23"]
   use_file(tab, "farm.csv", farm.farm_rows())
   expect whole_plan(tab) == before
 }
@@ -129,4 +134,40 @@ test "the catalog keeps its search while she looks at the plan" {
   expect not tab.is_visible("Early Wonder")
   show_catalog(tab)
   expect tab.texts(css(".varieties .name")) == ["Early Wonder", "Lutz Green Leaf"]
+}
+
+test "two sowings that each ripen in 3 of 4 ripen together in 2, and the losses are named" {
+  tab = open_farm()
+  add_sowing(tab, "Provider", "24 May")
+  add_sowing(tab, "Provider", "1 Aug")
+  expect sowings_shown(tab)
+    == ["Provider, Sow 24 May, 3 of 4, Too risky", "Provider, Sow 1 Aug, 3 of 4, Too risky"]
+  expect tab.texts(css(".risky-count")) == ["2 sowings, with 2 too risky"]
+  tab.type("Seasons that must ripen", "3")
+  expect sowings_shown(tab) == ["Provider, Sow 24 May, 3 of 4", "Provider, Sow 1 Aug, 3 of 4"]
+  expect tab.texts(css(".risky-count")) == ["2 sowings"]
+  expect plan_headline(tab) == "Everything ripened in 2 of 4 seasons"
+  expect tab.texts(css(".setbacks :is(dt, dd)")) == [
+    "2021",
+    "Frost on 31 May: Provider (bean, 24 May)",
+    "2022",
+    "Frost on 10 Sep: Provider (bean, 1 Aug)",
+  ]
+}
+
+// A day gives a tender crop one degree-day, and the only frost is on 30 June.
+test "a season's losses are grouped by their causes" {
+  tab = open_tab("/")
+  use_file(tab, "island.csv", rows(2025, 2025, date => {
+    if (date.month, date.day) == (6, 30) { "0,13" } else { "9,13" }
+  }))
+
+  add_sowing(tab, "Moskvich", "24 May")
+  add_sowing(tab, "Provider", "1 Jun")
+  add_sowing(tab, "Provider", "2 Jul")
+  expect plan_headline(tab) == "Everything ripened in 0 of 1 season"
+  expect tab.texts(css(".setbacks dd")) == [
+    "Frost on 30 Jun: Moskvich (tomato, 24 May) and Provider (bean, 1 Jun)",
+    "Too cool: Provider (bean, 2 Jul)",
+  ]
 }
