@@ -31,3 +31,22 @@ pub fn Sowings.add(edit self, sowing: Sowing) -> Bool {
   @all.push(sowing)
   true
 }
+
+// Returns the sowings that went, which are the variety's on that date, or on any if none is given.
+pub fn Sowings.remove(edit self, variety_id: Str, date: MonthDay?) -> List<Sowing> {
+  claim result == (old @all).filter(it => it.is_meant_by(variety_id, date))
+  claim @all == (old @all).filter(it => not it.is_meant_by(variety_id, date))
+
+  // No other variety's sowing goes with them, and nor does one on another date.
+  claim every it in old @all {
+    if it.variety_id != variety_id or (date is some(day) and it.date != day) { @all.has(it) }
+  }
+
+  removed = @all.filter(it => it.is_meant_by(variety_id, date))
+  @all.retain(it => not it.is_meant_by(variety_id, date))
+  removed
+}
+
+fn Sowing.is_meant_by(self, variety_id: Str, date: MonthDay?) -> Bool {
+  @variety_id == variety_id and (date is none or date == @date)
+}

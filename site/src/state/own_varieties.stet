@@ -29,6 +29,12 @@ pub fn remove(id: Str) {
   @store.change(saved => saved.varieties.retain(it => it.id() != id))
 }
 
+// She may have removed a variety and added it again since, perhaps with other capitals.
+pub fn current(variety: Variety) -> Variety? {
+  if @all.any(it => it.id() == variety.id()) { return variety }
+  @all.first_where(it => is_namesake(it, variety))
+}
+
 fn is_namesake(one: Variety, other: Variety) -> Bool {
   one.crop == other.crop and unicode.name_key(one.name) == unicode.name_key(other.name)
 }

@@ -1,8 +1,10 @@
 // The sowings in the plan, each with the figures for its own date.
 import fields
+import icons { Icon }
 import extra/data_table { Query }
 import ../rules/garden { Planned }
 import ../rules/trial { Verdict }
+import ../state/own_sowings
 import ../state/plan
 import ./glyph { Glyph }
 import ./strips { SeasonPips }
@@ -17,6 +19,7 @@ const columns: List<data_table.Column> = [
   data_table.column("when", "When", has_data: false),
   data_table.column("ripe", "Ripened", has_data: false),
   data_table.column("harvest", "Harvest", has_data: false),
+  data_table.actions_column("Change or remove", width: 140),
 ]
 
 pub view SowingsTable() {
@@ -36,7 +39,8 @@ pub view SowingsTable() {
         "variety" => <NameCell planned={planned}/>
         "when" => <WhenCell planned={planned}/>
         "ripe" => <CountCell verdict={planned.verdict}/>
-        else => <HarvestCell verdict={planned.verdict}/>
+        "harvest" => <HarvestCell verdict={planned.verdict}/>
+        else => <Buttons planned={planned}/>
       }
     }
   </data_table.Table>
@@ -74,4 +78,16 @@ view HarvestCell(verdict: Verdict) {
   if verdict.harvest is some(spread) {
     <small class="typical">"Typically {plan.calendar.short_date(spread.middle)}"</small>
   }
+}
+
+view Buttons(planned: Planned) {
+  (variety, date) = (planned.verdict.variety, plan.calendar.short_date(planned.day))
+
+  <button
+    class="ghost icon small"
+    aria-label="Remove {variety.name} on {date}"
+    on.click={own_sowings.remove(variety, planned.sowing.date, date)}
+  >
+    <Icon name={icons.trash_2}/>
+  </button>
 }

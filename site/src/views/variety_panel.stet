@@ -38,7 +38,7 @@ pub view VarietyPanel(verdict: Verdict, on.remove, on.see_plan) {
       <button
         class="small"
         on.click={
-          remove(verdict.variety)
+          own_sowings.remove_with_variety(verdict.variety)
           on.remove()
         }
       >
@@ -70,16 +70,6 @@ view AddToPlan(variety: Variety, on.see_plan) {
       }
     </p>
   </div>
-}
-
-action remove(variety: Variety) {
-  overlap if running
-
-  own_varieties.remove(variety.id())
-  if await toasts.show_with_button("Removed {variety.name}.", "Undo") {
-    // If she has added it again since, that one stays.
-    _ = own_varieties.add(variety)
-  }
 }
 
 table how_started(start: Start) -> Str {
