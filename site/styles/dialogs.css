@@ -10,7 +10,9 @@ dialog h2 { font-size: 1.45rem }
 .preview button { height: auto; white-space: normal; overflow-wrap: anywhere }
 .remarks { margin: 0; padding-left: 1.1rem; font-size: 0.85rem; color: var(--muted-foreground) }
 
-.variety-dialog { width: min(26rem, 100vw - 1.5rem) }
+.variety-dialog, .sowing-dialog { width: min(26rem, 100vw - 1.5rem) }
+.sowing-dialog h2 { overflow-wrap: anywhere }
+.sowing-dialog select { flex: 1; width: auto }
 
 .panel-sheet { max-height: 94dvh; padding: 1rem max(1rem, 50vw - 22rem); background: var(--sheet) }
 .panel-sheet > button { width: 100%; margin-top: 0.75rem }

@@ -30,6 +30,10 @@ pub data MonthDay { month: time.Month, day: Int }
 
 pub MonthDay is Json
 
+pub fn MonthDay.checked(month: time.Month, day: Int) -> MonthDay? {
+  if 1 <= day <= time.days_in_month(leap_year, month) { MonthDay { month, day } } else { none }
+}
+
 pub fn Month.name(self) -> Str { time.month_names[@number - 1] }
 
 pub fn Month.short_name(self) -> Str { @name().first_bytes(3) }

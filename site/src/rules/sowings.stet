@@ -32,6 +32,26 @@ pub fn Sowings.add(edit self, sowing: Sowing) -> Bool {
   true
 }
 
+pub type Revision = made | date_taken | gone
+
+// Puts `wanted` in the place of its variety's sowing on `from`.
+pub fn Sowings.revise(edit self, from: MonthDay, wanted: Sowing) -> Revision {
+  spec is_there = (old @all).any(it => it.is_meant_by(wanted.variety_id, from))
+  spec is_taken = wanted.date != from and (old @all).any(it => it.clashes_with(wanted))
+  claim result == if not is_there { :gone } else if is_taken { :date_taken } else { :made }
+
+  // A refusal changes nothing, and otherwise only that one sowing changes.
+  claim @all.size == old @all.size
+  claim every i, it in old @all {
+    @all[i] == if result == :made and it.is_meant_by(wanted.variety_id, from) { wanted } else { it }
+  }
+
+  position = @all.find_where(it => it.is_meant_by(wanted.variety_id, from)) else return :gone
+  if wanted.date != from and @all.any(it => it.clashes_with(wanted)) { return :date_taken }
+  @all[position] = wanted
+  :made
+}
+
 // Returns the sowings that went, which are the variety's on that date, or on any if none is given.
 pub fn Sowings.remove(edit self, variety_id: Str, date: MonthDay?) -> List<Sowing> {
   claim result == (old @all).filter(it => it.is_meant_by(variety_id, date))

@@ -16,3 +16,13 @@ test "saved text with a repeated sowing, or a date that no year has, isn't read"
   expect json.try_decode<Sowings>("\{\"all\":[{leap},{leap}]}") is none
   expect json.try_decode<Sowings>("\{\"all\":[{leap.replace("29", "30")}]}") is none
 }
+
+test "a sowing can't move onto its variety's other date, or move once it has gone" {
+  var sowings = Sowings { all: [in_june("bean/A", 1), in_june("bean/A", 2), in_june("pea/A", 3)] }
+  first = MonthDay { month: 6, day: 1 }
+  expect sowings.revise(first, in_june("bean/A", 2)) == :date_taken
+  expect sowings.revise(first, in_june("bean/A", 1)) == :made
+  expect sowings.revise(first, in_june("bean/A", 3)) == :made
+  expect sowings.revise(first, in_june("bean/A", 4)) == :gone
+  expect sowings.all == [in_june("bean/A", 3), in_june("bean/A", 2), in_june("pea/A", 3)]
+}

@@ -3,7 +3,7 @@ import storage
 import widgets/toasts
 import ../rules/calendar { MonthDay }
 import ../rules/catalog { Variety }
-import ../rules/sowings { Sowing, Sowings }
+import ../rules/sowings { Revision, Sowing, Sowings }
 import ./own_varieties
 
 live store = storage.slot("sowings", Sowings())
@@ -12,6 +12,10 @@ pub live saved = @store.value
 
 // Returns false if its variety already has that date.
 pub fn add(sowing: Sowing) -> Bool { @store.change(it => it.add(sowing)) }
+
+pub fn revise(from: MonthDay, wanted: Sowing) -> Revision {
+  @store.change(it => it.revise(from, wanted))
+}
 
 // These two are the only ways to remove sowings, so none goes without the offer of an Undo.
 pub action remove(variety: Variety, date: MonthDay, date_name: Text) {

@@ -3,10 +3,12 @@ import fields
 import icons { Icon }
 import extra/data_table { Query }
 import ../rules/garden { Planned }
+import ../rules/sowings { Sowing }
 import ../rules/trial { Verdict }
 import ../state/own_sowings
 import ../state/plan
 import ./glyph { Glyph }
+import ./sowing_dialog { SowingDialog }
 import ./strips { SeasonPips }
 import ./wording
 
@@ -24,6 +26,7 @@ const columns: List<data_table.Column> = [
 
 pub view SowingsTable() {
   var query = Query { page_size: 100 }
+  var changing: Planned? = none
 
   live rows = List.filled_by(plan.sowings.size, position => {
     sowing = plan.sowings[position].sowing
@@ -31,6 +34,14 @@ pub view SowingsTable() {
   })
 
   live table = data_table.table(@rows, row => row.id, columns, @query, on.query: @query = value)
+
+  // A sowing with a new date is a new row, which may be anywhere, so the focus follows it there.
+  fn follow(sowing: Sowing) {
+    @changing = none
+    position = plan.sowings.find_where(it => it.sowing == sowing) else return
+    @query.page = position / @query.page_size + 1
+    Window.focus("change-sowing-{position}")
+  }
 
   <data_table.Table table={@table} label="Sowings" class="sowings" cards={false}>
     view cell(row, field) {
@@ -40,11 +51,14 @@ pub view SowingsTable() {
         "when" => <WhenCell planned={planned}/>
         "ripe" => <CountCell verdict={planned.verdict}/>
         "harvest" => <HarvestCell verdict={planned.verdict}/>
-        else => <Buttons planned={planned}/>
+        else => <Buttons planned={planned} position={row.position} on.change={@changing = planned}/>
       }
     }
   </data_table.Table>
   if @table.page_count > 1 { <data_table.Footer table={@table}/> }
+  if @changing is some(planned) {
+    <SowingDialog planned={planned} on.close={@changing = none} on.save={follow(value)}/>
+  }
 }
 
 view NameCell(planned: Planned) {
@@ -80,9 +94,17 @@ view HarvestCell(verdict: Verdict) {
   }
 }
 
-view Buttons(planned: Planned) {
+view Buttons(planned: Planned, position: Int, on.change) {
   (variety, date) = (planned.verdict.variety, plan.calendar.short_date(planned.day))
 
+  <button
+    id="change-sowing-{position}"
+    class="small"
+    aria-label="Change {variety.name} on {date}"
+    on.click={on.change()}
+  >
+    "Change"
+  </button>
   <button
     class="ghost icon small"
     aria-label="Remove {variety.name} on {date}"
