@@ -9,6 +9,7 @@
 .sowings :is(th, td):last-child { padding-right: 0.9rem }
 .sowings .name { display: block }
 .sowings small { display: block; font-size: 0.75rem; color: var(--muted-foreground) }
+.offer { margin-top: 0.3rem; white-space: normal }
 .sowings .badge { margin-left: 0.5rem }
 .sowings .pips { margin-left: 0 }
 .sowings .none { color: var(--muted-foreground) }

@@ -1,12 +1,12 @@
 // How a grower's plan would have fared in the counted seasons.
 import extra/text_order
-import ./calendar { Day }
+import ./calendar { Calendar, Day, year_length }
 import ./catalog { Variety }
 import ./growth { Outcome, grow, ripens }
 import ./history { History, Season }
 import ./reliability { Demand, ripe_count }
 import ./sowings { Sowing, Sowings }
-import ./trial { Trial, Verdict }
+import ./trial { Trial, Verdict, is_reliable }
 
 // A sowing, with its place in the growing year and the catalog's verdict for that day.
 pub data Planned { sowing: Sowing, day: Day, verdict: Verdict }
@@ -41,6 +41,51 @@ pub fn lay_out(tried: Trial, sowings: Sowings, demand: Demand) -> List<Planned> 
 
 fn crop_and_name(variety: Variety) -> (Text, Text) {
   (text_order.sort_key(variety.crop.label), text_order.sort_key(variety.name))
+}
+
+// The nearest date in a sowing's window that its variety doesn't have yet, or the earlier of two.
+pub fn Planned.nearest_safe_day(self, dates: Calendar, sowings: Sowings) -> Day? {
+  claim if result is some(best) {
+    @can_move_to(best, dates, sowings) and every day: Day {
+      if @can_move_to(day, dates, sowings) {
+        (best - @day).abs() < (day - @day).abs()
+          or ((best - @day).abs() == (day - @day).abs() and best <= day)
+      }
+    }
+  } else {
+    every day: Day { not @can_move_to(day, dates, sowings) }
+  }
+
+  taken =
+    sowings.all.filter(it => it.variety_id == @sowing.variety_id).map(it => dates.place_of(it.date))
+  var best: Day? = none
+  for day in 0..year_length {
+    if not @verdict.window.any(span => span.has(day)) or taken.has(day) { continue }
+    if best is some(earlier) and (earlier - @day).abs() <= (day - @day).abs() { continue }
+    best = day
+  }
+
+  best
+}
+
+spec fn Planned.can_move_to(self, day: Day, dates: Calendar, sowings: Sowings) -> Bool {
+  @verdict.window.any(span => span.has(day)) and every it in sowings.all {
+    it.variety_id != @sowing.variety_id or dates.place_of(it.date) != day
+  }
+}
+
+// Taking the offer never leaves her with a sowing that's still too risky, or with a refusal.
+pub proof fn offers_can_be_taken(tried: Trial, sowings: Sowings, demand: Demand) {
+  claim if lay_out(tried, sowings, demand) returns planned {
+    every it in planned {
+      if it.nearest_safe_day(tried.history.calendar, sowings) is some(day) {
+        is_reliable(it.verdict.variety, tried.history, day, demand) and every other in sowings.all {
+          other.variety_id != it.sowing.variety_id
+            or other.date != tried.history.calendar.month_day(day)
+        }
+      }
+    }
+  }
 }
 
 // A sowing that failed, and how it ended.

@@ -62,3 +62,15 @@ test "a season with two losses is lost once, and one with a gap is in neither nu
   expect whole.setbacks.map(it => (it.year, it.losses.map(loss => Int(loss.sown))))
     == [(2021, [121, 152]), (2022, [182])]
 }
+
+// The window is from day 246, which is 3 September, to day 316. That's 50 days before 1 January.
+test "the search for a date doesn't go round the year's end, and skips only the variety's own" {
+  (bean, other) = (quick(:bean, "Bean"), quick(:bean, "Other"))
+  past = History(:northern, [mild_season(2020, frosts: [0, 49, 98, 147, 196, 245])])
+  planned = laid_out(past, [(bean, 1, 1), (bean, 9, 3), (other, 9, 4), (bean, 12, 31)])
+  var sowings = Sowings()
+  for it in planned { expect sowings.add(it.sowing) }
+  offers =
+    planned.filter(it => not it.verdict.is_kept).map(it => it.nearest_safe_day(:northern, sowings))
+  expect offers == [some(247), some(316)]
+}

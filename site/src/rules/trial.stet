@@ -43,7 +43,7 @@ pub data Verdict {
 }
 
 // Whether a sowing on `day` has ripened at all, and in at least the share of seasons demanded.
-spec fn is_reliable(variety: Variety, history: History, day: Int, demand: Demand) -> Bool {
+pub spec fn is_reliable(variety: Variety, history: History, day: Int, demand: Demand) -> Bool {
   ripe = ripe_count(variety.needs(), history.counted, day)
   ripe >= 1 and ripe * demand.out_of >= demand.ripe * history.counted.size
 }

@@ -110,6 +110,7 @@ test "in the south the dates stay and the figures change, and back on the farm i
   expect sowings_shown(tab)
     == ["Provider, Sow 1 Oct, 2 of 2", "Provider, Sow 1 Jun, 0 of 2, Too risky"]
   expect tab.texts(css(".sowings .harvest-text")) == ["Ripe 19 Nov", "No harvest"]
+  expect tab.texts(css(".sowings .offer")) == ["Move to 12 Mar"]
   expect plan_headline(tab) == "Everything ripened in 0 of 2 seasons"
   expect tab.texts(css(".setbacks dt")) == ["2021–22", "2022–23"]
   use_file(tab, "farm.csv", farm.farm_rows())

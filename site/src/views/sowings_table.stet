@@ -2,6 +2,8 @@
 import fields
 import icons { Icon }
 import extra/data_table { Query }
+import widgets/toasts
+import ../rules/calendar { Day }
 import ../rules/garden { Planned }
 import ../rules/sowings { Sowing }
 import ../rules/trial { Verdict }
@@ -48,7 +50,7 @@ pub view SowingsTable() {
       planned = plan.sowings.get(row.position) else return
       match field {
         "variety" => <NameCell planned={planned}/>
-        "when" => <WhenCell planned={planned}/>
+        "when" => <WhenCell planned={planned} on.move={follow(value)}/>
         "ripe" => <CountCell verdict={planned.verdict}/>
         "harvest" => <HarvestCell verdict={planned.verdict}/>
         else => <Buttons planned={planned} position={row.position} on.change={@changing = planned}/>
@@ -73,10 +75,37 @@ view NameCell(planned: Planned) {
   </div>
 }
 
-view WhenCell(planned: Planned) {
+view WhenCell(planned: Planned, on.move: Sowing) {
   verb = wording.verb(planned.verdict.variety.crop.start)
 
   <span class="outdoors">"{verb} " <strong>{plan.calendar.short_date(planned.day)}</strong></span>
+  if not planned.verdict.is_kept { <Offer planned={planned} on.move={on.move(value)}/> }
+}
+
+view Offer(planned: Planned, on.move: Sowing) {
+  live name = planned.verdict.variety.name
+
+  fn move_to(day: Day) {
+    wanted = Sowing { ..planned.sowing, date: plan.calendar.month_day(day) }
+    if own_sowings.revise(planned.sowing.date, wanted) == :made {
+      on.move(wanted)
+    } else {
+      toasts.show("{@name} wasn't moved, since another tab has just changed the plan.")
+    }
+  }
+
+  <div class="offer">
+    if planned.nearest_safe_day(plan.calendar, own_sowings.saved) is some(day) {
+      (from, to) = (plan.calendar.short_date(planned.day), plan.calendar.short_date(day))
+      <button class="small" aria-label="Move to {to}: {@name} on {from}" on.click={move_to(day)}>
+        "Move to {to}"
+      </button>
+    } else if planned.verdict.window.is_empty() {
+      <small>"No date is sure enough."</small>
+    } else {
+      <small>"Every date that's sure enough is already in your plan."</small>
+    }
+  </div>
 }
 
 view CountCell(verdict: Verdict) {
