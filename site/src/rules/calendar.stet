@@ -117,6 +117,35 @@ pub proof fn dates_keep_their_names(calendar: Calendar, date: MonthDay) {
   claim calendar.month_day(calendar.place_of(date)) == date
 }
 
+// A day of the growing year, or of the one before it.
+pub data JobDay { day: Day, is_year_before: Bool = false }
+
+// The days from the start of the growing year, which are negative in the year before.
+pub fn JobDay.position(self) -> Int {
+  if @is_year_before { @day - year_length } else { @day }
+}
+
+// Counts in years of 365 days, taking 29 February as 1 March.
+pub fn Calendar.count_back(self, from: Day, days: Int) -> JobDay {
+  require 1 <= days <= 365
+  claim never panics
+  claim @days_into_year(@month_day(from)) - @days_into_year(@month_day(result.day))
+    == if result.is_year_before { days - 365 } else { days }
+
+  // The answer is earlier, and is a date that every year has.
+  claim result.position() < from and @month_day(result.day) != MonthDay { month: 2, day: 29 }
+
+  left = from - Int(from > @leap_day) - days
+  common = left.floor_mod(365)
+  JobDay { day: common + Int(common >= @leap_day), is_year_before: left < 0 }
+}
+
+// How far a date is into a growing year of 365 days.
+spec fn Calendar.days_into_year(self, date: MonthDay) -> Int {
+  since_january = days_before(date.month) - Int(date.month > 2) + date.day - 1
+  if self == :northern { since_january } else { (since_january + 184) % 365 }
+}
+
 // The date of a day in the growing year that starts in `year`. It's none for 29 February, unless
 // that year has one.
 pub fn Calendar.date(self, year: Year, day: Day) -> time.Date? {

@@ -36,3 +36,15 @@ test "a date has another place in the south, and the same name" {
       == Calendar.northern.short_date(day)
   }
 }
+
+// Neither 2022 nor 2023 has 29 February.
+test "counting back agrees with the dates of common years" (calendar: Calendar) {
+  for day in 0..year_length {
+    from = calendar.date(2022, day) else calendar.date(2022, day + 1) else panic("that's 1 March")
+    for days in [7, 35, 84] {
+      expected = from.plus_days(-days) else panic("that's a date")
+      found = calendar.count_back(day, days)
+      expect calendar.date(if found.is_year_before { 2021 } else { 2022 }, found.day) == expected
+    }
+  }
+}

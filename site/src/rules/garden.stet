@@ -1,11 +1,11 @@
 // How a grower's plan would have fared in the counted seasons.
 import extra/text_order
-import ./calendar { Calendar, Day, year_length }
+import ./calendar { Calendar, Day, JobDay, year_length }
 import ./catalog { Variety }
 import ./growth { Outcome, grow, ripens }
 import ./history { History, Season }
 import ./reliability { Demand, ripe_count }
-import ./sowings { Sowing, Sowings }
+import ./sowings { Sowing, Sowings, Weeks, usual_weeks }
 import ./trial { Trial, Verdict, is_reliable }
 
 // A sowing, with its place in the growing year and the catalog's verdict for that day.
@@ -41,6 +41,25 @@ pub fn lay_out(tried: Trial, sowings: Sowings, demand: Demand) -> List<Planned> 
 
 fn crop_and_name(variety: Variety) -> (Text, Text) {
   (text_order.sort_key(variety.crop.label), text_order.sort_key(variety.name))
+}
+
+// This is none for a crop that isn't started indoors.
+pub fn Planned.weeks_indoors(self) -> Weeks? {
+  usual = try usual_weeks(@verdict.variety.crop)
+  @sowing.weeks else usual
+}
+
+pub fn Planned.indoor_start(self, dates: Calendar) -> JobDay? {
+  claim (result is not none) == (@verdict.variety.crop is :tomato | :pepper | :cabbage)
+  claim if result is some(start) {
+    usual_weeks(@verdict.variety.crop) is some(usual)
+      and start == dates.count_back(@day, 7 * (@sowing.weeks else usual))
+  }
+
+  // No plant is set out before it has been started.
+  claim if result is some(start) { start.position() < @day }
+
+  dates.count_back(@day, 7 * try @weeks_indoors())
 }
 
 // The nearest date in a sowing's window that its variety doesn't have yet, or the earlier of two.

@@ -1,8 +1,22 @@
 // What a grower means to sow, and when. Nothing here depends on the weather or on her demand.
 import json { Json }
 import ./calendar { MonthDay }
+import ./catalog { Crop }
 
-pub data Sowing { variety_id: Text, date: MonthDay }
+pub type Weeks = Int where 1 <= it <= 12, "Give a number of weeks from 1 to 12."
+
+// How long a crop is indoors before it's set out.
+pub table usual_weeks(crop: Crop) -> Weeks? {
+  :tomato  => 6
+  :pepper  => 8
+  :cabbage => 5
+  else     => none
+}
+
+claim every crop: Crop { (usual_weeks(crop) is not none) == (crop.start == :plants) }
+
+// `weeks` is none until she sets it, and the crop's usual weeks hold meanwhile.
+pub data Sowing { variety_id: Text, date: MonthDay, weeks: Weeks? = none }
 pub Sowing is Json
 
 pub fn Sowing.clashes_with(self, other: Sowing) -> Bool {

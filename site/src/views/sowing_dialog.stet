@@ -4,7 +4,7 @@ import time
 import widgets/dialog
 import ../rules/calendar { MonthDay }
 import ../rules/garden { Planned }
-import ../rules/sowings { Sowing }
+import ../rules/sowings { Sowing, Weeks }
 import ../state/own_sowings
 import ../state/plan
 import ./wording
@@ -12,15 +12,18 @@ import ./wording
 pub view SowingDialog(planned: Planned, on.close, on.save: Sowing) {
   var day = planned.sowing.date.day
   var month: time.Month = planned.sowing.date.month
+  var weeks: Weeks? = planned.weeks_indoors()
   var problem: Text? = none
 
   live variety = planned.verdict.variety
+  live is_started_indoors = planned.weeks_indoors() is not none
 
   fn submit() {
     date = MonthDay.checked(@month, @day)
       else return refuse("There's no {@day} {time.month_names[@month - 1]}.")
 
-    wanted = Sowing { ..planned.sowing, date }
+    if @is_started_indoors and @weeks is none { return refuse("Give its weeks indoors.") }
+    wanted = Sowing { ..planned.sowing, date, weeks: @weeks }
     match own_sowings.revise(planned.sowing.date, wanted) {
       :made => on.save(wanted)
       :gone => refuse("This sowing has been moved or removed since you opened it.")
@@ -56,6 +59,11 @@ pub view SowingDialog(planned: Planned, on.close, on.save: Sowing) {
           }
         </small>
       </fieldset>
+      if @is_started_indoors {
+        <label>
+          "Weeks indoors, from 1 to 12" <input inputmode="numeric" value={edit @weeks}/>
+        </label>
+      }
       if @problem is some(reason) { <p class="alert danger" role="alert">{reason}</p> }
       <footer>
         <button type="button" on.click={on.close()}>"Cancel"</button>

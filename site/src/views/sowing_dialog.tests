@@ -52,3 +52,48 @@ test "a sowing that another tab has removed isn't brought back by a change" {
   expect one.is_visible("This sowing has been moved or removed since you opened it.")
   expect sowings_shown(other) == ["Provider, Sow 1 Jun, 4 of 4"]
 }
+
+const weeks_field = "Weeks indoors, from 1 to 12"
+
+fn starts(tab: BrowserTab) -> List<Text> { tab.texts(css(".sowings .indoors")) }
+
+test "her own weeks move just that sowing's start, and add no warmth" {
+  tab = open_farm()
+  add_sowing(tab, "Golden Acre", "1 Apr")
+  add_sowing(tab, "Golden Acre", "29 Feb")
+  expect starts(tab) == ["Start indoors 25 Jan", "Start indoors 25 Feb"]
+  tab.click("Change Golden Acre on 1 Apr")
+  expect tab.value(weeks_field) == "5"
+  tab.type(weeks_field, "4")
+  tab.click("Save")
+  expect starts(tab) == ["Start indoors 25 Jan", "Start indoors 4 Mar"]
+  expect sowings_shown(tab)[1] == "Golden Acre, Set out 1 Apr, 4 of 4"
+  expect tab.texts(css(".sowings .harvest-text"))[1] == "Ripe 21 May"
+}
+
+test "only 1 to 12 weeks are taken, and they last through a move, an Undo and a reload" {
+  tab = open_farm()
+  add_sowing(tab, "Moskvich", "24 May")
+  tab.click("Change Moskvich on 24 May")
+  for weeks in ["0", "13", "2.5", ""] {
+    tab.type(weeks_field, weeks)
+    tab.click("Save")
+    expect tab.is_visible(weeks_field) and starts(tab) == ["Start indoors 12 Apr"]
+  }
+
+  (weeks, start) = each(("1", "25 May"), ("12", "9 Mar"))
+  tab.type(weeks_field, weeks)
+  tab.click("Save")
+  tab.click("Move to 1 Jun: Moskvich on 24 May")
+  tab.click("Remove Moskvich on 1 Jun")
+  tab.click("Undo")
+  tab.reload()
+  show_plan(tab)
+  expect starts(tab) == ["Start indoors {start}"]
+}
+
+test "a crop that's sown outdoors has no weeks to change" {
+  tab = two_beans()
+  tab.click("Change Provider on 1 Jun")
+  expect not tab.is_visible(weeks_field) and starts(tab).is_empty()
+}

@@ -79,6 +79,9 @@ view WhenCell(planned: Planned, on.move: Sowing) {
   verb = wording.verb(planned.verdict.variety.crop.start)
 
   <span class="outdoors">"{verb} " <strong>{plan.calendar.short_date(planned.day)}</strong></span>
+  if planned.indoor_start(plan.calendar) is some(start) {
+    <small class="indoors">"Start indoors {wording.job_date(plan.calendar, start)}"</small>
+  }
   if not planned.verdict.is_kept { <Offer planned={planned} on.move={on.move(value)}/> }
 }
 

@@ -1,5 +1,5 @@
 // The sentences that more than one view says.
-import ../rules/calendar { Calendar, Day, nearest_day }
+import ../rules/calendar { Calendar, Day, JobDay, nearest_day }
 import ../rules/catalog { Start }
 import ../rules/history { History, Season }
 import ../rules/trial { Verdict }
@@ -60,4 +60,8 @@ pub fn short_harvest(dates: Calendar, verdict: Verdict) -> Text {
 
 pub fn already_planned(name: Str, dates: Calendar, day: Day) -> Text {
   "{name} is already in your plan on {dates.short_date(day)}, and can't have the same date twice."
+}
+
+pub fn job_date(dates: Calendar, when: JobDay) -> Text {
+  "{dates.short_date(when.day)}{if when.is_year_before { ", the year before" } else { "" }}"
 }
