@@ -70,9 +70,10 @@ pub fn show_plan(tab: BrowserTab) { tab.click(css("[role=tab]", showing: "My pla
 // Adds a variety on a date of the northern year, from whichever shelf it's on, and opens the plan.
 pub fn add_sowing(tab: BrowserTab, name: Str, date: Str) {
   show_catalog(tab)
-  wanted = List.filled_by(366, day => Calendar.northern.short_date(day)).find(date)
-  current = tab.attribute("Sowing date", "aria-valuenow")?.to_int()
-  move_date(tab, (wanted else panic("that's a date")) - (current else panic("that's a number")))
+  day = List.filled_by(366, it => Calendar.northern.short_date(it)).find(date) else panic("that's a date")
+  tab.point_at("Sowing date", tab.bounding_box("Sowing date").width * (F64(day) + 0.5) / 366.0, 40.0)
+  tab.pointer_down()
+  tab.pointer_up()
   if not tab.texts(css(".varieties .name")).has(name) {
     tab.click(css(".catalog [role=tab][aria-selected=false]"))
   }
@@ -91,3 +92,8 @@ pub fn sowings_shown(tab: BrowserTab) -> List<Text> {
 }
 
 pub fn plan_headline(tab: BrowserTab) -> Text { tab.texts(css(".garden .headline")).join("") }
+
+pub fn jobs_shown(tab: BrowserTab) -> List<Text> {
+  (dates, jobs) = (tab.texts(css(".job-date")), tab.texts(css(".job")))
+  List.filled_by(jobs.size, i => "{dates[i]}: {jobs[i]}")
+}

@@ -164,3 +164,33 @@ fn losses_in(season: Season, planned: [Planned]) -> List<Loss> {
 
   losses
 }
+
+pub data Job { when: JobDay, variety: Variety, is_indoors: Bool }
+
+// Lists what there is to do, from the earliest, and then by crop and name.
+pub fn jobs(planned: [Planned], dates: Calendar) -> List<Job> {
+  // Each sowing goes outdoors once, and is started indoors once if it has a start.
+  claim is_permutation(
+    result,
+    planned.filter_map(it => it.indoor_job(dates)) + planned.map(it => it.outdoor_job()),
+  )
+
+  claim every i in 1..result.size { result[i - 1].when.position() <= result[i].when.position() }
+
+  all = planned.filter_map(it => it.indoor_job(dates)) + planned.map(it => it.outdoor_job())
+  all.sorted_by(job => (job.when.position(), crop_and_name(job.variety)))
+}
+
+fn Planned.indoor_job(self, dates: Calendar) -> Job? {
+  claim result?.when == @indoor_start(dates)
+  claim if result is some(job) { job.variety == @verdict.variety and job.is_indoors }
+
+  Job { when: try @indoor_start(dates), variety: @verdict.variety, is_indoors: true }
+}
+
+fn Planned.outdoor_job(self) -> Job {
+  claim result.when.position() == @day and result.variety == @verdict.variety
+  claim not result.is_indoors
+
+  Job { when: JobDay { day: @day }, variety: @verdict.variety, is_indoors: false }
+}

@@ -52,7 +52,9 @@ test "removing her variety removes its sowings and says so, and Undo brings back
   remove_variety(tab)
   expect tab.is_visible("Removed Mine and its 2 sowings.")
   expect tab.is_visible("My plan (0)") and plan_headline(tab) == ""
+  expect not tab.is_visible("Download my plan")
   tab.click("Undo")
+  expect tab.is_visible("Download my plan")
   expect sowings_shown(tab) == both
   expect plan_headline(tab) == "Everything ripened in 4 of 4 seasons"
 }

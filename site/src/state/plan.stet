@@ -26,6 +26,7 @@ pub live kept_by_day = @tried.kept_by_day(choices.demand)
 
 pub live sowings = garden.lay_out(@tried, own_sowings.saved, choices.demand)
 pub live tally = garden.tally(@past, @sowings)
+pub live jobs = garden.jobs(@sowings, @calendar)
 
 // If her pick has gone, one of her own mustn't take its place, or a second press of Remove would
 // delete that too.

@@ -1,8 +1,10 @@
 // The grower's own plan, in which each sowing has its own date.
 import ../rules/calendar { Calendar }
-import ../rules/garden { Loss }
+import ../rules/garden { Job, Loss }
 import ../rules/growth { Outcome }
 import ../state/plan
+import ./glyph { Glyph }
+import ./plan_file { PlanFileButton }
 import ./planner { DemandSlider }
 import ./sowings_table { SowingsTable }
 import ./wording
@@ -22,9 +24,10 @@ pub view GardenPlan(on.browse) {
         <DemandSlider lead="Each should ripen in at least"/>
       </section>
       <section class="garden-sowings">
-        <h2>"Sowings"</h2>
+        <header><h2>"Sowings"</h2><PlanFileButton/></header>
         <SowingsTable/>
       </section>
+      <Jobs/>
       if not plan.tally.setbacks.is_empty() { <Setbacks/> }
     }
   </div>
@@ -43,6 +46,28 @@ view Headline() {
       if @risky > 0 { ", with {@risky} too risky" }
     </p>
   </hgroup>
+}
+
+view Jobs() {
+  <section class="jobs">
+    <h2>"Jobs"</h2>
+    <ol>
+      for position, job in plan.jobs key position {
+        <li>
+          <span class="job-date">{wording.job_date(plan.calendar, job.when)}</span>
+          <Glyph crop={job.variety.crop}/>
+          <span>
+            <span class="job">{describe(job)}</span>" "<small>{job.variety.crop.label}</small>
+          </span>
+        </li>
+      }
+    </ol>
+  </section>
+}
+
+fn describe(job: Job) -> Text {
+  if job.is_indoors { return "Start {job.variety.name} indoors" }
+  "{wording.verb(job.variety.crop.start)} {job.variety.name}"
 }
 
 view Setbacks() {

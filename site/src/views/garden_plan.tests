@@ -1,8 +1,8 @@
 import test_tabs { BrowserTab, css, open_blank_tab, open_tab }
 import time
 import ../farm {
-  add_sowing, move_date, offer_file, open_farm, plan_headline, rows, show_catalog, show_plan,
-  sowings_shown,
+  add_sowing, jobs_shown, move_date, offer_file, open_farm, plan_headline, rows, show_catalog,
+  show_plan, sowings_shown,
 }
 
 with test_tabs
@@ -170,5 +170,57 @@ test "a season's losses are grouped by their causes" {
   expect tab.texts(css(".setbacks dd")) == [
     "Frost on 30 Jun: Moskvich (tomato, 24 May) and Provider (bean, 1 Jun)",
     "Too cool: Provider (bean, 2 Jul)",
+  ]
+}
+
+test "the jobs and the download follow the sowings" {
+  tab = three_sowings()
+  expect jobs_shown(tab) == [
+    "1 Apr: Sow Sugar Ann",
+    "20 Apr: Start Moskvich indoors",
+    "1 Jun: Sow Provider",
+    "1 Jun: Set out Moskvich",
+  ]
+
+  tab.click("Download my plan")
+  expect tab.downloads()[0].text().lines() == [
+    "Crop,Variety,Start indoors,Outdoors,Seasons ripe,Seasons counted,Sure enough,Earliest harvest,Typical harvest,Latest harvest",
+    "Pea,Sugar Ann,,1 Apr,4,4,yes,6 May,6 May,6 May",
+    "Bean,Provider,,1 Jun,4,4,yes,20 Jul,20 Jul,4 Aug",
+    "Tomato,Moskvich,20 Apr,1 Jun,4,4,yes,8 Aug,8 Aug,23 Aug",
+  ]
+}
+
+test "a start in the year before comes first, and a sowing that never ripened has blank harvests" {
+  tab = open_farm()
+  add_sowing(tab, "Golden Acre", "1 Apr")
+  add_sowing(tab, "Ace", "15 Feb")
+  add_sowing(tab, "Red Norland", "25 Feb")
+  expect jobs_shown(tab) == [
+    "21 Dec, the year before: Start Ace indoors",
+    "15 Feb: Set out Ace",
+    "25 Feb: Start Golden Acre indoors",
+    "25 Feb: Plant Red Norland",
+    "1 Apr: Set out Golden Acre",
+  ]
+
+  tab.click("Download my plan")
+  expect tab.downloads()[0].text().lines()[1..] == [
+    `Pepper,Ace,"21 Dec, the year before",15 Feb,0,4,no,,,`,
+    "Potato,Red Norland,,25 Feb,0,4,no,,,",
+    "Cabbage,Golden Acre,25 Feb,1 Apr,4,4,yes,21 May,21 May,21 May",
+  ]
+}
+
+test "in the south, it's a start before July that's in the year before" {
+  tab = open_tab("/")
+  add_sowing(tab, "Ace", "15 Feb")
+  add_sowing(tab, "Moskvich", "1 Aug")
+  go_south(tab)
+  expect jobs_shown(tab) == [
+    "20 Jun, the year before: Start Moskvich indoors",
+    "1 Aug: Set out Moskvich",
+    "21 Dec: Start Ace indoors",
+    "15 Feb: Set out Ace",
   ]
 }

@@ -40,6 +40,7 @@ test "the earlier of two dates as near is offered, and a sowing with none says s
   ]
 
   expect offers(tab) == ["Move to 8 Apr", "No date is sure enough."]
+  expect tab.texts(css(".sowings .indoors")) == ["Start indoors 6 Apr"]
 }
 
 // Provider needs all of the 50 days from 1 June to 20 July.
