@@ -7,6 +7,7 @@ import ./glyph { Glyph }
 import ./plan_file { PlanFileButton }
 import ./planner { DemandSlider }
 import ./sowings_table { SowingsTable }
+import ./strips { PipLegend }
 import ./wording
 
 pub view GardenPlan(on.browse) {
@@ -26,6 +27,7 @@ pub view GardenPlan(on.browse) {
       <section class="garden-sowings">
         <header><h2>"Sowings"</h2><PlanFileButton/></header>
         <SowingsTable/>
+        <PipLegend/>
       </section>
       <Jobs/>
       if not plan.tally.setbacks.is_empty() { <Setbacks/> }

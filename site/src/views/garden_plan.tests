@@ -224,3 +224,21 @@ test "in the south, it's a start before July that's in the year before" {
     "15 Feb: Set out Ace",
   ]
 }
+
+test "the plan fits every screen, and on a phone a variety's sheet leads to it" {
+  tab = open_tab("/")
+  add_sowing(tab, "King of the North", "1 Feb")
+  add_sowing(tab, "Northern Pickling", "1 May")
+  show_catalog(tab)
+  tab.resize(360, 740)
+  tab.click("Provider")
+  tab.click(css("dialog button", text: "Add to my plan"))
+  tab.click(css("dialog button", text: "See my plan"))
+  expect tab.count(css("dialog")) == 0 and tab.is_focused("My plan (3)")
+  expect 0.0 < tab.bounding_box(css(".garden .headline")).y < 400.0
+  for width in [360, 780, 1160, 1440] {
+    tab.resize(width, 740)
+    expect not tab.overflows_horizontally(css("html"))
+    expect not tab.overflows_horizontally(css(".sowings"))
+  }
+}

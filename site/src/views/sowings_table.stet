@@ -19,11 +19,11 @@ data Row { id: Text, position: Int }
 Row is fields.Fields
 
 const columns: List<data_table.Column> = [
-  data_table.column("variety", "Variety", has_data: false),
-  data_table.column("when", "When", has_data: false),
+  data_table.column("variety", "Variety", cell_class: "wrap", has_data: false),
+  data_table.column("when", "When", cell_class: "wrap", has_data: false),
   data_table.column("ripe", "Ripened", has_data: false),
   data_table.column("harvest", "Harvest", has_data: false),
-  data_table.actions_column("Change or remove", width: 140),
+  data_table.actions_column("Change or remove", width: 130),
 ]
 
 pub view SowingsTable() {
