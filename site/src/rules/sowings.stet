@@ -3,7 +3,7 @@ import json { Json }
 import ./calendar { MonthDay }
 import ./catalog { Crop }
 
-pub type Weeks = Int where 1 <= it <= 12, "Give a number of weeks from 1 to 12."
+pub type Weeks = Int where 1 <= it <= 12
 
 // How long a crop is indoors before it's set out.
 pub table usual_weeks(crop: Crop) -> Weeks? {
@@ -15,7 +15,7 @@ pub table usual_weeks(crop: Crop) -> Weeks? {
 
 claim every crop: Crop { (usual_weeks(crop) is not none) == (crop.start == :plants) }
 
-// `weeks` is none until she sets it, and the crop's usual weeks hold meanwhile.
+// Where `weeks` is none, the crop's usual weeks hold.
 pub data Sowing { variety_id: Text, date: MonthDay, weeks: Weeks? = none }
 pub Sowing is Json
 

@@ -12,7 +12,7 @@ import ./wording
 pub view SowingDialog(planned: Planned, on.close, on.save: Sowing) {
   var day = planned.sowing.date.day
   var month: time.Month = planned.sowing.date.month
-  var weeks: Weeks? = planned.weeks_indoors()
+  var weeks_typed = planned.weeks_indoors().map(weeks => "{weeks}") else ""
   var problem: Text? = none
 
   live variety = planned.verdict.variety
@@ -22,8 +22,12 @@ pub view SowingDialog(planned: Planned, on.close, on.save: Sowing) {
     date = MonthDay.checked(@month, @day)
       else return refuse("There's no {@day} {time.month_names[@month - 1]}.")
 
-    if @is_started_indoors and @weeks is none { return refuse("Give its weeks indoors.") }
-    wanted = Sowing { ..planned.sowing, date, weeks: @weeks }
+    weeks = read_weeks(@weeks_typed)
+    if @is_started_indoors and weeks is none {
+      return refuse("Give a whole number of weeks from 1 to 12.")
+    }
+
+    wanted = Sowing { ..planned.sowing, date, weeks }
     match own_sowings.revise(planned.sowing.date, wanted) {
       :made => on.save(wanted)
       :gone => refuse("This sowing has been moved or removed since you opened it.")
@@ -61,7 +65,7 @@ pub view SowingDialog(planned: Planned, on.close, on.save: Sowing) {
       </fieldset>
       if @is_started_indoors {
         <label>
-          "Weeks indoors, from 1 to 12" <input inputmode="numeric" value={edit @weeks}/>
+          "Weeks indoors, from 1 to 12" <input inputmode="numeric" value={edit @weeks_typed}/>
         </label>
       }
       if @problem is some(reason) { <p class="alert danger" role="alert">{reason}</p> }
@@ -72,3 +76,5 @@ pub view SowingDialog(planned: Planned, on.close, on.save: Sowing) {
     </form>
   </dialog.AlertDialog>
 }
+
+fn read_weeks(typed: Str) -> Weeks? { Weeks.of(try typed.trim().to_int()) }

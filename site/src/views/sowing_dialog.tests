@@ -78,7 +78,8 @@ test "only 1 to 12 weeks are taken, and they last through a move, an Undo and a 
   for weeks in ["0", "13", "2.5", ""] {
     tab.type(weeks_field, weeks)
     tab.click("Save")
-    expect tab.is_visible(weeks_field) and starts(tab) == ["Start indoors 12 Apr"]
+    expect tab.texts(css("dialog .alert")) == ["Give a whole number of weeks from 1 to 12."]
+    expect starts(tab) == ["Start indoors 12 Apr"]
   }
 
   (weeks, start) = each(("1", "25 May"), ("12", "9 Mar"))
