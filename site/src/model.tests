@@ -97,3 +97,44 @@ pub fn Record.window(self, variety: Variety, needed: Int) -> List<(Int, Int)> {
   firsts = days.filter(day => not days.has(day - 1))
   List.filled_by(firsts.size, i => (firsts[i], lasts[i]))
 }
+
+// `weeks` is 0 for a crop that isn't started indoors.
+pub data PlainSowing { variety: Variety, place: Int, weeks: Int }
+
+pub fn Record.saved_plan(self, sowings: [PlainSowing]) -> Text {
+  entries = sowings.map(it => {
+    date = leap_dates(@is_southern)[it.place]
+    weeks = if it.weeks == 0 { "" } else { ",\"weeks\":{it.weeks}" }
+    id = "{it.variety.crop.name}/{it.variety.name}"
+    "\{\"variety_id\":\"{id}\",\"date\":\{\"month\":{date.month},\"day\":{date.day}}{weeks}}"
+  })
+
+  "\{\"all\":[{entries.join(",")}]}"
+}
+
+// Looks a day further each way at a time, and at the earlier first.
+pub fn Record.offer(self, sowing: PlainSowing, plan: [PlainSowing], needed: Int) -> Int? {
+  for distance in 1..366 {
+    for place in [sowing.place - distance, sowing.place + distance] {
+      if not (0 <= place < 366) { continue }
+      if plan.any(it => it.variety == sowing.variety and it.place == place) { continue }
+      if @harvests(sowing.variety, place).size >= needed { return place }
+    }
+  }
+
+  none
+}
+
+// Gives a start's place, which is negative in the year before, and its name. It counts real days,
+// in years that have no 29 February.
+pub fn Record.start(self, sowing: PlainSowing) -> (Int, Text) {
+  (dates, year) = (leap_dates(@is_southern), dates_of(2022, @is_southern))
+  sown = dates[sowing.place]
+  outdoors = year.first_where(it => (it.month, it.day) == (sown.month, sown.day))
+    else time.Date { year: year[364].year, month: 3, day: 1 }
+  start = outdoors.plus_days(-7 * sowing.weeks) else panic("that's a date")
+  place = dates.find_where(it => (it.month, it.day) == (start.month, start.day))
+    else panic("a leap year has every date")
+  if start < year[0] { return (place - 366, "{@date_name(place)}, the year before") }
+  (place, @date_name(place))
+}

@@ -1,3 +1,4 @@
+import ../weather/made_up { Place }
 import ./calendar { Calendar, MonthDay }
 import ./catalog { Crop }
 import ./history { History, Season }
@@ -73,4 +74,16 @@ test "the search for a date doesn't go round the year's end, and skips only the 
   offers =
     planned.filter(it => not it.verdict.is_kept).map(it => it.nearest_safe_day(:northern, sowings))
   expect offers == [some(247), some(316)]
+}
+
+test "in the cool valley, 22 varieties on their earliest safe dates all ripen in only 10 of 18" {
+  past = history.from_readings(Place.valley.readings())
+  kept = trial.kept(Trial(past, catalog.varieties).verdicts(144, Demand { ripe: 15, out_of: 18 }))
+  planned = laid_out(past, kept.map(it => {
+    date = past.calendar.month_day(it.window[0].first)
+    (it.variety, Int(date.month), date.day)
+  }))
+
+  expect planned.size == 22 and planned.all(it => it.verdict.ripe >= 15)
+  expect tally(past, planned).ripe == 10
 }

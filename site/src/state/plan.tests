@@ -1,8 +1,9 @@
-// Compares what the page says with a plain model, from the text that's pasted to the seed list.
+// Compares what the page says with a plain model, from the text that's pasted to the downloads.
 import csv
 import random
 import test_tabs { BrowserTab, css, open_blank_tab }
-import ../model { Record, random_record }
+import ../farm { jobs_shown, plan_headline, show_plan }
+import ../model { PlainSowing, Record, random_record }
 import ../rules/catalog { Variety }
 
 with test_tabs
@@ -133,4 +134,107 @@ test "a sowing on 29 February agrees with the model" {
   is_southern = each(false, true)
   record = random_record(2, 5, is_southern)
   Garden { record, sown: if is_southern { 243 } else { 59 }, needed: 1 }.expect_page()
+}
+
+// A few varieties on days that are close together, so that ties and taken dates are common.
+fn random_plan(seed: Int, around: Int) -> List<PlainSowing> {
+  var rng = random.new(seed), wanted = List<PlainSowing>()
+  varieties = List.filled_by(5, _ => catalog.varieties[rng.below(36)])
+  for _ in 0..10 {
+    (variety, day) = (varieties[rng.below(5)], (around + rng.below(4)) % 366)
+    if wanted.any(it => it.variety == variety and it.place == day) { continue }
+    is_indoors = variety.crop is :tomato | :pepper | :cabbage
+    wanted.push(PlainSowing {
+      variety,
+      place: day,
+      weeks: if is_indoors { 1 + rng.below(12) } else { 0 },
+    })
+  }
+
+  wanted
+}
+
+fn Garden.expect_sowings(self, tab: BrowserTab, wanted: [PlainSowing]) {
+  var lines = List<Text>(), offers = List<Text>()
+  for it in wanted {
+    harvests = @record.harvests(it.variety, it.place).map(ending => @record.date_name(ending.place))
+    (ripe, start) = (harvests.size, if it.weeks == 0 { "" } else { @record.start(it).1 })
+    spread = if ripe == 0 {
+      "||"
+    } else {
+      "{harvests[0]}|{harvests[ripe / 2]}|{harvests[ripe - 1]}"
+    }
+
+    counts = "{ripe}|{@record.counted()}|{if ripe >= @needed { "yes" } else { "no" }}"
+    dates = "{start}|{@record.date_name(it.place)}"
+    lines.push("{it.variety.crop.label}|{it.variety.name}|{dates}|{counts}|{spread}")
+    if ripe < @needed and @record.offer(it, wanted, @needed) is some(day) {
+      offers.push("Move to {@record.date_name(day)}")
+    }
+  }
+
+  tab.click("Download my plan")
+  var reader = csv.reader(tab.downloads()[0].text(), ','), rows = List<Text>()
+  while reader.next() { rows.push(reader.row.join("|")) }
+  expect rows[1..] == lines
+  expect tab.texts(css(".sowings .name")) == wanted.map(it => it.variety.name)
+  expect tab.texts(css(".offer button")) == offers
+}
+
+fn Garden.expect_losses(self, tab: BrowserTab, wanted: [PlainSowing]) {
+  lost = @record.years.filter(year => {
+    year.is_complete and wanted.any(it => not year.ending(it.variety, it.place).is_ripe)
+  })
+
+  complete = @record.counted()
+  expect plan_headline(tab)
+    .starts_with("Everything ripened in {complete - lost.size} of {complete} ")
+  expect tab.texts(css(".setbacks dt")) == lost.map(year => year.name)
+  for position, year in lost {
+    lines = tab.texts(css(".setbacks dl > div:nth-child({position + 1}) dd"))
+    for it in wanted {
+      ending = year.ending(it.variety, it.place)
+      name =
+        "{it.variety.name} ({it.variety.crop.label.lower_ascii()}, {@record.date_name(it.place)})"
+      cause = if ending.is_frozen {
+        "Frost on {@record.date_name(ending.place)}"
+      } else {
+        "Too cool"
+      }
+
+      expect lines.filter(line => line.contains(name)).map(line => "{line.cut(':').0}").join("|")
+        == if ending.is_ripe { "" } else { cause }
+    }
+  }
+}
+
+fn Garden.expect_jobs(self, tab: BrowserTab, wanted: [PlainSowing]) {
+  var to_do = List<(Int, Text, Text, Text)>()
+  for it in wanted {
+    (crop, name) = ("{it.variety.crop.label}", it.variety.name)
+    verb = if it.weeks > 0 { "Set out" } else if crop == "Potato" { "Plant" } else { "Sow" }
+    to_do.push((it.place, crop, name, "{@record.date_name(it.place)}: {verb} {name}"))
+    if it.weeks > 0 {
+      (day, date) = @record.start(it)
+      to_do.push((day, crop, name, "{date}: Start {name} indoors"))
+    }
+  }
+
+  expect jobs_shown(tab) == to_do.sorted().map(job => job.3)
+}
+
+test "a plan agrees with the model, around 29 February, the year's ends and in between" {
+  set_time_limit(120s)
+  is_southern = each(false, true)
+  around = each(57, 95, 130, 190, 241, 364)
+  record = random_record(around, 7, is_southern)
+  garden = Garden { record, sown: 0, needed: 1 + around % record.counted() }
+  wanted = random_plan(around + Int(is_southern), around)
+  tab = garden.open()
+  tab.store(:local, "sowings", record.saved_plan(wanted))
+  show_plan(tab)
+  in_order = wanted.sorted_by(it => (it.place, it.variety.crop.label, it.variety.name[..]))
+  garden.expect_sowings(tab, in_order)
+  garden.expect_losses(tab, in_order)
+  garden.expect_jobs(tab, in_order)
 }

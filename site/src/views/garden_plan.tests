@@ -242,3 +242,8 @@ test "the plan fits every screen, and on a phone a variety's sheet leads to it" 
     expect not tab.overflows_horizontally(css(".sowings"))
   }
 }
+
+test "random use of a plan never makes the page panic" {
+  set_time_limit(120s)
+  three_sowings().run_random_steps(60)
+}
