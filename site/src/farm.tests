@@ -70,8 +70,13 @@ pub fn show_plan(tab: BrowserTab) { tab.click(css("[role=tab]", showing: "My pla
 // Adds a variety on a date of the northern year, from whichever shelf it's on, and opens the plan.
 pub fn add_sowing(tab: BrowserTab, name: Str, date: Str) {
   show_catalog(tab)
-  day = List.filled_by(366, it => Calendar.northern.short_date(it)).find(date) else panic("that's a date")
-  tab.point_at("Sowing date", tab.bounding_box("Sowing date").width * (F64(day) + 0.5) / 366.0, 40.0)
+  day = List.filled_by(366, it => Calendar.northern.short_date(it)).find(date)
+    else panic("that's a date")
+  tab.point_at(
+    "Sowing date",
+    tab.bounding_box("Sowing date").width * (F64(day) + 0.5) / 366.0,
+    40.0,
+  )
   tab.pointer_down()
   tab.pointer_up()
   if not tab.texts(css(".varieties .name")).has(name) {

@@ -6,7 +6,7 @@ import ./growth { Outcome, grow, ripens }
 import ./history { History, Season }
 import ./reliability { Demand, ripe_count }
 import ./sowings { Sowing, Sowings, Weeks, usual_weeks }
-import ./trial { Trial, Verdict, is_reliable }
+import ./trial { Trial, Verdict, is_reliable, is_true_verdict }
 
 // A sowing, with its place in the growing year and the catalog's verdict for that day.
 pub data Planned { sowing: Sowing, day: Day, verdict: Verdict }
@@ -24,6 +24,7 @@ pub fn lay_out(tried: Trial, sowings: Sowings, demand: Demand) -> List<Planned> 
     tried.history.calendar.month_day(it.day) == it.sowing.date
       and it.verdict.variety.id() == it.sowing.variety_id
       and tried.verdicts(it.day, demand).has(it.verdict)
+      and is_true_verdict(it.verdict, tried.history, it.day, demand)
   }
 
   claim every i in 1..result.size { result[i - 1].day <= result[i].day }
@@ -64,21 +65,14 @@ pub fn Planned.indoor_start(self, dates: Calendar) -> JobDay? {
 
 // The nearest date in a sowing's window that its variety doesn't have yet, or the earlier of two.
 pub fn Planned.nearest_safe_day(self, dates: Calendar, sowings: Sowings) -> Day? {
-  claim if result is some(best) {
-    @can_move_to(best, dates, sowings) and every day: Day {
-      if @can_move_to(day, dates, sowings) {
-        (best - @day).abs() < (day - @day).abs()
-          or ((best - @day).abs() == (day - @day).abs() and best <= day)
-      }
-    }
-  } else {
-    every day: Day { not @can_move_to(day, dates, sowings) }
-  }
+  claim @is_nearest(result, year_length, dates, sowings)
 
   taken =
     sowings.all.filter(it => it.variety_id == @sowing.variety_id).map(it => dates.place_of(it.date))
   var best: Day? = none
   for day in 0..year_length {
+    invariant @is_nearest(best, day, dates, sowings)
+
     if not @verdict.window.any(span => span.has(day)) or taken.has(day) { continue }
     if best is some(earlier) and (earlier - @day).abs() <= (day - @day).abs() { continue }
     best = day
@@ -87,22 +81,38 @@ pub fn Planned.nearest_safe_day(self, dates: Calendar, sowings: Sowings) -> Day?
   best
 }
 
-spec fn Planned.can_move_to(self, day: Day, dates: Calendar, sowings: Sowings) -> Bool {
+// Whether `found` is the answer among the days before `end`.
+spec fn Planned.is_nearest(self, found: Day?, end: Int, dates: Calendar, sowings: Sowings) -> Bool {
+  if found is some(best) {
+    best < end and @can_move_to(best, dates, sowings) and every day in 0..end {
+      if @can_move_to(day, dates, sowings) {
+        (best - @day).abs() < (day - @day).abs()
+          or ((best - @day).abs() == (day - @day).abs() and best <= day)
+      }
+    }
+  } else {
+    every day in 0..end { not @can_move_to(day, dates, sowings) }
+  }
+}
+
+spec fn Planned.can_move_to(self, day: Int, dates: Calendar, sowings: Sowings) -> Bool {
   @verdict.window.any(span => span.has(day)) and every it in sowings.all {
     it.variety_id != @sowing.variety_id or dates.place_of(it.date) != day
   }
 }
 
-// Taking the offer never leaves her with a sowing that's still too risky, or with a refusal.
-pub proof fn offers_can_be_taken(tried: Trial, sowings: Sowings, demand: Demand) {
-  claim if lay_out(tried, sowings, demand) returns planned {
-    every it in planned {
-      if it.nearest_safe_day(tried.history.calendar, sowings) is some(day) {
-        is_reliable(it.verdict.variety, tried.history, day, demand) and every other in sowings.all {
-          other.variety_id != it.sowing.variety_id
-            or other.date != tried.history.calendar.month_day(day)
-        }
-      }
+// Taking the offer never leaves her with a sowing that's still too risky, or with a refusal. The
+// requirement is what `lay_out` claims of each sowing.
+pub proof fn offers_can_be_taken(
+  planned: Planned,
+  past: History,
+  sowings: Sowings,
+  demand: Demand,
+) {
+  require is_true_verdict(planned.verdict, past, planned.day, demand)
+  claim if planned.nearest_safe_day(past.calendar, sowings) is some(day) {
+    is_reliable(planned.verdict.variety, past, day, demand) and every it in sowings.all {
+      it.variety_id != planned.sowing.variety_id or it.date != past.calendar.month_day(day)
     }
   }
 }

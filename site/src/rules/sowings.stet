@@ -19,7 +19,7 @@ claim every crop: Crop { (usual_weeks(crop) is not none) == (crop.start == :plan
 pub data Sowing { variety_id: Text, date: MonthDay, weeks: Weeks? = none }
 pub Sowing is Json
 
-pub fn Sowing.clashes_with(self, other: Sowing) -> Bool {
+fn Sowing.clashes_with(self, other: Sowing) -> Bool {
   @variety_id == other.variety_id and @date == other.date
 }
 
@@ -38,7 +38,8 @@ pub fn Sowings.new() -> Sowings { Sowings {} }
 
 // Returns false if the variety already has that date.
 pub fn Sowings.add(edit self, sowing: Sowing) -> Bool {
-  claim result == not (old @all).any(it => it.clashes_with(sowing))
+  claim result
+    == every it in old @all { it.variety_id != sowing.variety_id or it.date != sowing.date }
   claim @all == if result { old @all + [sowing] } else { old @all }
 
   if @all.any(it => it.clashes_with(sowing)) { return false }
@@ -71,9 +72,9 @@ pub fn Sowings.remove(edit self, variety_id: Str, date: MonthDay?) -> List<Sowin
   claim result == (old @all).filter(it => it.is_meant_by(variety_id, date))
   claim @all == (old @all).filter(it => not it.is_meant_by(variety_id, date))
 
-  // No other variety's sowing goes with them, and nor does one on another date.
+  // What stays is just the other varieties' sowings, and this one's on other dates.
   claim every it in old @all {
-    if it.variety_id != variety_id or (date is some(day) and it.date != day) { @all.has(it) }
+    @all.has(it) == (it.variety_id != variety_id or (date is some(day) and it.date != day))
   }
 
   removed = @all.filter(it => it.is_meant_by(variety_id, date))

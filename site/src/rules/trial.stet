@@ -48,7 +48,7 @@ pub spec fn is_reliable(variety: Variety, history: History, day: Int, demand: De
   ripe >= 1 and ripe * demand.out_of >= demand.ripe * history.counted.size
 }
 
-spec fn is_true_verdict(verdict: Verdict, history: History, sown: Day, demand: Demand) -> Bool {
+pub spec fn is_true_verdict(verdict: Verdict, history: History, sown: Day, demand: Demand) -> Bool {
   verdict.ripe == ripe_count(verdict.variety.needs(), history.counted, sown)
     and verdict.counted == history.seasons.count(season => not season.days.has(:missing))
     and verdict.outcomes
@@ -66,6 +66,7 @@ spec fn is_true_verdict(verdict: Verdict, history: History, sown: Day, demand: D
 pub fn Trial.verdicts(self, sown: Day, demand: Demand) -> List<Verdict> {
   claim result.map(verdict => verdict.variety) == @entries.map(entry => entry.variety)
   claim every verdict in result { is_true_verdict(verdict, @history, sown, demand) }
+  claim every i, entry in @entries { result[i] == judge(entry, @history, sown, demand) }
 
   @entries.map(entry => judge(entry, @history, sown, demand))
 }

@@ -11,13 +11,15 @@ pub view PlanFileButton() {
   <button on.click={download()}><Icon name={icons.download}/>"Download my plan"</button>
 }
 
-fn download() { Files.download(File([plan_file(plan.sowings, plan.calendar)], "garden-plan.csv")) }
+fn download() {
+  Files.download(File([plan_file(plan.sowings, plan.calendar)], "garden-plan.csv"))
+}
 
 fn plan_file(sowings: [Planned], dates: Calendar) -> Text {
   var out = csv.Writer.for_people(',')
   out.write_row([
-    "Crop", "Variety", "Start indoors", "Outdoors", "Seasons ripe", "Seasons counted", "Sure enough",
-    "Earliest harvest", "Typical harvest", "Latest harvest",
+    "Crop", "Variety", "Start indoors", "Outdoors", "Seasons ripe", "Seasons counted",
+    "Sure enough", "Earliest harvest", "Typical harvest", "Latest harvest",
   ])
   for planned in sowings {
     verdict = planned.verdict
