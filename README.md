@@ -13,10 +13,14 @@ only been tried in Chromium.
 3. Set how many seasons a variety must have ripened in. The rest go to the **Too risky** shelf.
 4. Pick a variety to see it year by year. You can add your own from their packets, and download the
    list of those that are kept.
+5. Press **Add to my plan** in a variety's panel, once for each date that you'd sow it on.
+6. Open **My plan** to see how often everything ripened together, what failed and why, and your jobs
+   in order. There you can change a sowing's date or its weeks indoors, move one that's too risky to
+   a safer date, and download the plan.
 
-Your temperatures, varieties and choices are saved in your browser, and sent nowhere. Removing a
-variety, and replacing or forgetting your temperatures, can be undone for ten seconds. Rows that
-you've typed or pasted are kept until you use them or leave the page.
+Your temperatures, varieties, plan and choices are saved in your browser, and sent nowhere. Removing
+a sowing or a variety, and replacing or forgetting your temperatures, can be undone for ten seconds.
+Rows that you've typed or pasted are kept until you use them or leave the page.
 
 A file needs a date, a low and a high for each day, in °C or °F. The columns are found by names such
 as `low`, `TMIN` or `Min Temp`, and a file of just those three needs no header. A plain name is
@@ -92,7 +96,8 @@ For the plan:
 - Years that haven't happened aren't refused. Dates up to 2200 count as past seasons.
 - The browser has the only copy of her data, and the downloads can't be read back in. If that copy
   is damaged, or another page on the same site saves over it, the page uses its defaults and doesn't
-  say so.
+  say so. A sowing whose variety was lost in that way isn't shown or counted until she adds the
+  variety again.
 
 **The catalog's figures are estimates.** Each warmth total is a typical packet's days, times the
 warmth of a day in the kind of place where those are counted. The base and killing temperatures are
@@ -135,6 +140,25 @@ stop at the figures that the page is given to show.
   and the date that's offered is the earliest with the most. For each night but 29 February, they're
   given the true number of frosts. (trial.stet, history.stet)
 
+And for any plan:
+
+- A variety never has the same date twice. Adding or changing a sowing is refused only for that, or
+  because it has gone, and a refusal changes nothing. A change or a removal touches only the sowings
+  that it names. (sowings.stet)
+- Whatever the weather and the demand, each sowing of a variety in the catalog is listed once, on
+  its own month and day, in order of date. It has the count, harvests and window that the catalog
+  has for that date. (garden.stet, calendar.stet, trial.stet)
+- In "Everything ripened in 2 of 4", 4 is the number of complete years and 2 is the number in which
+  every sowing ripened. That's never more than any one sowing's count. Each other complete year has
+  just the sowings that failed in it, with how they ended. (garden.stet)
+- The date that's offered is the nearest in the window that the variety doesn't have, or the earlier
+  of two, and there's none only if no such date is left. A sowing on it meets the demand.
+  (garden.stet)
+- Just tomatoes, peppers and cabbages have a start indoors. It's their weeks earlier, in years of
+  365 days, and is marked exactly when it's in the year before. (garden.stet, calendar.stet)
+- The jobs are each sowing's day outdoors and any start indoors, once each, from the earliest.
+  (garden.stet)
+
 Most of these are about calls that return. It isn't proved that the page never panics.
 
 ## What the compiler checks
@@ -151,8 +175,8 @@ every page list its own site in its limits, so the browser's content policy only
 ## What's checked as it runs
 
 - A temperature's range, a low that's no higher than its high, and the ranges of the sowing date and
-  the demand. They're checked when a file or saved data is read, and the defaults are used in place
-  of saved data that breaks one.
+  the demand. So are a sowing's date and weeks, and that no sowing is repeated. They're checked when
+  a file or saved data is read, and the defaults are used in place of saved data that breaks one.
 - Any index or sum that the prover hasn't shown to be safe. If one fails, the page panics, and
   doesn't show a wrong figure.
 
@@ -165,18 +189,21 @@ every page list its own site in its limits, so the browser's content policy only
 - The names of dates and years, and which date divides a late frost from an early one.
 - The made-up weather, the estimate of a total from a packet's days, and 29 February on the chart of
   frosts. Nothing checks the catalog's figures against real plants.
+- In the plan: the order by crop and name, the usual 6, 8 and 5 weeks, Undo, that a variety's
+  sowings go with it, and that no other choice changes the saved sowings.
 - That the grower's choices reach the proved functions (state/plan.stet), and all that the page
   shows, does and saves. There are two kinds of page test:
   - Most load a small farm (site/src/farm.tests), and compare the counts, dates and chart shapes
     with answers that were worked out by hand.
   - Those in state/plan.tests paste records of 1 to 45 years, from both hemispheres, and compare
     both shelves, the panel and the seed list with a plain model of the rules (site/src/model.tests).
+    They do the same for a plan's offers, losses, jobs and download, over records of 7 years.
 
 ## The code
 
 | In site/src | |
 |-|-|
-| rules/ | Warmth, frost, reliability and the catalog, as plain functions with claims |
+| rules/ | Warmth, frost, reliability, the catalog and the plan, as plain functions with claims |
 | weather/ | The made-up years, and reading and writing CSV |
 | state/ | What's saved, and what follows from it |
 | views/ | The page, whose styles are in site/style.css and site/styles |
@@ -186,4 +213,7 @@ The page uses Stet's look, data table, tabs, dialogs, toasts, uploads and icons.
 - The range slider has two thumbs. The sowing date has one, and lies over a chart.
 - The data table's cards for phones made each row twice as tall, so the style sheet folds the rows.
 - The year by year list isn't a data table, since it labels the rows of a chart.
-- Menus and comboboxes would add nothing to the three short selects.
+- The plan's sowings are a data table, folded in the same way. Its jobs and losses are plain lists,
+  since each entry is a sentence.
+- Menus and comboboxes would add nothing to the five short selects. The browser's date field needs a
+  year, which a sowing doesn't have.

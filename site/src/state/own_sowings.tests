@@ -90,3 +90,29 @@ test "a sowing doesn't come back without its variety" {
   other.click("Undo")
   expect sowings_shown(tab) == both[1..]
 }
+
+test "the keys keep their place in the plan when its last sowing is removed" {
+  tab = open_tab("/")
+  tab.click("Add to my plan")
+  show_plan(tab)
+  tab.press_in("Remove Moskvich on 24 May", "enter")
+  expect tab.is_focused(css(".garden"))
+}
+
+test "a sowing whose variety can't be read is kept, and shows again once she adds the variety" {
+  tab = open_with_her_bean()
+  tab.store(:local, "varieties", "damaged")
+  expect tab.is_visible("My plan (0)")
+  add_bean(tab, "Mine")
+  show_plan(tab)
+  expect sowings_shown(tab) == both
+}
+
+test "a name that a spreadsheet would run as a formula is plain text in the plan's download" {
+  tab = open_tab("/")
+  add_bean(tab, "=1+1")
+  tab.click("Add to my plan")
+  show_plan(tab)
+  tab.click("Download my plan")
+  expect tab.downloads()[0].text().lines()[1].starts_with(`"Bean","'=1+1",`)
+}
