@@ -102,6 +102,7 @@ test "the keys keep their place in the plan when its last sowing is removed" {
 test "a sowing whose variety can't be read is kept, and shows again once she adds the variety" {
   tab = open_with_her_bean()
   tab.store(:local, "varieties", "damaged")
+  tab.reload()
   expect tab.is_visible("My plan (0)")
   add_bean(tab, "Mine")
   show_plan(tab)
