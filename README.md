@@ -196,8 +196,9 @@ every page list its own site in its limits, so the browser's content policy only
   - Most load a small farm (site/src/farm.tests), and compare the counts, dates and chart shapes
     with answers that were worked out by hand.
   - Those in state/plan.tests paste records of 1 to 45 years, from both hemispheres, and compare
-    both shelves, the panel and the seed list with a plain model of the rules (site/src/model.tests).
-    They do the same for a plan's offers, losses, jobs and download, over records of 7 years.
+    both shelves, the panel and the seed list with a plain model of the rules
+    (site/src/model.tests). They do the same for a plan's offers, losses, jobs and download, over
+    records of 7 years.
 
 ## The code
 
