@@ -142,9 +142,9 @@ stop at the figures that the page is given to show.
 
 And for any plan:
 
-- A variety never has the same date twice. Adding or changing a sowing is refused only for that, or
-  because it has gone, and a refusal changes nothing. A change or a removal touches only the sowings
-  that it names. (sowings.stet)
+- A variety never has the same date twice. Once its date and weeks have been read, adding or
+  changing a sowing is refused only for that, or because it has gone, and a refusal changes nothing.
+  A change or a removal touches only the sowings that it names. (sowings.stet)
 - Whatever the weather and the demand, each sowing of a variety in the catalog is listed once, on
   its own month and day, in order of date. It has the count, harvests and window that the catalog
   has for that date. (garden.stet, calendar.stet, trial.stet)
@@ -190,7 +190,8 @@ every page list its own site in its limits, so the browser's content policy only
 - The made-up weather, the estimate of a total from a packet's days, and 29 February on the chart of
   frosts. Nothing checks the catalog's figures against real plants.
 - In the plan: the order by crop and name, the usual 6, 8 and 5 weeks, Undo, that a variety's
-  sowings go with it, and that no other choice changes the saved sowings.
+  sowings go with it, reading a date and weeks from the form, and that no other choice changes the
+  saved sowings.
 - That the grower's choices reach the proved functions (state/plan.stet), and all that the page
   shows, does and saves. There are two kinds of page test:
   - Most load a small farm (site/src/farm.tests), and compare the counts, dates and chart shapes
