@@ -7,7 +7,7 @@ only been tried in Chromium.
 ## Using it
 
 1. Pick one of three made-up places, each with twenty years of weather, or press **Use my own** and
-   give a CSV file of daily lows and highs.
+   give a CSV file of daily lows and highs. Come back to it to add another year, or a single day.
 2. Drag the sowing date along the calendar. The arrow keys move it by a day, and Page Up and Page
    Down by a week.
 3. Set how many seasons a variety must have ripened in. The rest go to the **Too risky** shelf.
@@ -19,14 +19,16 @@ only been tried in Chromium.
    a safer date, and download the plan.
 
 Your temperatures, varieties, plan and choices are saved in your browser, and sent nowhere. Removing
-a sowing or a variety, and replacing or forgetting your temperatures, can be undone for ten seconds.
-Rows that you've typed or pasted are kept until you use them or leave the page.
+a sowing or a variety, and adding to, replacing or forgetting your temperatures, can be undone for
+ten seconds. Rows that you've typed or pasted are kept until you use them or leave the page.
 
 A file needs a date, a low and a high for each day, in °C or °F. The columns are found by names such
 as `low`, `TMIN` or `Min Temp`, and a file of just those three needs no header. A plain name is
 preferred to one such as `Shed Min Temp`, and a file is refused if two are as likely as each other.
 Dates need a four-digit year. The scale is the header's, or else a guess, and you can overrule it.
-You're shown what was read, and what wasn't, before it's used.
+A few winter days in °F look like °C, so where fewer than 365 rows name no scale and would be guessed
+as °C, they're read in the scale that the page is showing. Rows with no date or no believable high
+don't count toward the 365. You're shown what was read, and what wasn't, before it's used.
 
     stet run --watch    # serves the page, and needs Node 22.15 or later
     stet prove          # proves the claims
@@ -59,6 +61,19 @@ Where the brief is silent:
   the later of the two in the middle, and so are the days that a variety takes "here".
 - A killing frost is called late before 15 July, or 13 January in the south, and otherwise early.
 - With a longer or shorter record, the demand keeps its share, rounded up to whole seasons.
+
+For adding to her temperatures:
+
+- A year is counted once, and only when all its days have readings, however many files they came in.
+- Nothing is added until she says so, and Undo gives back exactly the record that she had. As after
+  replacing, it doesn't go back to a made-up place, or overwrite temperatures that were given since.
+- Any dates can be added, each file with its own columns and scale, but not rows with no usable
+  reading. Replacing needs a whole year.
+- After adding, the page shows her record, under the same name and in the same scale as before.
+- **A row that disagrees with her record leaves that date without a reading,** just as if the two
+  were in one file, so neither can hide the other's frost. The preview warns of it. Adding the right
+  reading afterward fills the gap, which is how to correct a day. A row that agrees changes nothing.
+- Her record always has a season to count, so rows that would leave it with none can't be added.
 
 For the plan:
 
