@@ -31,7 +31,7 @@ pub view WeatherDialog(on.close) {
       return
     }
 
-    @scale = contents.likely_scale()
+    @scale = contents.likely_scale(choices.scale)
     @offer = :understood(file_name, contents)
   }
 

@@ -86,14 +86,20 @@ fn row_of(line: Line, layout: Columns, order: DateOrder) -> Row {
 
 fn dated_count(rows: [Row]) -> Int { rows.count(row => row.date is not none) }
 
-pub fn Sheet.likely_scale(self) -> Scale {
+const days_in_a_year = 365
+
+// `shown` is the scale that the page is showing.
+pub fn Sheet.likely_scale(self, shown: Scale) -> Scale {
   if @names is some(names) and names.scale() is some(stated) { return stated }
 
   // Wherever anything grows, plenty of days pass 50 °F and hardly any pass 50 °C.
   highs = @rows
     .filter_map(row => if row.date is none { none } else { row.high })
     .filter(high => Scale.all.any(scale => scale.temperature(high) is not none))
-  if 20 * highs.count(high => high > 50.0) > highs.size { :fahrenheit } else { :celsius }
+  if 20 * highs.count(high => high > 50.0) > highs.size { return :fahrenheit }
+
+  // Less than a year may be all winter, whose days in °F look like °C.
+  if highs.size < days_in_a_year { shown } else { :celsius }
 }
 
 pub table Flaw | description: Str {

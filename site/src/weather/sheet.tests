@@ -58,7 +58,7 @@ test "a line that's cut short or has a mark for no reading gives nothing, in eit
 // A hundred days, of which some have the first high and the rest have the second.
 fn scale_of(count: Int, high: Int, usual: Int) -> Scale {
   lines = List.filled_by(100, day => "2020-05-01,0,{if day < count { high } else { usual }}")
-  parse(lines.join("\n")).likely_scale()
+  parse(lines.join("\n")).likely_scale(:celsius)
 }
 
 test "a cold place's Fahrenheit is noticed, and a few slips or marks don't look like it" {
@@ -68,17 +68,39 @@ test "a cold place's Fahrenheit is noticed, and a few slips or marks don't look 
 }
 
 test "a header that says °F is believed, even of a cold place" {
-  expect parse("date,low °F,high °F\n2020-05-01,25,45").likely_scale() == :fahrenheit
+  expect parse("date,low °F,high °F\n2020-05-01,25,45").likely_scale(:celsius) == :fahrenheit
 }
 
 test "blank days don't make Fahrenheit look like Celsius" {
-  expect parse("2020-05-01,25,58" + "\n2020-05-02,,".repeat(20)).likely_scale() == :fahrenheit
+  expect parse("2020-05-01,25,58" + "\n2020-05-02,,".repeat(20)).likely_scale(:celsius)
+    == :fahrenheit
 }
 
-test "lines with no reading never change the guess at the scale" (high: u8, count: u8) {
+test "lines with no reading never change the guess at the scale" (
+  high: u8,
+  count: u8,
+  shown: Scale,
+) {
   text = "2020-05-01,0,{high}"
   filler = each("2020-05-02,,", "2020-05-02,-99,-99", "2020-05-02,999,999", "Total,55,55")
-  expect parse(text + "\n{filler}".repeat(count)).likely_scale() == parse(text).likely_scale()
+  expect parse(text + "\n{filler}".repeat(count)).likely_scale(shown)
+    == parse(text).likely_scale(shown)
+}
+
+test "fewer than 365 rows that look like °C take the scale that's shown" (shown: Scale) {
+  winter_day = "2023-12-25,14,32\n"
+  expect parse(winter_day).likely_scale(shown) == shown
+  expect parse("date,low,high\n" + winter_day.repeat(364)).likely_scale(shown) == shown
+  expect parse(winter_day + "2023-12-26,,\n".repeat(364)).likely_scale(shown) == shown
+  expect parse(winter_day.repeat(365)).likely_scale(shown) == :celsius
+}
+
+test "a row that names its scale or can only be °F doesn't take the one that's shown" (
+  shown: Scale,
+) {
+  expect parse("date,low °C,high °C\n2023-12-25,14,32").likely_scale(shown) == :celsius
+  expect parse("date,low °F,high °F\n2023-12-25,14,32").likely_scale(shown) == :fahrenheit
+  expect parse("2023-07-25,59,77").likely_scale(shown) == :fahrenheit
 }
 
 test "a doubtful reading is left missing, and its line is named" {
@@ -137,7 +159,7 @@ test "text that isn't weather is refused with a reason" {
 test "the made-up years read back exactly, and their scale is guessed" (scale: Scale) {
   readings = Place.upland.readings()
   sheet = parse(write(readings, scale))
-  expect sheet.likely_scale() == scale
+  expect sheet.likely_scale(:celsius) == scale
   expect sheet.findings(scale).readings == readings
 }
 
@@ -147,7 +169,7 @@ test "any readings read back, with their scale" (scale: Scale, first: Reading, s
     ((day, reading)) => (time.Date { year: 2020, month: 5, day }, reading),
   )
   sheet = parse(write(readings, scale))
-  expect sheet.likely_scale() == scale
+  expect sheet.likely_scale(:celsius) == scale
   expect sheet.findings(scale).readings == readings
 }
 
