@@ -165,6 +165,48 @@ pub fn Sheet.findings(self, scale: Scale) -> Findings {
   Findings { readings, skipped }
 }
 
+// A record with this file's readings added. The file can dispute the record, as one of its lines
+// can dispute another.
+pub fn Sheet.added_to(
+  self,
+  record: Map<time.Date, Reading>,
+  scale: Scale,
+) -> Map<time.Date, Reading> {
+  // A reading that she had is kept, unless a line disagrees, and then its date has none.
+  claim every date, hers in record {
+    result.get(date) == if is_disputed(@rows, scale, date, hers) { none } else { some(hers) }
+  }
+
+  // Any other date has just what the file would give it alone.
+  claim every date: time.Date {
+    if not record.has(date) { result.get(date) == @findings(scale).readings.get(date) }
+  }
+
+  // Adding can't hide a frost, whether it's in her record or on a line of the file.
+  claim every date, used in result {
+    if record.get(date) is some(hers) { used.low <= hers.low }
+  }
+
+  claim every row in @rows {
+    if row.date is some(date)
+        and row.low is some(degrees)
+        and scale.temperature(degrees) is some(low)
+        and result.get(date) is some(used) {
+      used.low <= low
+    }
+  }
+
+  var readings = @findings(scale).readings
+  for date, hers in record { readings[date] = hers }
+  for row in @rows {
+    if row.date is some(date) and record.get(date) is some(hers) and row.differs(scale, hers) {
+      _ = readings.swap_remove(date)
+    }
+  }
+
+  readings
+}
+
 // The first whole reading that's given for each date.
 fn first_readings(rows: [Row], scale: Scale) -> Map<time.Date, Reading> {
   claim every date, reading in result { rows.any(row => gives(row, scale, date, reading)) }

@@ -145,6 +145,46 @@ test "a line that's skipped doesn't spoil a whole reading that it agrees with" {
   expect kept(text) == ["2020-05-01 3 °C 12 °C"] and flaws(text) == [(2, :no_reading)]
 }
 
+// The lows of May 2020, in °C, once some lines have been added to a record of the 1st and the 2nd.
+fn lows_after_adding(lines: Str, scale: Scale = :celsius) -> List<Text> {
+  record = parse("2020-05-01,-5,10\n2020-05-02,5,10").findings(:celsius).readings
+  readings = parse("date,low,high\n{lines}").added_to(record, scale)
+  readings.map((date, reading) => "{date.day}: {Scale.celsius.show(reading.low)}").sorted()
+}
+
+test "new dates are added to a record, and one that agrees changes nothing, in either scale" {
+  expected: List<Text> = ["1: −5 °C", "2: 5 °C", "3: 0 °C"]
+  expect lows_after_adding("2020-05-03,0,10\n2020-05-01,-5,10") == expected
+  expect lows_after_adding("2020-05-03,32,50\n2020-05-01,23,50", scale: :fahrenheit) == expected
+}
+
+test "a line that disagrees with the record leaves its date with no reading, even if it's skipped" {
+  cells = each("3,10", "-9,10", "-5,11", "-9,", "10,-5", "-9,5,10")
+  expect lows_after_adding("2020-05-01,{cells}") == ["2: 5 °C"]
+  expect lows_after_adding("2020-05-01,-5,10\n2020-05-01,{cells}") == ["2: 5 °C"]
+}
+
+test "a blank or a mark for no reading takes nothing from the record" {
+  expect lows_after_adding("2020-05-01,{each(",", "-5,", "-99,999")}") == ["1: −5 °C", "2: 5 °C"]
+}
+
+// There are few dates and temperatures, so that they often meet. A cell of 0 is left blank.
+type Few = Int where 0 <= it <= 3
+
+fn few_rows(rows: [(Few, Few, Few)]) -> Text {
+  rows.map(((day, low, high)) => "2020-05-0{day + 1},{low},{high}\n".replace(",0", ",")).join("")
+}
+
+test "adding gives what joining her readings and the new rows in one file would" (
+  first: List<(Few, Few, Few)>,
+  second: List<(Few, Few, Few)>,
+) {
+  start = "date,low,high\n2020-06-01,1,2\n"
+  record = parse(start + few_rows(first)).findings(:celsius).readings
+  joined = parse(write(record, :celsius) + few_rows(second)).findings(:celsius).readings
+  expect parse(start + few_rows(second)).added_to(record, :celsius) == joined
+}
+
 test "text that isn't weather is refused with a reason" {
   expect parse("") fails Unreadable.no_columns
   expect parse("date,rain,sun\n2020-05-01,3,12") fails Unreadable.no_columns
