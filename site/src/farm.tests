@@ -16,9 +16,12 @@ fn low_and_high(date: time.Date) -> Text {
     (2021, 5, 31) | (2022, 9, 10) => "-1,21"
     (2023, 12, 25) => ","
     (2024, 6, _) => "10,20"
-    (_, 4..=10, _) => "15,25"
-    else => "-10,0"
+    else => plain_day(date)
   }
+}
+
+pub fn plain_day(date: time.Date) -> Text {
+  if 4 <= date.month <= 10 { "15,25" } else { "-10,0" }
 }
 
 pub fn rows(first_year: time.Year, last_year: time.Year, cells: fn(time.Date) -> Text) -> Text {

@@ -14,16 +14,37 @@ live store = storage.slot("weather", Saved {})
 
 pub live weather = @store.value.weather
 
-// This is the only way to change them, so none are dropped without the offer of an Undo.
-pub action replace_with(replacement: OwnWeather?) {
-  overlap if running
-
+// These two are the only ways to change them, so none are dropped without the offer of an Undo.
+pub fn replace_with(replacement: OwnWeather?) {
   previous = copy @weather
   @store.set(Saved { weather: replacement })
   if previous is none { return }
 
   what = if replacement is none { "forgotten" } else { "replaced" }
-  if not await toasts.show_with_button("Your temperatures were {what}.", "Undo") { return }
+  offer_undo("Your temperatures were {what}.", previous, replacement)
+}
+
+// `readings` are those of `record` with the new ones added. Returns false, and changes nothing, if
+// another tab has changed her record since.
+pub fn extend(record: OwnWeather, readings: Map<time.Date, Reading>) -> Bool {
+  extended = OwnWeather { name: record.name, readings }
+  is_made = @store.change(saved => {
+    if saved.weather != record { return false }
+    saved.weather = extended
+    true
+  })
+
+  if is_made {
+    offer_undo("The readings were added to “{record.name}”.", copy record, extended)
+  }
+
+  is_made
+}
+
+action offer_undo(notice: Text, previous: OwnWeather?, replacement: OwnWeather?) {
+  overlap if running
+
+  if not await toasts.show_with_button(notice, "Undo") { return }
   if @weather is none or @weather == replacement {
     @store.set(Saved { weather: previous })
   } else {

@@ -96,7 +96,7 @@ fn go_south(tab: BrowserTab) {
 fn use_file(tab: BrowserTab, name: Str, text: Str) {
   tab.click("Use my own")
   offer_file(tab, name, text)
-  tab.click(css(".preview .primary"))
+  tab.click(css(".preview button", showing: "Use these"))
 }
 
 test "in the south the dates stay and the figures change, and back on the farm it's as before" {

@@ -1,9 +1,11 @@
 // Takes the grower's own temperatures, and shows what was made of them before they're used.
 import browser
 import icons { Icon }
+import time
 import uploads
 import widgets/dialog
-import ../rules/history { History }
+import widgets/toasts
+import ../rules/history { History, Reading }
 import ../rules/units { Scale }
 import ../state/choices
 import ../state/own_weather { OwnWeather }
@@ -62,7 +64,11 @@ pub view WeatherDialog(on.close) {
   <dialog.Dialog class="weather-dialog stack" aria-label="Your temperatures" on.close={on.close()}>
     <h2>"Your temperatures"</h2>
     <p>
-      "Give a low and a high for every day of at least one whole year, from a weather service or your own thermometer. They stay in this browser."
+      if own_weather.weather is none {
+        "Give a low and a high for every day of at least one whole year, from a weather service or your own thermometer. They stay in this browser."
+      } else {
+        "Give a low and a high for each day that you want to add, or for at least one whole year to replace what you have. They stay in this browser."
+      }
     </p>
     <uploads.DropZone class="empty" on.files={open_file(value)}>
       <uploads.FileButton accept=".csv,.tsv,.txt" multiple={false} on.files={open_file(value)}>
@@ -130,45 +136,133 @@ view Preview(name: Str, contents: Sheet, edit scale: Scale, on.done) {
         }
       </select>
     </div>
-    if @past.counted.is_empty() {
-      <p class="alert danger" role="alert">
-        "No year has a reading for every day, so there's nothing to count."
-      </p>
+    if own_weather.weather is some(record) {
+      <Remarks
+        lines={dates_read(@findings) + how_read(contents, @findings, @scale) + flaws(@findings)}
+      />
+      <Addition
+        record={record}
+        readings={contents.added_to(record.readings, @scale)}
+        is_usable={not @findings.readings.is_empty()}
+        on.done={on.done()}
+      />
+      <div class="replacement stack">
+        <p role="status">
+          if @past.counted.is_empty() {
+            "On their own they have no whole year, so they can't take its place."
+          } else {
+            "On their own: {wording.coverage(@past)}"
+          }
+        </p>
+        <Remarks lines={about_years(@past)}/>
+        <button disabled={@past.counted.is_empty()} on.click={use_them()}>
+          "Use these in place of “{record.name}”"
+        </button>
+      </div>
     } else {
-      <p role="status">{wording.coverage(@past)}</p>
-    }
-    <ul class="remarks">
-      if contents.names is some(names) {
-        <li>"The lows are from “{names.low.trim()}”, and the highs from “{names.high.trim()}”."</li>
-      }
-      for remark in remarks(@findings, @past, @scale) { <li>{remark}</li> }
-    </ul>
-    <button class="primary" disabled={@past.counted.is_empty()} on.click={use_them()}>
-      if own_weather.weather is some(current) {
-        "Use these in place of “{current.name}”"
+      if @past.counted.is_empty() {
+        <p class="alert danger" role="alert">
+          "No year has a reading for every day, so there's nothing to count."
+        </p>
       } else {
-        "Use these temperatures"
+        <p role="status">{wording.coverage(@past)}</p>
       }
-    </button>
+      <Remarks
+        lines={how_read(contents, @findings, @scale) + about_years(@past) + flaws(@findings)}
+      />
+      <button class="primary" disabled={@past.counted.is_empty()} on.click={use_them()}>
+        "Use these temperatures"
+      </button>
+    }
   </section>
 }
 
+// `readings` are what her record would have afterward.
+view Addition(record: OwnWeather, readings: Map<time.Date, Reading>, is_usable: Bool, on.done) {
+  live past = history.from_readings(readings)
+
+  fn add_them() {
+    if not own_weather.extend(record, readings) {
+      return toasts.show("Nothing was added, since another tab has just changed your temperatures.")
+    }
+
+    choices.set_place(none)
+    on.done()
+  }
+
+  <div class="addition stack">
+    if is_usable {
+      <p role="status">{after_adding(@past)}</p>
+      <Remarks lines={about_years(@past)}/>
+    } else {
+      <p class="alert danger" role="alert">
+        "No row has a usable reading, so there's nothing to add."
+      </p>
+    }
+    <button class="primary" disabled={not is_usable} on.click={add_them()}>
+      "Add these to “{record.name}”"
+    </button>
+  </div>
+}
+
+fn after_adding(past: History) -> Text {
+  names = past.left_out().map(season => past.calendar.year_name(season.year))
+  which = if names.is_empty() { "no year" } else { wording.listed(names) }
+  "Adding these makes {past.counted.size.with_noun("season", "seasons")}, with {which} left out."
+}
+
 // What a grower needs to see that the file was read rightly, and to mend it if it wasn't.
-fn remarks(findings: Findings, past: History, scale: Scale) -> List<Text> {
+view Remarks(lines: [Text]) {
+  if not lines.is_empty() {
+    <ul class="remarks">
+      for line in lines { <li>{line}</li> }
+    </ul>
+  }
+}
+
+fn dates_read(findings: Findings) -> List<Text> {
+  if findings.readings.is_empty() { return [] }
+  ["The readings are for {span_of(findings.readings.keys())}."]
+}
+
+// As in "1 January 2026 to 30 June 2026".
+fn span_of(dates: [time.Date]) -> Text {
+  (some(first), some(last)) = (dates.min(), dates.max()) else return ""
+  if first == last { full_date(first) } else { "{full_date(first)} to {full_date(last)}" }
+}
+
+fn full_date(date: time.Date) -> Text {
+  "{date.day} {time.month_names[date.month - 1]} {date.year}"
+}
+
+fn how_read(contents: Sheet, findings: Findings, scale: Scale) -> List<Text> {
   var lines = List<Text>()
+  if contents.names is some(names) {
+    lines.push("The lows are from “{names.low.trim()}”, and the highs from “{names.high.trim()}”.")
+  }
+
   readings = findings.readings.values()
   if readings.map(it => it.low).min() is some(low)
       and readings.map(it => it.high).max() is some(high) {
     lines.push("The readings run from {scale.show(low)} to {scale.show(high)}.")
   }
 
+  lines
+}
+
+fn about_years(past: History) -> List<Text> {
+  var lines = List<Text>()
   if past.calendar == :southern {
     lines.push("January is warmer than July, so each season runs from July to June.")
   }
 
   gaps = past.left_out().map(season => wording.gap(past.calendar, season))
-  flaws = findings.skipped.map(skipped => "Line {skipped.line} {skipped.flaw.description}.")
-  lines + first_few(gaps, "years with gaps") + first_few(flaws, "lines that were skipped")
+  lines + first_few(gaps, "years with gaps")
+}
+
+fn flaws(findings: Findings) -> List<Text> {
+  lines = findings.skipped.map(skipped => "Line {skipped.line} {skipped.flaw.description}.")
+  first_few(lines, "lines that were skipped")
 }
 
 fn first_few(lines: [Text], what: Str) -> List<Text> {

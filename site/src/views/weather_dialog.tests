@@ -140,7 +140,7 @@ test "an Undo doesn't overwrite what another tab has given since" {
   offer_file(other, "two.csv", rows(2024, 2025, _ => "5,15"))
   one.click("Use my own")
   offer_file(one, "one.csv", rows(2025, 2025, _ => "5,15"))
-  for tab in [one, other] { tab.click(css(".preview button")) }
+  for tab in [one, other] { tab.click(css(".replacement button")) }
   one.click("Undo")
   expect coverage(one) == "2 seasons counted." and coverage(other) == "2 seasons counted."
 }
@@ -238,7 +238,7 @@ test "rows that she typed are kept until she uses them, whatever she does in bet
     expect tab.value(paste_field) == typed
   }
 
-  tab.click(css(".preview button"))
+  tab.click(css(".preview button", showing: "Use these"))
   expect coverage(tab) == "1 season counted."
   tab.click("Use my own")
   expect tab.value(paste_field) == ""

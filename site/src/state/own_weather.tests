@@ -1,0 +1,193 @@
+// Adding readings to the farm of 2021 to 2025, through the page.
+import test_tabs { BrowserTab, css, open_tab, role }
+import ../farm {
+  add_sowing, move_date, offer_file, open_farm, plain_day, plan_headline, rows, sowings_shown,
+}
+
+with test_tabs
+
+const paste_field = "Or paste rows from a spreadsheet"
+const add_button = "Add these to “farm.csv”"
+const replace_button = "Use these in place of “farm.csv”"
+const farm_coverage = "4 seasons counted. 2023 left out for missing readings."
+
+fn plain_year(year: time.Year) -> Text { rows(year, year, plain_day) }
+
+fn give_file(tab: BrowserTab, text: Str) {
+  tab.click("Use my own")
+  offer_file(tab, "new.csv", text)
+}
+
+fn give_rows(tab: BrowserTab, text: Str) {
+  tab.click("Use my own")
+  tab.paste(paste_field, text)
+}
+
+fn add_file(tab: BrowserTab, text: Str) {
+  give_file(tab, text)
+  tab.click(add_button)
+}
+
+fn promised(tab: BrowserTab) -> Text { tab.texts(css(".addition [role=status]")).join("") }
+
+fn coverage(tab: BrowserTab) -> Text { tab.texts(css(".coverage")).join("") }
+
+fn shown_weather(tab: BrowserTab) -> Text {
+  tab.texts(css(".source option[value='{tab.value("Weather")}']")).join("")
+}
+
+// Picks Provider from whichever shelf it's on, and gives its count.
+fn provider(tab: BrowserTab) -> Text {
+  if not tab.texts(css(".varieties .name")).has("Provider") {
+    tab.click(css(".catalog [role=tab][aria-selected=false]"))
+  }
+
+  tab.click(css(".varieties .name", text: "Provider"))
+  tab.texts(css(".tally strong")).join("")
+}
+
+fn years(tab: BrowserTab) -> List<Text> { tab.texts(css(".year-labels li")) }
+
+test "a year is added only when she says so, and is saved under the record's name" {
+  tab = open_farm()
+  saved = tab.stored(:local, "weather")
+  give_file(tab, plain_year(2026))
+  expect tab.is_visible("The readings are for 1 January 2026 to 31 December 2026.")
+  expect promised(tab) == "Adding these makes 5 seasons, with 2023 left out."
+  expect tab.texts(css(".replacement p")) == ["On their own: 1 season counted."]
+  tab.click("Close")
+  expect coverage(tab) == farm_coverage and tab.stored(:local, "weather") == saved
+  add_file(tab, plain_year(2026))
+  expect provider(tab) == "Ripe in 4 of 5 seasons." and shown_weather(tab) == "farm.csv"
+  tab.reload()
+  expect provider(tab) == "Ripe in 4 of 5 seasons." and shown_weather(tab) == "farm.csv"
+}
+
+test "Undo gives back exactly the record that she had" {
+  tab = open_farm()
+  saved = tab.stored(:local, "weather")
+  add_file(tab, plain_year(2026))
+  tab.click("Undo")
+  expect provider(tab) == "Ripe in 3 of 4 seasons." and coverage(tab) == farm_coverage
+  expect tab.stored(:local, "weather") == saved
+  tab.reload()
+  expect provider(tab) == "Ripe in 3 of 4 seasons." and coverage(tab) == farm_coverage
+}
+
+test "the one day that a year lacks can be added in either scale, but can't replace the farm" {
+  (scale, row) = each(("°C", "2023-12-25,-10,0"), ("°F", "2023-12-25,14,32"))
+  tab = open_farm()
+  tab.click(scale)
+  give_rows(tab, row)
+  expect tab.is_visible("The readings are for 25 December 2023.")
+  expect tab.value("Scale of the readings") == if scale == "°C" { "celsius" } else { "fahrenheit" }
+  expect promised(tab) == "Adding these makes 5 seasons, with no year left out."
+  expect tab.is_disabled(replace_button)
+  tab.click(add_button)
+  expect coverage(tab) == "5 seasons counted." and provider(tab) == "Ripe in 4 of 5 seasons."
+  expect years(tab)[2] == "2023 Ripe 12 Jul"
+  expect tab.stored(:local, "weather")?.contains(`"2023-12-25":{"low":-900,"high":0}`) == true
+  tab.click("Use my own")
+  expect tab.value(paste_field) == ""
+}
+
+test "she can overrule the page's scale for the rows, and the page keeps it" {
+  tab = open_farm()
+  tab.click("°F")
+  give_rows(tab, "2023-12-25,-10,0")
+  tab.type("Scale of the readings", "Read as °C")
+  tab.click(add_button)
+  expect tab.stored(:local, "weather")?.contains(`"2023-12-25":{"low":-900,"high":0}`) == true
+  expect tab.attribute("°F", "aria-pressed") == "true"
+}
+
+test "a year that comes in two halves is counted once it's whole" {
+  tab = open_farm()
+  lines = plain_year(2026).replace("2026-09-10,15,25", "2026-09-10,-1,21").lines()
+  add_file(tab, lines[1..182].join("\n"))
+  expect coverage(tab) == "4 seasons counted. 2023 and 2026 left out for missing readings."
+  add_file(tab, lines[182..].join("\n"))
+  expect coverage(tab) == "5 seasons counted. 2023 left out for missing readings."
+  move_date(tab, 69)
+  expect tab.attribute("Sowing date", "aria-valuetext") == "1 August"
+  expect provider(tab) == "Ripe in 3 of 5 seasons."
+  expect years(tab).filter(it => it.contains("Frost"))
+    == ["2022 Frost 10 Sep, 80%", "2026 Frost 10 Sep, 80%"]
+}
+
+test "an earlier year with its own columns and scale comes first, and the page keeps its scale" {
+  tab = open_farm()
+  text = rows(2020, 2020, date => match (date.month, date.day) {
+    (5, 31) => "70,30"
+    (4..=10, _) => "77,59"
+    else => "32,14"
+  })
+
+  add_file(tab, text.replace("date,low,high", "date,high °F,low °F"))
+  expect tab.attribute("°C", "aria-pressed") == "true"
+  expect provider(tab) == "Ripe in 3 of 5 seasons." and years(tab)[0] == "2020 Frost 31 May, 14%"
+}
+
+test "adding from a made-up place shows her record, and the plan and the demand follow" {
+  tab = open_farm()
+  add_sowing(tab, "Provider", "24 May")
+  add_sowing(tab, "Provider", "1 Aug")
+  tab.type("Seasons that must ripen", "3")
+  tab.type("Weather", "A cool valley (made up)")
+  add_file(tab, plain_year(2026))
+  expect shown_weather(tab) == "farm.csv"
+  expect tab.texts(css(".demand-text strong")) == ["4 of 5 seasons"]
+  expect sowings_shown(tab) == ["Provider, Sow 24 May, 4 of 5", "Provider, Sow 1 Aug, 4 of 5"]
+  expect plan_headline(tab) == "Everything ripened in 3 of 5 seasons"
+}
+
+test "rows with no usable reading can't be added, and nothing can without a record" {
+  tab = open_farm()
+  give_rows(tab, "2026-01-01,,")
+  expect tab.is_disabled(add_button) and tab.is_disabled(replace_button)
+  expect tab.has_text(role(:alert), "No row has a usable reading")
+  tab.click("Forget my temperatures")
+  give_file(tab, plain_year(2026))
+  expect tab.texts(css(".preview button")) == ["Use these temperatures"]
+  expect tab.is_enabled("Use these temperatures")
+}
+
+test "a year that she has already is still counted once" {
+  tab = open_farm()
+  add_file(tab, rows(2025, 2026, plain_day))
+  expect provider(tab) == "Ripe in 4 of 5 seasons." and years(tab).size == 6
+}
+
+test "two tabs that add at once keep both years, and the first one's Undo loses neither" {
+  (one, other) = (open_farm(), open_tab("/"))
+  give_file(one, plain_year(2026))
+  give_file(other, plain_year(2020))
+  one.click(add_button)
+  expect promised(other) == "Adding these makes 6 seasons, with 2023 left out."
+  other.click(add_button)
+  one.click("Undo")
+  expect one.is_visible("The temperatures that you've given since were kept.")
+  expect provider(one) == "Ripe in 5 of 6 seasons."
+  other.click("Undo")
+  expect provider(one) == "Ripe in 4 of 5 seasons." and years(one)[5].starts_with("2026")
+}
+
+test "adding doesn't overwrite a change that this tab hasn't heard of yet" {
+  tab = open_farm()
+  give_rows(tab, "2023-12-25,-10,0")
+  changed = tab.stored(:local, "weather")?.replace("farm.csv", "field.csv")
+  tab.store(:local, "weather", changed, is_heard: false)
+  tab.click(add_button)
+  expect tab.is_visible("Nothing was added, since another tab has just changed your temperatures.")
+  expect tab.stored(:local, "weather") == changed
+  tab.click("Add these to “field.csv”")
+  expect coverage(tab) == "5 seasons counted."
+}
+
+test "readings that can't be saved are still added for this visit" {
+  tab = open_farm()
+  tab.set_storage_full(true)
+  add_file(tab, plain_year(2026))
+  add_file(tab, "2023-12-25,-10,0")
+  expect coverage(tab) == "6 seasons counted."
+}
