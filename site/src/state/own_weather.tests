@@ -154,8 +154,47 @@ test "rows with no usable reading can't be added, and nothing can without a reco
 
 test "a year that she has already is still counted once" {
   tab = open_farm()
-  add_file(tab, rows(2025, 2026, plain_day))
+  give_file(tab, rows(2025, 2026, plain_day))
+  expect tab.count(role(:alert)) == 0
+  tab.click(add_button)
   expect provider(tab) == "Ripe in 4 of 5 seasons." and years(tab).size == 6
+}
+
+test "a mild year can't hide her frost: she's warned, and the day has no reading until Undo" {
+  tab = open_farm()
+  saved = tab.stored(:local, "weather")
+  give_file(tab, plain_year(2021))
+  expect promised(tab) == "Adding these makes 3 seasons, with 2021 and 2023 left out."
+  expect tab.texts(role(:alert)) == [
+    "These disagree with “farm.csv” on 31 May 2021. That day would have no reading until you add the right one.",
+  ]
+
+  tab.click(add_button)
+  expect provider(tab) == "Ripe in 3 of 3 seasons." and years(tab)[0] == "2021 1 day missing"
+  tab.click("Undo")
+  expect tab.stored(:local, "weather") == saved
+}
+
+test "a day is corrected by adding the right reading once the wrong one has gone" {
+  tab = open_farm()
+  add_file(tab, "2025-06-15,-2,20")
+  expect coverage(tab) == "3 seasons counted. 2023 and 2025 left out for missing readings."
+  add_file(tab, "2025-06-15,-2,20")
+  expect provider(tab) == "Ripe in 2 of 4 seasons." and years(tab)[4] == "2025 Frost 15 Jun, 44%"
+}
+
+test "every year that would be left out is named, even one that loses all of its readings" {
+  tab = open_farm()
+  give_file(tab, rows(2025, 2025, _ => "1,2") + "\n2019-03-01,1,2\n2027-03-01,1,2")
+  expect promised(tab) == "Adding these makes 3 seasons, with 2019, 2023, 2025 and 2027 left out."
+  expect tab.has_text(role(:alert), "on 365 days from 1 January 2025 to 31 December 2025.")
+}
+
+test "another garden's years can replace hers, but can't be added to leave no season" {
+  tab = open_farm()
+  give_file(tab, rows(2021, 2025, _ => "1,2"))
+  expect tab.is_visible("There would be nothing to count, so these can't be added.")
+  expect tab.is_disabled(add_button) and tab.is_enabled(replace_button)
 }
 
 test "two tabs that add at once keep both years, and the first one's Undo loses neither" {

@@ -180,6 +180,7 @@ view Preview(name: Str, contents: Sheet, edit scale: Scale, on.done) {
 // `readings` are what her record would have afterward.
 view Addition(record: OwnWeather, readings: Map<time.Date, Reading>, is_usable: Bool, on.done) {
   live past = history.from_readings(readings)
+  live disputed = record.readings.keys().filter(date => not readings.has(date))
 
   fn add_them() {
     if not own_weather.extend(record, readings) {
@@ -192,23 +193,36 @@ view Addition(record: OwnWeather, readings: Map<time.Date, Reading>, is_usable: 
 
   <div class="addition stack">
     if is_usable {
-      <p role="status">{after_adding(@past)}</p>
+      <p role="status">{after_adding(@past, @disputed)}</p>
+      if not @disputed.is_empty() {
+        <p class="alert warning" role="alert">{dispute_warning(record.name, @disputed)}</p>
+      }
+      if @past.counted.is_empty() {
+        <p class="alert danger" role="alert">"There would be nothing to count, so these can't be added."</p>
+      }
       <Remarks lines={about_years(@past)}/>
     } else {
       <p class="alert danger" role="alert">
         "No row has a usable reading, so there's nothing to add."
       </p>
     }
-    <button class="primary" disabled={not is_usable} on.click={add_them()}>
+    <button class="primary" disabled={not is_usable or @past.counted.is_empty()} on.click={add_them()}>
       "Add these to “{record.name}”"
     </button>
   </div>
 }
 
-fn after_adding(past: History) -> Text {
-  names = past.left_out().map(season => past.calendar.year_name(season.year))
+// A year whose every reading is disputed has no season left, and is named all the same.
+fn after_adding(past: History, disputed: [time.Date]) -> Text {
+  years = past.left_out().map(it => it.year) + disputed.map(date => past.calendar.year_of(date))
+  names = Set.of(years.sorted()).map(year => past.calendar.year_name(year))
   which = if names.is_empty() { "no year" } else { wording.listed(names) }
   "Adding these makes {past.counted.size.with_noun("season", "seasons")}, with {which} left out."
+}
+
+fn dispute_warning(record_name: Str, disputed: [time.Date]) -> Text {
+  (how_many, them) = if disputed.size == 1 { ("", "That day") } else { ("{disputed.size.with_commas()} days from ", "Those days") }
+  "These disagree with “{record_name}” on {how_many}{span_of(disputed)}. {them} would have no reading until you add the right one."
 }
 
 // What a grower needs to see that the file was read rightly, and to mend it if it wasn't.
