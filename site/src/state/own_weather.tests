@@ -91,6 +91,16 @@ test "the one day that a year lacks can be added in either scale, but can't repl
   expect tab.value(paste_field) == ""
 }
 
+test "she's told how a date that could be either way was read" {
+  tab = open_farm()
+  give_rows(tab, "5/6/2026,15,25")
+  expect tab.is_visible("The readings are for 5 June 2026.")
+  expect tab.has_text(css(".preview"), "The dates were read with the day first.")
+  tab.type(paste_field, "2026-05-06,15,25")
+  expect tab.is_visible("The readings are for 6 May 2026.")
+  expect not tab.has_text(css(".preview"), "The dates were read with the day first.")
+}
+
 test "she can overrule the page's scale for the rows, and the page keeps it" {
   tab = open_farm()
   tab.click("°F")

@@ -138,7 +138,7 @@ view Preview(name: Str, contents: Sheet, edit scale: Scale, on.done) {
     </div>
     if own_weather.weather is some(record) {
       <Remarks
-        lines={dates_read(@findings) + how_read(contents, @findings, @scale) + flaws(@findings)}
+        lines={dates_read(contents, @findings) + how_read(contents, @findings, @scale) + flaws(@findings)}
       />
       <Addition
         record={record}
@@ -234,9 +234,11 @@ view Remarks(lines: [Text]) {
   }
 }
 
-fn dates_read(findings: Findings) -> List<Text> {
+fn dates_read(contents: Sheet, findings: Findings) -> List<Text> {
   if findings.readings.is_empty() { return [] }
-  ["The readings are for {span_of(findings.readings.keys())}."]
+  span = "The readings are for {span_of(findings.readings.keys())}."
+  if not contents.is_order_guessed { return [span] }
+  [span, "The dates were read with the day first. If that's wrong, write them as in 2024-05-31."]
 }
 
 // As in "1 January 2026 to 30 June 2026".

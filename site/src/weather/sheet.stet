@@ -17,19 +17,22 @@ data Line { number: Int, cells: List<Text> }
 data Row { line: Int, date: time.Date?, low: F64?, high: F64?, has_extra_cells: Bool }
 
 // A file's numbers, before it's known which scale they're on.
-pub type Sheet { rows: List<Row>, pub readonly names: Names? }
+pub type Sheet { rows: List<Row>, pub readonly names: Names?, pub readonly is_order_guessed: Bool }
 
 pub fn parse(text: Str) -> Sheet {
   lines = lines_of(text) catch _ { fail Unreadable.not_csv }
   found = find_columns(lines) catch _ { fail Unreadable.many_columns }
   (layout, start) = found else fail Unreadable.no_columns
 
-  // A whole year has days past the 12th, which only make dates in one of the two orders.
+  // A whole year has days past the 12th, which only make dates in one of the two orders. A few
+  // rows may have none.
   by_day = lines[start..].map(line => row_of(line, layout, :day_first))
   by_month = lines[start..].map(line => row_of(line, layout, :month_first))
   rows = if dated_count(by_month) > dated_count(by_day) { by_month } else { by_day }
   if dated_count(rows) == 0 { fail Unreadable.no_dates }
-  Sheet { rows, names: layout.names }
+  is_order_guessed = dated_count(by_month) == dated_count(by_day)
+    and by_month.map(row => row.date) != by_day.map(row => row.date)
+  Sheet { rows, names: layout.names, is_order_guessed }
 }
 
 fn lines_of(text: Str) -> List<Line> {

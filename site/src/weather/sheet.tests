@@ -36,6 +36,13 @@ test "dates that could be either way are read day first" {
   expect kept("5/6/2020,1,2\n13/5/2020,1,2") == ["2020-06-05 1 °C 2 °C", "2020-05-13 1 °C 2 °C"]
 }
 
+test "the order is only called a guess where the other would give other dates, and as many" {
+  expect parse("5/6/2020,1,2").is_order_guessed
+  for text in ["2020-06-05,1,2", "5/5/2020,1,2", "5/6/2020,1,2\n5/13/2020,1,2", "13/5/2020,1,2"] {
+    expect not parse(text).is_order_guessed
+  }
+}
+
 test "with no header, one reversed line doesn't turn the others round" {
   text = "2020-05-01,3,12\n2020-05-02,12,3\n2020-05-03,4,12"
   expect kept(text) == ["2020-05-01 3 °C 12 °C", "2020-05-03 4 °C 12 °C"]
