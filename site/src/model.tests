@@ -49,7 +49,32 @@ pub fn random_record(seed: Int, length: Int, is_southern: Bool) -> Record {
 }
 
 pub fn Record.csv(self) -> Text {
-  @years.flat_map(year => year.days.map(day => "{day.date},{day.low},{day.high}")).join("\n")
+  in_celsius(@years.flat_map(year => year.days))
+}
+
+// The same record as the first year and then several files, which are cut anywhere, overlap by a few
+// days and come in any order. Every other one is in °F, with its highs first.
+pub fn Record.files(self, seed: Int) -> List<Text> {
+  var rng = random.new(seed), files = List<Text>(), start = @years[0].days.size
+  days = @years.flat_map(year => year.days)
+  while start < days.size {
+    end = min(days.size, start + 1 + rng.below(if rng.below(3) == 0 { 3 } else { 500 }))
+    part = days[start - rng.below(4)..end]
+    files.push(if files.size % 2 == 0 { in_fahrenheit(part) } else { in_celsius(part) })
+    start = end
+  }
+
+  rng.shuffle(edit files)
+  [in_celsius(@years[0].days)] + files
+}
+
+fn in_celsius(days: [PlainDay]) -> Text {
+  days.map(day => "{day.date},{day.low},{day.high}").join("\n")
+}
+
+fn in_fahrenheit(days: [PlainDay]) -> Text {
+  lines = days.map(day => "{day.date},{1.8 * F64(day.high) + 32.0},{1.8 * F64(day.low) + 32.0}")
+  "date,high °F,low °F\n{lines.join("\n")}"
 }
 
 pub fn Record.counted(self) -> Int { @years.count(year => year.is_complete) }

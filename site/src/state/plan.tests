@@ -8,15 +8,22 @@ import ../rules/catalog { Variety }
 
 with test_tabs
 
-data Garden { record: Record, sown: Int, needed: Int }
+// With a `cut_by` seed, the record is given in several files, each added to those before.
+data Garden { record: Record, sown: Int, needed: Int, cut_by: Int? = none }
 
 fn Garden.open(self) -> BrowserTab {
   tab = open_blank_tab()
   tab.store(:local, "choices", "\{\"sown\":{@sown}}")
   tab.visit("/")
-  tab.click("Use my own")
-  tab.paste("Or paste rows from a spreadsheet", @record.csv())
-  tab.click("Use these temperatures")
+  files: List<Text> = if @cut_by is some(seed) { @record.files(seed) } else { [@record.csv()] }
+  for position, text in files {
+    tab.click("Use my own")
+    tab.paste("Or paste rows from a spreadsheet", text)
+    tab.click(
+      if position == 0 { "Use these temperatures" } else { "Add these to “Pasted readings”" }
+    )
+  }
+
   if @record.counted() > 1 { tab.type("Seasons that must ripen", "{@needed}") }
   tab
 }
@@ -127,6 +134,13 @@ test "a long record agrees with the model, with varieties on both shelves" {
   garden = Garden { record, sown: 125, needed: 25 }
   expect 30 < record.counted() < 45 and 5 < garden.shelf(true).size < 31
   garden.expect_page()
+}
+
+test "a record that comes in many files agrees with the model" {
+  set_time_limit(120s)
+  seed = each(0..4)
+  record = random_record(seed, 5, is_southern: seed % 2 == 0)
+  Garden { record, sown: 125, needed: 2, cut_by: seed }.expect_page()
 }
 
 test "a sowing on 29 February agrees with the model" {
