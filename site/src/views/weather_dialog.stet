@@ -149,7 +149,7 @@ view Preview(name: Str, contents: Sheet, edit scale: Scale, on.done) {
       <div class="replacement stack">
         <p role="status">
           if @past.counted.is_empty() {
-            "On their own they have no whole year, so they can't take its place."
+            "On their own they have no whole year, so they can't replace your record."
           } else {
             "On their own: {wording.coverage(@past)}"
           }
