@@ -32,7 +32,7 @@ test "a double click removes one sowing, and Undo brings it back beside any that
   tab = open_with_her_bean()
   tab.double_click("Remove Mine on 1 Jun")
   expect sowings_shown(tab) == both[1..]
-  expect tab.is_visible("Removed Mine on 1 Jun from your plan.")
+  expect tab.is_visible("Removed Mine on 1\u{a0}Jun from your plan.")
   add_sowing(open_tab("/"), "Provider", "15 Jun")
   tab.click("Undo")
   expect sowings_shown(tab) == both + ["Provider, Sow 15 Jun, 4 of 4"]

@@ -8,7 +8,7 @@ import ./plan_file { PlanFileButton }
 import ./planner { DemandSlider }
 import ./sowings_table { SowingsTable }
 import ./strips { PipLegend }
-import ./wording
+import ./wording { unbroken }
 
 pub view GardenPlan(on.browse) {
   <div class="garden" tabindex="-1">
@@ -56,7 +56,7 @@ view Jobs() {
     <ol>
       for position, job in plan.jobs key position {
         <li>
-          <span class="job-date">{wording.job_date(plan.calendar, job.when)}</span>
+          <span class="job-date">{unbroken(wording.job_date(plan.calendar, job.when))}</span>
           <Glyph crop={job.variety.crop}/>
           <span>
             <span class="job">{describe(job)}</span>" "<small>{job.variety.crop.label}</small>
@@ -93,7 +93,7 @@ fn by_cause(dates: Calendar, losses: [Loss]) -> Map<Text, List<Text>> {
   var names = Map<Text, List<Text>>()
   for loss in losses.sorted_by(it => it.outcome.ended) {
     crop = loss.variety.crop.label.lower_ascii()
-    name = "{loss.variety.name} ({crop}, {dates.short_date(loss.sown)})"
+    name = "{loss.variety.name} ({crop}, {unbroken(dates.short_date(loss.sown))})"
     names.get_or_insert(cause(dates, loss.outcome), []).push(name)
   }
 
@@ -101,5 +101,6 @@ fn by_cause(dates: Calendar, losses: [Loss]) -> Map<Text, List<Text>> {
 }
 
 fn cause(dates: Calendar, outcome: Outcome) -> Text {
-  if outcome.fate == :too_cool { "Too cool" } else { "Frost on {dates.short_date(outcome.ended)}" }
+  if outcome.fate == :too_cool { return "Too cool" }
+  "Frost on {unbroken(dates.short_date(outcome.ended))}"
 }

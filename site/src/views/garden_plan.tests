@@ -225,6 +225,23 @@ test "in the south, it's a start before July that's in the year before" {
   ]
 }
 
+test "no date in the plan has a space that a line could break at" {
+  tab = open_farm()
+  add_sowing(tab, "Ace", "15 Feb")
+  add_sowing(tab, "Provider", "10 Jul")
+  add_sowing(tab, "Provider", "24 May")
+  tab.click("Remove Provider on 24 May")
+  tab.click("Change Provider on 10 Jul")
+  for part in [".sowings", ".jobs", ".setbacks", ".toasts", "dialog"] {
+    expect tab.has_text(css(part), "\u{a0}")
+    for month in time.month_names {
+      for digit in 0..10 {
+        expect not tab.has_text(css(part), "{digit} {month.first_bytes(3)}")
+      }
+    }
+  }
+}
+
 test "the plan fits every screen, and on a phone a variety's sheet leads to it" {
   tab = open_tab("/")
   add_sowing(tab, "King of the North", "1 Feb")

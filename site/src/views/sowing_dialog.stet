@@ -59,7 +59,7 @@ pub view SowingDialog(planned: Planned, on.close, on.save: Sowing) {
           if planned.verdict.window.is_empty() {
             "No date is sure enough."
           } else {
-            "Its window is {wording.whole_window(plan.calendar, planned.verdict)}."
+            "Its window is {wording.unbroken(wording.whole_window(plan.calendar, planned.verdict))}."
           }
         </small>
       </fieldset>
@@ -68,7 +68,9 @@ pub view SowingDialog(planned: Planned, on.close, on.save: Sowing) {
           "Weeks indoors, from 1 to 12" <input inputmode="numeric" value={edit @weeks_typed}/>
         </label>
       }
-      if @problem is some(reason) { <p class="alert danger" role="alert">{reason}</p> }
+      if @problem is some(reason) {
+        <p class="alert danger" role="alert">{wording.unbroken(reason)}</p>
+      }
       <footer>
         <button type="button" on.click={on.close()}>"Cancel"</button>
         <button class="primary">"Save"</button>

@@ -19,7 +19,8 @@ fn save_date(tab: BrowserTab, day: Str, month: Str) {
 test "the keys change a sowing's date and keep their place, and the catalog's date stays" {
   tab = two_beans()
   tab.press_in("Change Provider on 24 May", "enter")
-  expect tab.is_visible("Its window is 1 Apr – 11 Apr, 1 Jun – 22 Jul and 11 Sep – 12 Sep.")
+  expect tab.texts(css(".window-hint"))
+    == ["Its window is 1 Apr – 11 Apr, 1 Jun – 22 Jul and 11 Sep – 12 Sep."]
   for key in ["up", "tab", "down", "tab", "tab", "enter"] { tab.press(key) }
   expect sowings_shown(tab) == ["Provider, Sow 1 Jun, 4 of 4", "Provider, Sow 23 Jun, 4 of 4"]
   expect tab.is_focused("Change Provider on 23 Jun")

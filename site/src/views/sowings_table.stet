@@ -12,7 +12,7 @@ import ../state/plan
 import ./glyph { Glyph }
 import ./sowing_dialog { SowingDialog }
 import ./strips { SeasonPips }
-import ./wording
+import ./wording { unbroken }
 
 // The plan has an order of its own, so the table has nothing to sort by.
 data Row { id: Text, position: Int }
@@ -78,9 +78,13 @@ view NameCell(planned: Planned) {
 view WhenCell(planned: Planned, on.move: Sowing) {
   verb = wording.verb(planned.verdict.variety.crop.start)
 
-  <span class="outdoors">"{verb} " <strong>{plan.calendar.short_date(planned.day)}</strong></span>
+  <span class="outdoors">
+    "{verb} " <strong>{unbroken(plan.calendar.short_date(planned.day))}</strong>
+  </span>
   if planned.indoor_start(plan.calendar) is some(start) {
-    <small class="indoors">"Start indoors {wording.job_date(plan.calendar, start)}"</small>
+    <small class="indoors">
+      "Start indoors {unbroken(wording.job_date(plan.calendar, start))}"
+    </small>
   }
   if not planned.verdict.is_kept { <Offer planned={planned} on.move={on.move(value)}/> }
 }
@@ -101,7 +105,7 @@ view Offer(planned: Planned, on.move: Sowing) {
     if planned.nearest_safe_day(plan.calendar, own_sowings.saved) is some(day) {
       (from, to) = (plan.calendar.short_date(planned.day), plan.calendar.short_date(day))
       <button class="small" aria-label="Move to {to}: {@name} on {from}" on.click={move_to(day)}>
-        "Move to {to}"
+        "Move to {unbroken(to)}"
       </button>
     } else if planned.verdict.window.is_empty() {
       <small>"No date is sure enough."</small>
@@ -119,10 +123,10 @@ view CountCell(verdict: Verdict) {
 
 view HarvestCell(verdict: Verdict) {
   <span class="harvest-text" class.none={verdict.harvest is none}>
-    {wording.short_harvest(plan.calendar, verdict)}
+    {unbroken(wording.short_harvest(plan.calendar, verdict))}
   </span>
   if verdict.harvest is some(spread) {
-    <small class="typical">"Typically {plan.calendar.short_date(spread.middle)}"</small>
+    <small class="typical">"Typically {unbroken(plan.calendar.short_date(spread.middle))}"</small>
   }
 }
 
@@ -140,7 +144,7 @@ view Buttons(planned: Planned, position: Int, on.change) {
   <button
     class="ghost icon small"
     aria-label="Remove {variety.name} on {date}"
-    on.click={own_sowings.remove(variety, planned.sowing.date, date)}
+    on.click={own_sowings.remove(variety, planned.sowing.date, unbroken(date))}
   >
     <Icon name={icons.trash_2}/>
   </button>

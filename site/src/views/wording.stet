@@ -29,6 +29,18 @@ pub fn gap(dates: Calendar, season: Season) -> Text {
   if days == 1 { "{year} lacks {date}." } else { "{year} lacks {days} days, starting with {date}." }
 }
 
+// Puts a no-break space after each number, so that a date such as "10 Jul" stays on one line. It's
+// for the screen alone, since a spreadsheet wouldn't read that as a date.
+pub fn unbroken(words: Str) -> Text {
+  var text = ""
+  for char in words.chars {
+    follows_number = text.bytes.last() is some(byte) and byte.is_digit()
+    text.push_char(if char == ' ' and follows_number { '\u{a0}' } else { char })
+  }
+
+  text
+}
+
 pub fn date_range(dates: Calendar, first: Day, last: Day) -> Text {
   if first == last { return dates.short_date(first) }
   "{dates.short_date(first)} – {dates.short_date(last)}"
