@@ -28,7 +28,7 @@
 .jobs li { display: grid; grid-template-columns: 4.25rem auto minmax(0, 1fr); gap: 0.6rem; align-items: center; margin: 0; padding: 0.45rem 0; overflow-wrap: anywhere }
 .jobs li + li { border-top: 1px solid var(--rule) }
 .jobs .crop-picture { width: 1.3rem; height: 1.3rem }
-.jobs small { color: var(--muted-foreground) }
+.jobs small { display: block; font-size: 0.75rem; color: var(--muted-foreground) }
 .job-date { font-weight: 600 }
 
 /* The jobs go beside the sowings where there's room. */

@@ -242,6 +242,13 @@ test "no date in the plan has a space that a line could break at" {
   }
 }
 
+test "a job's crop is on a line of its own" {
+  tab = open_tab("/")
+  add_sowing(tab, "Provider", "10 Jul")
+  (job, crop) = (tab.bounding_box(css(".job")), tab.bounding_box(css(".jobs small")))
+  expect tab.texts(css(".jobs small")) == ["Bean"] and crop.y >= job.y + job.height
+}
+
 test "the plan fits every screen, and on a phone a variety's sheet leads to it" {
   tab = open_tab("/")
   add_sowing(tab, "King of the North", "1 Feb")
