@@ -48,12 +48,10 @@ pub fn random_record(seed: Int, length: Int, is_southern: Bool) -> Record {
   Record { is_southern, years }
 }
 
-pub fn Record.csv(self) -> Text {
-  in_celsius(@years.flat_map(year => year.days))
-}
+pub fn Record.csv(self) -> Text { in_celsius(@years.flat_map(year => year.days)) }
 
-// The same record as the first year and then several files, which are cut anywhere, overlap by a few
-// days and come in any order. Every other one is in °F, with its highs first.
+// The same record as the first year and then several files, which are cut anywhere, overlap by a
+// few days and come in any order. Every other one is in °F, with its highs first.
 pub fn Record.files(self, seed: Int) -> List<Text> {
   var rng = random.new(seed), files = List<Text>(), start = @years[0].days.size
   days = @years.flat_map(year => year.days)

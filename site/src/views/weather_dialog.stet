@@ -138,7 +138,9 @@ view Preview(name: Str, contents: Sheet, edit scale: Scale, on.done) {
     </div>
     if own_weather.weather is some(record) {
       <Remarks
-        lines={dates_read(contents, @findings) + how_read(contents, @findings, @scale) + flaws(@findings)}
+        lines={
+          dates_read(contents, @findings) + how_read(contents, @findings, @scale) + flaws(@findings)
+        }
       />
       <Addition
         record={record}
@@ -198,7 +200,9 @@ view Addition(record: OwnWeather, readings: Map<time.Date, Reading>, is_usable: 
         <p class="alert warning" role="alert">{dispute_warning(record.name, @disputed)}</p>
       }
       if @past.counted.is_empty() {
-        <p class="alert danger" role="alert">"There would be nothing to count, so these can't be added."</p>
+        <p class="alert danger" role="alert">
+          "There would be nothing to count, so these can't be added."
+        </p>
       }
       <Remarks lines={about_years(@past)}/>
     } else {
@@ -206,7 +210,11 @@ view Addition(record: OwnWeather, readings: Map<time.Date, Reading>, is_usable: 
         "No row has a usable reading, so there's nothing to add."
       </p>
     }
-    <button class="primary" disabled={not is_usable or @past.counted.is_empty()} on.click={add_them()}>
+    <button
+      class="primary"
+      disabled={not is_usable or @past.counted.is_empty()}
+      on.click={add_them()}
+    >
       "Add these to “{record.name}”"
     </button>
   </div>
@@ -221,7 +229,12 @@ fn after_adding(past: History, disputed: [time.Date]) -> Text {
 }
 
 fn dispute_warning(record_name: Str, disputed: [time.Date]) -> Text {
-  (how_many, them) = if disputed.size == 1 { ("", "That day") } else { ("{disputed.size.with_commas()} days from ", "Those days") }
+  (how_many, them) = if disputed.size == 1 {
+    ("", "That day")
+  } else {
+    ("{disputed.size.with_commas()} days from ", "Those days")
+  }
+
   "These disagree with “{record_name}” on {how_many}{span_of(disputed)}. {them} would have no reading until you add the right one."
 }
 

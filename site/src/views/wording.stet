@@ -32,10 +32,10 @@ pub fn gap(dates: Calendar, season: Season) -> Text {
 // Puts a no-break space after each number, so that a date such as "10 Jul" stays on one line. It's
 // for the screen alone, since a spreadsheet wouldn't read that as a date.
 pub fn unbroken(words: Str) -> Text {
-  var text = ""
+  var text = "", follows_number = false
   for char in words.chars {
-    follows_number = text.bytes.last() is some(byte) and byte.is_digit()
     text.push_char(if char == ' ' and follows_number { '\u{a0}' } else { char })
+    follows_number = char.is_digit()
   }
 
   text

@@ -199,9 +199,31 @@ pub fn Sheet.added_to(
     }
   }
 
-  var readings = @findings(scale).readings
-  for date, hers in record { readings[date] = hers }
-  for row in @rows {
+  alone = @findings(scale).readings
+  var readings = copy alone
+  for date, hers in record {
+    invariant every other: time.Date {
+      readings.get(other)
+        == if record.has(other) and not _rest.has(other) {
+          record.get(other)
+        } else {
+          alone.get(other)
+        }
+    }
+
+    readings[date] = hers
+  }
+
+  for at, row in @rows {
+    invariant every date: time.Date {
+      readings.get(date)
+        == if record.get(date) is some(hers) {
+          if is_disputed(@rows[..at], scale, date, hers) { none } else { some(hers) }
+        } else {
+          alone.get(date)
+        }
+    }
+
     if row.date is some(date) and record.get(date) is some(hers) and row.differs(scale, hers) {
       _ = readings.swap_remove(date)
     }
