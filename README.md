@@ -101,6 +101,11 @@ For the plan:
 - Some faults in a file can hide a frost: a dropped or stray comma that moves a line's numbers into
   other columns, a mark for no reading that's a believable temperature (99.9 °F), and a change of
   scale partway.
+- Her record keeps only its readings, and not the lines that were skipped or disputed. So a date that
+  it lacks takes the next reading that's added, even one that an earlier file disagreed with.
+- Readings have to agree to 1/90 °C. The same days from another source, or rounded in the other
+  scale, will mostly disagree with her record, so add only the days that it lacks.
+- Where no date in a file settles the order, 5/6/2026 is read as 5 June. The preview says so.
 - A grower can't choose when her year starts. It's worked out from all of her readings, even in
   years that are left out. So near the equator one stray reading can turn it, and change which years
   are complete. In the south, one January to December counts as no season.
@@ -121,13 +126,16 @@ rules of thumb for each crop. None was measured, and rain, soil and day length a
 ## What's proved
 
 These hold for any weather, variety, sowing date and demand. The claims are in site/src/rules, apart
-from the first. They start from the dates and temperatures that were read from a file's cells, and
-stop at the figures that the page is given to show.
+from the first two. They start from the dates and temperatures that were read from a file's cells,
+and stop at the figures that the page is given to show.
 
-- Every reading that's used is one that a line gave for that date. A whole, believable reading is
-  used unless another disagrees with it, and then neither is. No night is taken as milder than a
-  believable low that any line gives for it, and every line without a whole reading is on the list
-  of those skipped. (weather/sheet.stet)
+- Every reading that's taken from a file is one that a line gave for that date. A whole, believable
+  reading is used unless another in the file disagrees with it, and then neither is. No night is
+  taken as milder than a believable low that any of its lines gives, and every line without a whole
+  reading is on the list of those skipped. (weather/sheet.stet)
+- Adding a file keeps each reading in her record unless a line disagrees with it, and then that date
+  has none. Every other date gets just what the file would give it alone. No night ends up milder
+  than her record had it, or than a believable low in that file. (weather/sheet.stet)
 - Each date has its own place in one growing year, and the only place without a date is 29 February
   in a year that has none. That day adds no warmth and no frost. (calendar.stet, history.stet,
   growth.stet)
@@ -200,6 +208,8 @@ every page list its own site in its limits, so the browser's content policy only
 - Splitting a file into cells, finding its columns, reading its dates and numbers, guessing its
   scale, and turning a number of degrees into a temperature.
 - Why a line was skipped, and that the list of those has the disputed lines and no good ones.
+- In adding: that nothing is saved until she says so, Undo, which rows can't be added, and the
+  preview's dates, years and warning.
 - How many days a year lacks, and which piece of a sowing window is named in a row.
 - The names of dates and years, and which date divides a late frost from an early one.
 - The made-up weather, the estimate of a total from a packet's days, and 29 February on the chart of
@@ -213,8 +223,8 @@ every page list its own site in its limits, so the browser's content policy only
     with answers that were worked out by hand.
   - Those in state/plan.tests paste records of 1 to 45 years, from both hemispheres, and compare
     both shelves, the panel and the seed list with a plain model of the rules
-    (site/src/model.tests). They do the same for a plan's offers, losses, jobs and download, over
-    records of 7 years.
+    (site/src/model.tests). Some records are added a file at a time, in both scales and any order.
+    They do the same for a plan's offers, losses, jobs and download, over records of 7 years.
 
 ## The code
 
