@@ -126,16 +126,20 @@ rules of thumb for each crop. None was measured, and rain, soil and day length a
 ## What's proved
 
 These hold for any weather, variety, sowing date and demand. The claims are in site/src/rules, apart
-from the first two. They start from the dates and temperatures that were read from a file's cells,
-and stop at the figures that the page is given to show.
+from the first two.
+
+The proofs start once a file's dates and temperatures have been read, and stop at the figures that
+the page is given to show. Finding the header, the columns and the scale is only tested, and a slip
+there can hide a frost. Lines above the header aren't covered: they're ignored, and aren't listed.
 
 - Every reading that's taken from a file is one that a line gave for that date. A whole, believable
-  reading is used unless another in the file disagrees with it, and then neither is. No night is
-  taken as milder than a believable low that any of its lines gives, and every line without a whole
-  reading is on the list of those skipped. (weather/sheet.stet)
-- Adding a file keeps each reading in her record unless a line disagrees with it, and then that date
-  has none. Every other date gets just what the file would give it alone. No night ends up milder
-  than her record had it, or than a believable low in that file. (weather/sheet.stet)
+  reading is used unless another line disagrees with it, and then neither is. No night is taken as
+  milder than a believable low that a line gives for it. Every line without a whole reading is on
+  the list of those skipped. (weather/sheet.stet)
+- Adding a file keeps each reading in her record, unless a line disagrees with it. Then that date
+  has no reading. A date that her record lacked gets just what the file gives it. So one add never
+  makes a night milder than her record or the file had it. Two adds can: the first removes her
+  frost, and the second fills the gap, even if it's the same file again. (weather/sheet.stet)
 - Each date has its own place in one growing year, and the only place without a date is 29 February
   in a year that has none. That day adds no warmth and no frost. (calendar.stet, history.stet,
   growth.stet)
@@ -159,9 +163,9 @@ and stop at the figures that the page is given to show.
   trial.stet)
 - The harvest spread covers every harvest, and its dates are those of real ones. The typical date
   and the days "here" are the middle ones. (trial.stet)
-- For each sowing date, the charts are given the true number of ripe seasons and of varieties kept,
-  and the date that's offered is the earliest with the most. For each night but 29 February, they're
-  given the true number of frosts. (trial.stet, history.stet)
+- The charts are given the true number of ripe seasons and of varieties kept for each sowing date,
+  and of frosts for each night but 29 February. When the catalog suggests a date, it's the earliest
+  of the best. (trial.stet, history.stet)
 
 And for any plan:
 
@@ -174,11 +178,12 @@ And for any plan:
 - In "Everything ripened in 2 of 4", 4 is the number of complete years and 2 is the number in which
   every sowing ripened. That's never more than any one sowing's count. Each other complete year has
   just the sowings that failed in it, with how they ended. (garden.stet)
-- The date that's offered is the nearest in the window that the variety doesn't have, or the earlier
-  of two, and there's none only if no such date is left. A sowing on it meets the demand.
+- The date that's offered for a risky sowing meets the demand. It's the nearest such date that the
+  variety doesn't have yet, or the earlier of two as near. If there is one, it's found.
   (garden.stet)
-- Just tomatoes, peppers and cabbages have a start indoors. It's their weeks earlier, in years of
-  365 days, and is marked exactly when it's in the year before. (garden.stet, calendar.stet)
+- Tomatoes, peppers and cabbages are started indoors, and no other crop is. The start is the
+  sowing's date less its weeks indoors, in years of 365 days. It's marked exactly when it's in the
+  year before. (garden.stet, calendar.stet)
 - The jobs are each sowing's day outdoors and any start indoors, once each, from the earliest.
   (garden.stet)
 
