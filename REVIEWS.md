@@ -4,7 +4,7 @@
 
 Tried through the page, mostly in Chromium: about fifty odd files and pastes, the same file twice,
 six adds undone in turn, double clicks, full and damaged storage, a record of 151 years, a wrong file
-of 27 MB, and pictures at phone and desktop widths. For a random record in each hemisphere, added
+of 26 MB, and pictures at phone and desktop widths. For a random record in each hemisphere, added
 from three files in different scales and date orders, all 36 varieties' counts and harvest ranges on
 one sowing date agreed with a model written for this review. No proved rule failed.
 
