@@ -41,14 +41,16 @@ pub fn offer_file(tab: BrowserTab, name: Str, text: Str) {
   tab.drop_files(css(".drop-zone"), [name])
 }
 
-// The date starts on 24 May, and the demand at all four of the counted seasons.
-pub fn open_farm() -> BrowserTab {
+pub fn open_record(name: Str, text: Str) -> BrowserTab {
   tab = open_tab("/")
   tab.click("Use my own")
-  offer_file(tab, "farm.csv", farm_rows())
+  offer_file(tab, name, text)
   tab.click("Use these temperatures")
   tab
 }
+
+// The date starts on 24 May, and the demand at all four of the counted seasons.
+pub fn open_farm() -> BrowserTab { open_record("farm.csv", farm_rows()) }
 
 pub fn move_date(tab: BrowserTab, days: Int) {
   for _ in 0..days.abs() / 7 {

@@ -1,7 +1,8 @@
 // Adding readings to the farm of 2021 to 2025, through the page.
 import test_tabs { BrowserTab, css, open_tab, role }
 import ../farm {
-  add_sowing, move_date, offer_file, open_farm, plain_day, plan_headline, rows, sowings_shown,
+  add_sowing, farm_rows, move_date, offer_file, open_farm, open_record, plain_day, plan_headline,
+  rows, sowings_shown,
 }
 
 with test_tabs
@@ -239,4 +240,38 @@ test "readings that can't be saved are still added for this visit" {
   add_file(tab, plain_year(2026))
   add_file(tab, "2023-12-25,-10,0")
   expect coverage(tab) == "6 seasons counted."
+}
+
+const mild_row = "2021-05-31,15,25"
+const frosty_row = "2021-05-31,-1,21"
+
+fn warns_of(tab: BrowserTab, date: Str) -> Bool {
+  tab.texts(role(:alert)).any(it => it.starts_with("These disagree with “farm.csv” on {date}."))
+}
+
+test "a disputed day stays without a reading, whichever row she adds next" {
+  tab = open_farm()
+  for row in [mild_row, mild_row, frosty_row] {
+    give_rows(tab, row)
+    expect warns_of(tab, "31 May 2021")
+    tab.click(add_button)
+    expect provider(tab) == "Ripe in 3 of 3 seasons."
+    expect coverage(tab) == "3 seasons counted. 2021 and 2023 left out for missing readings."
+    tab.reload()
+  }
+}
+
+test "a frost on a half-filled line of her first file can be completed, but not hidden" {
+  (row, is_disputed, count) = each(
+    ("2025-05-31,15,25", true, "Ripe in 2 of 3 seasons."),
+    ("2025-05-31,-1,21", false, "Ripe in 2 of 4 seasons."),
+  )
+
+  tab = open_record("farm.csv", farm_rows().replace("2025-05-31,15,25", "2025-05-31,-1,"))
+  expect provider(tab) == "Ripe in 2 of 3 seasons."
+  tab.reload()
+  give_rows(tab, row)
+  expect warns_of(tab, "31 May 2025") == is_disputed
+  tab.click(add_button)
+  expect provider(tab) == count
 }
