@@ -232,6 +232,28 @@ pub fn Sheet.added_to(
   readings
 }
 
+// Her record once she has given these files, one after another.
+spec fn record_after(files: [(Sheet, Scale)]) -> Map<time.Date, Reading> {
+  (file, scale) = files.last() else return Map()
+  file.added_to(record_after(files[..files.size - 1]), scale)
+}
+
+// However many files she adds, no night is milder than a believable low that any of them gave.
+pub proof fn no_add_hides_a_frost(files: [(Sheet, Scale)]) {
+  claim every (file, scale) in files {
+    every row in file.rows {
+      if row.date is some(date)
+          and row.low is some(degrees)
+          and scale.temperature(degrees) is some(low)
+          and record_after(files).get(date) is some(used) {
+        used.low <= low
+      }
+    }
+  }
+
+  if not files.is_empty() { no_add_hides_a_frost(files[..files.size - 1]) }
+}
+
 // The first whole reading that's given for each date.
 fn first_readings(rows: [Row], scale: Scale) -> Map<time.Date, Reading> {
   claim every date, reading in result { rows.any(row => gives(row, scale, date, reading)) }

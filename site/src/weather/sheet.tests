@@ -186,10 +186,22 @@ test "adding gives what joining her readings and the new rows in one file would"
   first: List<(Few, Few, Few)>,
   second: List<(Few, Few, Few)>,
 ) {
-  start = "date,low,high\n2020-06-01,1,2\n"
-  record = parse(start + few_rows(first)).findings(:celsius).readings
+  record = parse(opening + few_rows(first)).findings(:celsius).readings
   joined = parse(write(record, :celsius) + few_rows(second)).findings(:celsius).readings
-  expect parse(start + few_rows(second)).added_to(record, :celsius) == joined
+  expect parse(opening + few_rows(second)).added_to(record, :celsius) == joined
+}
+
+const opening = "date,low,high\n2020-06-01,1,2\n"
+
+test "any number of adds give what all of their lines would in one file" (
+  files: List<List<(Few, Few, Few)>>,
+) {
+  var record = parse(opening).findings(:celsius).readings, joined = "{opening}"
+  for rows in files {
+    record = parse(opening + few_rows(rows)).added_to(record, :celsius)
+    joined.add(few_rows(rows))
+    expect record == parse(joined).findings(:celsius).readings
+  }
 }
 
 test "text that isn't weather is refused with a reason" {
