@@ -70,9 +70,10 @@ For adding to her temperatures:
 - Any dates can be added, each file with its own columns and scale, but not rows with no usable
   reading. Replacing needs a whole year.
 - After adding, the page shows her record, under the same name and in the same scale as before.
-- **A row that disagrees with her record leaves that date without a reading,** just as if the two
-  were in one file, so neither can hide the other's frost. The preview warns of it. Adding the right
-  reading afterward fills the gap, which is how to correct a day. A row that agrees changes nothing.
+- **A row that disagrees with one that she gave before leaves that date without a reading,** just as
+  if all her lines were in one file, so none can hide another's frost. That includes half-filled
+  lines, and those of her first file. It lasts through later adds, and the preview warns of it each
+  time. A row that agrees changes nothing, or completes a half-filled one.
 - Her record always has a season to count, so rows that would leave it with none can't be added.
 
 For the plan:
@@ -101,8 +102,8 @@ For the plan:
 - Some faults in a file can hide a frost: a dropped or stray comma that moves a line's numbers into
   other columns, a mark for no reading that's a believable temperature (99.9 °F), and a change of
   scale partway.
-- Her record keeps only its readings, and not the lines that were skipped or disputed. So a date that
-  it lacks takes the next reading that's added, even one that an earlier file disagreed with.
+- A record that an older version of the page saved has only its readings, and not the lines that were
+  skipped or disputed. So a date that it lacks takes the next reading that's added.
 - Readings have to agree to 1/90 °C. The same days from another source, or rounded in the other
   scale, will mostly disagree with her record, so add only the days that it lacks.
 - Where no date in a file settles the order, 5/6/2026 is read as 5 June. The preview says so.
@@ -136,10 +137,10 @@ there can hide a frost. Lines above the header aren't covered: they're ignored, 
   reading is used unless another line disagrees with it, and then neither is. No night is taken as
   milder than a believable low that a line gives for it. Every line without a whole reading is on
   the list of those skipped. (weather/sheet.stet)
-- Adding a file keeps each reading in her record, unless a line disagrees with it. Then that date
-  has no reading. A date that her record lacked gets just what the file gives it. So one add never
-  makes a night milder than her record or the file had it. Two adds can: the first removes her
-  frost, and the second fills the gap, even if it's the same file again. (weather/sheet.stet)
+- After an add, a date has a reading exactly when her record or the file had one, and no line of
+  either disagrees with it. However many adds she makes, no night is milder than a believable low
+  that they or her first file gave for it. Every date that loses its reading is on the list of those
+  that are disputed. (weather/record.stet, weather/sheet.stet)
 - Each date has its own place in one growing year, and the only place without a date is 29 February
   in a year that has none. That day adds no warmth and no frost. (calendar.stet, history.stet,
   growth.stet)
@@ -236,7 +237,7 @@ every page list its own site in its limits, so the browser's content policy only
 | In site/src | |
 |-|-|
 | rules/ | Warmth, frost, reliability, the catalog and the plan, as plain functions with claims |
-| weather/ | The made-up years, and reading and writing CSV |
+| weather/ | The made-up years, reading and writing CSV, and joining her files into one record |
 | state/ | What's saved, and what follows from it |
 | views/ | The page, whose styles are in site/style.css and site/styles |
 

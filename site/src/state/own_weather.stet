@@ -4,8 +4,19 @@ import storage
 import time
 import widgets/toasts
 import ../rules/history { Reading }
+import ../weather/record { Given, Record }
 
-pub data OwnWeather { name: Text, readings: Map<time.Date, Reading> }
+pub data OwnWeather {
+  name: Text,
+  readings: Map<time.Date, Reading>,
+  unsettled: Map<time.Date, Given> = Map(),
+}
+
+pub fn OwnWeather.new(name: Str, record: Record) -> OwnWeather {
+  OwnWeather { name, readings: record.readings, unsettled: record.unsettled }
+}
+
+pub fn OwnWeather.record(self) -> Record { Record { readings: @readings, unsettled: @unsettled } }
 
 data Saved { weather: OwnWeather? = none }
 Saved is Json
@@ -24,18 +35,18 @@ pub fn replace_with(replacement: OwnWeather?) {
   offer_undo("Your temperatures were {what}.", previous, replacement)
 }
 
-// `readings` are those of `record` with the new ones added. Returns false, and changes nothing, if
-// another tab has changed her record since.
-pub fn extend(record: OwnWeather, readings: Map<time.Date, Reading>) -> Bool {
-  extended = OwnWeather { name: record.name, readings }
+// `record` is `hers` with the new lines added. Returns false, and changes nothing, if another tab
+// has changed her record since.
+pub fn extend(hers: OwnWeather, record: Record) -> Bool {
+  extended = OwnWeather(hers.name, record)
   is_made = @store.change(saved => {
-    if saved.weather != record { return false }
+    if saved.weather != hers { return false }
     saved.weather = extended
     true
   })
 
   if is_made {
-    offer_undo("The readings were added to “{record.name}”.", copy record, extended)
+    offer_undo("The readings were added to “{hers.name}”.", copy hers, extended)
   }
 
   is_made

@@ -176,22 +176,13 @@ test "a mild year can't hide her frost: she's warned, and the day has no reading
   saved = tab.stored(:local, "weather")
   give_file(tab, plain_year(2021))
   expect promised(tab) == "Adding these makes 3 seasons, with 2021 and 2023 left out."
-  expect tab.texts(role(:alert)) == [
-    "These disagree with “farm.csv” on 31 May 2021. That day would have no reading until you add the right one.",
-  ]
+  expect tab.texts(role(:alert))
+    == ["These disagree with “farm.csv” on 31 May 2021. That day would have no reading."]
 
   tab.click(add_button)
   expect provider(tab) == "Ripe in 3 of 3 seasons." and years(tab)[0] == "2021 1 day missing"
   tab.click("Undo")
   expect tab.stored(:local, "weather") == saved
-}
-
-test "a day is corrected by adding the right reading once the wrong one has gone" {
-  tab = open_farm()
-  add_file(tab, "2025-06-15,-2,20")
-  expect coverage(tab) == "3 seasons counted. 2023 and 2025 left out for missing readings."
-  add_file(tab, "2025-06-15,-2,20")
-  expect provider(tab) == "Ripe in 2 of 4 seasons." and years(tab)[4] == "2025 Frost 15 Jun, 44%"
 }
 
 test "every year that would be left out is named, even one that loses all of its readings" {
@@ -274,4 +265,23 @@ test "a frost on a half-filled line of her first file can be completed, but not 
   expect warns_of(tab, "31 May 2025") == is_disputed
   tab.click(add_button)
   expect provider(tab) == count
+}
+
+test "a record that was saved with nothing but its readings opens, and can be added to" {
+  readings = plain_year(2025).lines()[1..].map(line => {
+    cells = if line.ends_with("15,25") { `"low":1350,"high":2250` } else { `"low":-900,"high":0` }
+    "\"{line.cut(',').0}\":\{{cells}}"
+  })
+
+  tab = open_tab("/")
+  tab.store(:local, "choices", `{"prefers_own_weather":true}`)
+  tab.store(
+    :local,
+    "weather",
+    `{"weather":{"name":"farm.csv","readings":{` + readings.join(",") + "}}}",
+  )
+  tab.reload()
+  expect provider(tab) == "Ripe in 1 of 1 season."
+  add_file(tab, plain_year(2026))
+  expect provider(tab) == "Ripe in 2 of 2 seasons."
 }

@@ -5,10 +5,11 @@ import time
 import uploads
 import widgets/dialog
 import widgets/toasts
-import ../rules/history { History, Reading }
+import ../rules/history { History }
 import ../rules/units { Scale }
 import ../state/choices
 import ../state/own_weather { OwnWeather }
+import ../weather/record { Record }
 import ../weather/sheet { Findings, Sheet }
 import ./wording
 
@@ -121,7 +122,7 @@ view Preview(name: Str, contents: Sheet, edit scale: Scale, on.done) {
   live past = history.from_readings(@findings.readings)
 
   fn use_them() {
-    own_weather.replace_with(OwnWeather { name, readings: @findings.readings })
+    own_weather.replace_with(OwnWeather(name, contents.record(@scale)))
     choices.set_place(none)
     choices.set_scale(@scale)
     on.done()
@@ -136,18 +137,13 @@ view Preview(name: Str, contents: Sheet, edit scale: Scale, on.done) {
         }
       </select>
     </div>
-    if own_weather.weather is some(record) {
+    if own_weather.weather is some(hers) {
       <Remarks
         lines={
           dates_read(contents, @findings) + how_read(contents, @findings, @scale) + flaws(@findings)
         }
       />
-      <Addition
-        record={record}
-        readings={contents.added_to(record.readings, @scale)}
-        is_usable={not @findings.readings.is_empty()}
-        on.done={on.done()}
-      />
+      <Addition hers={hers} offered={contents.record(@scale)} on.done={on.done()}/>
       <div class="replacement stack">
         <p role="status">
           if @past.counted.is_empty() {
@@ -158,7 +154,7 @@ view Preview(name: Str, contents: Sheet, edit scale: Scale, on.done) {
         </p>
         <Remarks lines={about_years(@past)}/>
         <button disabled={@past.counted.is_empty()} on.click={use_them()}>
-          "Use these in place of “{record.name}”"
+          "Use these in place of “{hers.name}”"
         </button>
       </div>
     } else {
@@ -179,13 +175,14 @@ view Preview(name: Str, contents: Sheet, edit scale: Scale, on.done) {
   </section>
 }
 
-// `readings` are what her record would have afterward.
-view Addition(record: OwnWeather, readings: Map<time.Date, Reading>, is_usable: Bool, on.done) {
-  live past = history.from_readings(readings)
-  live disputed = record.readings.keys().filter(date => not readings.has(date))
+view Addition(hers: OwnWeather, offered: Record, on.done) {
+  live joined = hers.record().joined(offered)
+  live past = history.from_readings(@joined.readings)
+  live disputed = hers.record().disputes(offered)
+  live is_usable = not offered.readings.is_empty()
 
   fn add_them() {
-    if not own_weather.extend(record, readings) {
+    if not own_weather.extend(hers, @joined) {
       return toasts.show("Nothing was added, since another tab has just changed your temperatures.")
     }
 
@@ -194,10 +191,10 @@ view Addition(record: OwnWeather, readings: Map<time.Date, Reading>, is_usable: 
   }
 
   <div class="addition stack">
-    if is_usable {
+    if @is_usable {
       <p role="status">{after_adding(@past, @disputed)}</p>
       if not @disputed.is_empty() {
-        <p class="alert warning" role="alert">{dispute_warning(record.name, @disputed)}</p>
+        <p class="alert warning" role="alert">{dispute_warning(hers.name, @disputed)}</p>
       }
       if @past.counted.is_empty() {
         <p class="alert danger" role="alert">
@@ -212,10 +209,10 @@ view Addition(record: OwnWeather, readings: Map<time.Date, Reading>, is_usable: 
     }
     <button
       class="primary"
-      disabled={not is_usable or @past.counted.is_empty()}
+      disabled={not @is_usable or @past.counted.is_empty()}
       on.click={add_them()}
     >
-      "Add these to “{record.name}”"
+      "Add these to “{hers.name}”"
     </button>
   </div>
 }
@@ -235,7 +232,7 @@ fn dispute_warning(record_name: Str, disputed: [time.Date]) -> Text {
     ("{disputed.size.with_commas()} days from ", "Those days")
   }
 
-  "These disagree with “{record_name}” on {how_many}{span_of(disputed)}. {them} would have no reading until you add the right one."
+  "These disagree with “{record_name}” on {how_many}{span_of(disputed)}. {them} would have no reading."
 }
 
 // What a grower needs to see that the file was read rightly, and to mend it if it wasn't.

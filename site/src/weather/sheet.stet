@@ -5,6 +5,7 @@ import time
 import ../rules/history { Reading }
 import ../rules/units { Scale, Temperature }
 import ./columns { Columns, DateOrder, Names }
+import ./record { Given, Record }
 
 pub table Unreadable | message: Str {
   not_csv            | "That couldn't be read as rows and columns. Save it as CSV, and try again."
@@ -168,90 +169,83 @@ pub fn Sheet.findings(self, scale: Scale) -> Findings {
   Findings { readings, skipped }
 }
 
-// A record with this file's readings added. The file can dispute the record, as one of its lines
-// can dispute another.
-pub fn Sheet.added_to(
-  self,
-  record: Map<time.Date, Reading>,
-  scale: Scale,
-) -> Map<time.Date, Reading> {
-  // A reading that she had is kept, unless a line disagrees, and then its date has none.
-  claim every date, hers in record {
-    result.get(date) == if is_disputed(@rows, scale, date, hers) { none } else { some(hers) }
-  }
+// The file's readings, along with what its lines say of the dates that have none.
+pub fn Sheet.record(self, scale: Scale) -> Record {
+  claim result.readings == @findings(scale).readings
 
-  // Any other date has just what the file would give it alone.
+  // It can tell whether any line disagrees with a reading, even a line that was skipped.
   claim every date: time.Date {
-    if not record.has(date) { result.get(date) == @findings(scale).readings.get(date) }
-  }
-
-  // Adding can't hide a frost, whether it's in her record or on a line of the file.
-  claim every date, used in result {
-    if record.get(date) is some(hers) { used.low <= hers.low }
-  }
-
-  claim every row in @rows {
-    if row.date is some(date)
-        and row.low is some(degrees)
-        and scale.temperature(degrees) is some(low)
-        and result.get(date) is some(used) {
-      used.low <= low
+    every reading: Reading {
+      result.given_on(date).allows(reading) == not is_disputed(@rows, scale, date, reading)
     }
   }
 
-  alone = @findings(scale).readings
-  var readings = copy alone
-  for date, hers in record {
-    invariant every other: time.Date {
-      readings.get(other)
-        == if record.has(other) and not _rest.has(other) {
-          record.get(other)
-        } else {
-          alone.get(other)
-        }
-    }
-
-    readings[date] = hers
-  }
-
+  readings = @findings(scale).readings
+  var unsettled = Map<time.Date, Given>()
   for at, row in @rows {
     invariant every date: time.Date {
-      readings.get(date)
-        == if record.get(date) is some(hers) {
-          if is_disputed(@rows[..at], scale, date, hers) { none } else { some(hers) }
-        } else {
-          alone.get(date)
-        }
+      every reading: Reading {
+        readings.has(date)
+          or (unsettled.get(date) else Given {}).allows(reading)
+            == not is_disputed(@rows[..at], scale, date, reading)
+      }
     }
 
-    if row.date is some(date) and record.get(date) is some(hers) and row.differs(scale, hers) {
-      _ = readings.swap_remove(date)
+    date = row.date else continue
+    if readings.has(date) { continue }
+    given = Given.of(believable(row.low, scale), believable(row.high, scale))
+    if given != Given {} {
+      unsettled[date] = given.joined(unsettled.get(date) else Given {})
     }
   }
 
-  readings
+  Record { readings, unsettled }
 }
 
-// Her record once she has given these files, one after another.
-spec fn record_after(files: [(Sheet, Scale)]) -> Map<time.Date, Reading> {
-  (file, scale) = files.last() else return Map()
-  file.added_to(record_after(files[..files.size - 1]), scale)
-}
-
-// However many files she adds, no night is milder than a believable low that any of them gave.
-pub proof fn no_add_hides_a_frost(files: [(Sheet, Scale)]) {
+// However many files she adds, each to what she had before, no night is milder than a believable
+// low that any of them gave.
+pub proof fn no_add_hides_a_frost(files: [(Sheet, Scale)], records: [Record]) {
+  require are_added_in_turn(files, records)
   claim every (file, scale) in files {
     every row in file.rows {
       if row.date is some(date)
           and row.low is some(degrees)
           and scale.temperature(degrees) is some(low)
-          and record_after(files).get(date) is some(used) {
+          and records[files.size].readings.get(date) is some(used) {
         used.low <= low
       }
     }
   }
 
-  if not files.is_empty() { no_add_hides_a_frost(files[..files.size - 1]) }
+  prove every date, used in records[files.size].readings {
+    every (file, scale) in files { not is_disputed(file.rows, scale, date, used) }
+  } by {
+    no_file_is_forgotten(files, records, date, used)
+  }
+}
+
+// `records` are what she has at first, and then after each file.
+spec fn are_added_in_turn(files: [(Sheet, Scale)], records: [Record]) -> Bool {
+  records.size == files.size + 1 and every at in 0..files.size {
+    (file, scale) = files[at]
+    file.record(scale) returns _
+      and records[at].joined(file.record(scale)) returns _
+      and identical(records[at + 1], records[at].joined(file.record(scale)))
+  }
+}
+
+proof fn no_file_is_forgotten(
+  files: [(Sheet, Scale)],
+  records: [Record],
+  date: time.Date,
+  reading: Reading,
+) {
+  require are_added_in_turn(files, records) and records[files.size].given_on(date).allows(reading)
+  claim every (file, scale) in files { not is_disputed(file.rows, scale, date, reading) }
+
+  if not files.is_empty() {
+    no_file_is_forgotten(files[..files.size - 1], records[..files.size], date, reading)
+  }
 }
 
 // The first whole reading that's given for each date.
@@ -276,8 +270,10 @@ fn Row.differs(self, scale: Scale, reading: Reading) -> Bool {
 }
 
 fn is_other(cell: F64?, scale: Scale, expected: Temperature) -> Bool {
-  cell is some(degrees) and scale.temperature(degrees) is some(found) and found != expected
+  believable(cell, scale) is some(found) and found != expected
 }
+
+fn believable(cell: F64?, scale: Scale) -> Temperature? { scale.temperature(try cell) }
 
 // Whether a line says, beyond doubt, that this was the reading on that date.
 spec fn gives(row: Row, scale: Scale, date: time.Date, reading: Reading) -> Bool {

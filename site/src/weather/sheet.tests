@@ -154,8 +154,8 @@ test "a line that's skipped doesn't spoil a whole reading that it agrees with" {
 
 // The lows of May 2020, in °C, once some lines have been added to a record of the 1st and the 2nd.
 fn lows_after_adding(lines: Str, scale: Scale = :celsius) -> List<Text> {
-  record = parse("2020-05-01,-5,10\n2020-05-02,5,10").findings(:celsius).readings
-  readings = parse("date,low,high\n{lines}").added_to(record, scale)
+  hers = parse("2020-05-01,-5,10\n2020-05-02,5,10").record(:celsius)
+  readings = hers.joined(parse("date,low,high\n{lines}").record(scale)).readings
   readings.map((date, reading) => "{date.day}: {Scale.celsius.show(reading.low)}").sorted()
 }
 
@@ -186,9 +186,10 @@ test "adding gives what joining her readings and the new rows in one file would"
   first: List<(Few, Few, Few)>,
   second: List<(Few, Few, Few)>,
 ) {
-  record = parse(opening + few_rows(first)).findings(:celsius).readings
-  joined = parse(write(record, :celsius) + few_rows(second)).findings(:celsius).readings
-  expect parse(opening + few_rows(second)).added_to(record, :celsius) == joined
+  readings = parse(opening + few_rows(first)).findings(:celsius).readings
+  joined = parse(write(readings, :celsius) + few_rows(second)).findings(:celsius).readings
+  expect Record { readings }.joined(parse(opening + few_rows(second)).record(:celsius)).readings
+    == joined
 }
 
 const opening = "date,low,high\n2020-06-01,1,2\n"
@@ -196,11 +197,11 @@ const opening = "date,low,high\n2020-06-01,1,2\n"
 test "any number of adds give what all of their lines would in one file" (
   files: List<List<(Few, Few, Few)>>,
 ) {
-  var record = parse(opening).findings(:celsius).readings, joined = "{opening}"
+  var hers = parse(opening).record(:celsius), joined = "{opening}"
   for rows in files {
-    record = parse(opening + few_rows(rows)).added_to(record, :celsius)
+    hers = hers.joined(parse(opening + few_rows(rows)).record(:celsius))
     joined.add(few_rows(rows))
-    expect record == parse(joined).findings(:celsius).readings
+    expect hers.readings == parse(joined).findings(:celsius).readings
   }
 }
 
