@@ -19,8 +19,8 @@ only been tried in Chromium.
    a safer date, and download the plan.
 
 Your temperatures, varieties, plan and choices are saved in your browser, and sent nowhere. Removing
-a sowing or a variety, and adding to, replacing or forgetting your temperatures, can be undone for
-ten seconds. Rows that you've typed or pasted are kept until you use them or leave the page.
+a sowing or a variety, and adding to, correcting, replacing or forgetting your temperatures, can be
+undone for ten seconds. Rows that you've typed or pasted are kept until you use them or leave the page.
 
 A file needs a date, a low and a high for each day, in °C or °F. The columns are found by names such
 as `low`, `TMIN` or `Min Temp`, and a file of just those three needs no header. A plain name is
@@ -74,6 +74,10 @@ For adding to her temperatures:
   if all her lines were in one file, so none can hide another's frost. That includes half-filled
   lines, and those of her first file. It lasts through later adds, and the preview warns of it each
   time. A row that agrees changes nothing, or completes a half-filled one.
+- **To correct a day,** she gives its whole reading and presses **Correct that day**, which is never
+  the default. The preview shows what she had for the first few such dates, in the page's scale. All
+  that she gave for them before is forgotten, and the other rows are added as usual. A date that the
+  new rows half fill, or disagree on among themselves, stays in dispute. It has the same Undo.
 - Her record always has a season to count, so rows that would leave it with none can't be added.
 
 For the plan:
@@ -141,6 +145,8 @@ there can hide a frost. Lines above the header aren't covered: they're ignored, 
   either disagrees with it. However many adds she makes, no night is milder than a believable low
   that they or her first file gave for it. Every date that loses its reading is on the list of those
   that are disputed. (weather/record.stet, weather/sheet.stet)
+- Correcting takes each of the file's readings. It differs from adding only on the dates where one
+  of those disagrees with what she gave before. (weather/record.stet)
 - Each date has its own place in one growing year, and the only place without a date is 29 February
   in a year that has none. That day adds no warmth and no frost. (calendar.stet, history.stet,
   growth.stet)
@@ -214,8 +220,8 @@ every page list its own site in its limits, so the browser's content policy only
 - Splitting a file into cells, finding its columns, reading its dates and numbers, guessing its
   scale, and turning a number of degrees into a temperature.
 - Why a line was skipped, and that the list of those has the disputed lines and no good ones.
-- In adding: that nothing is saved until she says so, Undo, which rows can't be added, and the
-  preview's dates, years and warning.
+- In adding and correcting: that nothing is saved until she says so, that her record is saved whole
+  and each add starts from it, Undo, which rows can't be added, and all that the preview says.
 - How many days a year lacks, and which piece of a sowing window is named in a row.
 - The names of dates and years, and which date divides a late frost from an early one.
 - The made-up weather, the estimate of a total from a packet's days, and 29 February on the chart of

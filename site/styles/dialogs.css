@@ -8,7 +8,7 @@ dialog h2 { font-size: 1.45rem }
 .preview h3 { overflow-wrap: anywhere }
 .preview select { width: auto }
 .preview button { height: auto; white-space: normal; overflow-wrap: anywhere }
-.addition, .replacement { --gap: 0.6rem; padding-top: 0.6rem; border-top: 1px solid var(--rule) }
+.addition, .correction, .replacement { --gap: 0.6rem; padding-top: 0.6rem; border-top: 1px solid var(--rule) }
 .remarks { margin: 0; padding-left: 1.1rem; font-size: 0.85rem; color: var(--muted-foreground) }
 
 .variety-dialog, .sowing-dialog { width: min(26rem, 100vw - 1.5rem) }

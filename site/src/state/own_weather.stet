@@ -35,9 +35,9 @@ pub fn replace_with(replacement: OwnWeather?) {
   offer_undo("Your temperatures were {what}.", previous, replacement)
 }
 
-// `record` is `hers` with the new lines added. Returns false, and changes nothing, if another tab
-// has changed her record since.
-pub fn extend(hers: OwnWeather, record: Record) -> Bool {
+// `record` is `hers` with new lines added, and `notice` says so. Returns false, and changes
+// nothing, if another tab has changed her record since.
+pub fn extend(hers: OwnWeather, record: Record, notice: Str) -> Bool {
   extended = OwnWeather(hers.name, record)
   is_made = @store.change(saved => {
     if saved.weather != hers { return false }
@@ -45,10 +45,7 @@ pub fn extend(hers: OwnWeather, record: Record) -> Bool {
     true
   })
 
-  if is_made {
-    offer_undo("The readings were added to “{hers.name}”.", copy hers, extended)
-  }
-
+  if is_made { offer_undo(notice, copy hers, extended) }
   is_made
 }
 

@@ -1,5 +1,5 @@
 // Adding readings to the farm of 2021 to 2025, through the page.
-import test_tabs { BrowserTab, css, open_tab, role }
+import test_tabs { BrowserTab, css, open_tab, role, wait }
 import ../farm {
   add_sowing, farm_rows, move_date, offer_file, open_farm, open_record, plain_day, plan_headline,
   rows, sowings_shown,
@@ -284,4 +284,76 @@ test "a record that was saved with nothing but its readings opens, and can be ad
   expect provider(tab) == "Ripe in 1 of 1 season."
   add_file(tab, plain_year(2026))
   expect provider(tab) == "Ripe in 2 of 2 seasons."
+}
+
+fn corrections(tab: BrowserTab) -> List<Text> { tab.texts(css(".correction li")) }
+
+test "correcting settles a dispute, and Undo brings the dispute back" {
+  tab = open_farm()
+  add_file(tab, mild_row)
+  wait(11s)
+  saved = tab.stored(:local, "weather")
+  give_rows(tab, frosty_row)
+  expect corrections(tab) == [
+    "On 31 May 2021 you had lows between −1 °C and 15 °C, and highs between 21 °C and 25 °C. These give −1 °C to 21 °C.",
+  ]
+
+  expect tab.has_text(css(".correction"), "That makes 4 seasons, with 2023 left out.")
+  tab.click("Correct that day")
+  expect provider(tab) == "Ripe in 3 of 4 seasons."
+  tab.click("Undo")
+  expect provider(tab) == "Ripe in 3 of 3 seasons." and tab.stored(:local, "weather") == saved
+  give_rows(tab, mild_row)
+  expect warns_of(tab, "31 May 2021")
+}
+
+test "she's shown her frost before she corrects it away, and the correction lasts" {
+  tab = open_farm()
+  give_rows(tab, mild_row)
+  expect corrections(tab) == ["On 31 May 2021 you had −1 °C to 21 °C. These give 15 °C to 25 °C."]
+  expect tab.texts(css(".preview .primary")) == [add_button]
+  tab.click("Correct that day")
+  expect provider(tab) == "Ripe in 4 of 4 seasons." and years(tab)[0] == "2021 Ripe 12 Jul"
+  tab.reload()
+  expect provider(tab) == "Ripe in 4 of 4 seasons." and years(tab)[0] == "2021 Ripe 12 Jul"
+  give_rows(tab, mild_row)
+  expect tab.count(role(:alert)) == 0 and tab.count(css(".correction")) == 0
+}
+
+test "correcting adds the other rows, and half a row corrects nothing" {
+  tab = open_farm()
+  give_rows(tab, "2025-06-15,-2,20\n2021-05-31,15,\n2023-12-25,-10,0")
+  expect corrections(tab) == [
+    "On 15 June 2025 you had 15 °C to 25 °C. These give −2 °C to 20 °C.",
+    "These have no reading to correct 31 May 2021 with.",
+  ]
+
+  tab.click("Correct that day")
+  expect provider(tab) == "Ripe in 3 of 4 seasons." and years(tab)[4] == "2025 Frost 15 Jun, 44%"
+  expect coverage(tab) == "4 seasons counted. 2021 left out for missing readings."
+  give_rows(tab, mild_row)
+  expect warns_of(tab, "31 May 2021")
+}
+
+test "her only season can be corrected, though the same rows can't be added" {
+  tab = open_record("farm.csv", plain_year(2025) + "\n2024-12-31,-1,")
+  tab.click("°F")
+  give_file(tab, rows(2025, 2025, _ => "41,59") + "\n2024-12-31,41,59")
+  expect tab.is_disabled(add_button)
+  expect corrections(tab) == [
+    "On 31 December 2024 you had a low of 30.2 °F, and no high. These give 41 °F to 59 °F.",
+    "On 1 January 2025 you had 14 °F to 32 °F. These give 41 °F to 59 °F.",
+    "On 2 January 2025 you had 14 °F to 32 °F. These give 41 °F to 59 °F.",
+    "There are 363 more days to correct.",
+  ]
+
+  tab.click("Correct those 366 days")
+  expect coverage(tab) == "1 season counted. 2024 left out for missing readings."
+}
+
+test "a correction can't leave her with no season" {
+  tab = open_record("farm.csv", plain_year(2025))
+  give_rows(tab, "2025-06-15,-2,20\n2025-06-16,-2,")
+  expect tab.has_text(css(".correction"), "That makes 0 seasons, with 2025 left out.")
+  expect tab.is_disabled("Correct that day")
 }

@@ -9,7 +9,7 @@ import ../rules/history { History }
 import ../rules/units { Scale }
 import ../state/choices
 import ../state/own_weather { OwnWeather }
-import ../weather/record { Record }
+import ../weather/record { Given, Range, Record }
 import ../weather/sheet { Findings, Sheet }
 import ./wording
 
@@ -179,10 +179,11 @@ view Addition(hers: OwnWeather, offered: Record, on.done) {
   live joined = hers.record().joined(offered)
   live past = history.from_readings(@joined.readings)
   live disputed = hers.record().disputes(offered)
+  live corrections = hers.record().corrections(offered)
   live is_usable = not offered.readings.is_empty()
 
-  fn add_them() {
-    if not own_weather.extend(hers, @joined) {
+  fn save(record: Record, notice: Str) {
+    if not own_weather.extend(hers, record, notice) {
       return toasts.show("Nothing was added, since another tab has just changed your temperatures.")
     }
 
@@ -192,7 +193,7 @@ view Addition(hers: OwnWeather, offered: Record, on.done) {
 
   <div class="addition stack">
     if @is_usable {
-      <p role="status">{after_adding(@past, @disputed)}</p>
+      <p role="status">"Adding these makes {seasons_after(@past, @disputed)}."</p>
       if not @disputed.is_empty() {
         <p class="alert warning" role="alert">{dispute_warning(hers.name, @disputed)}</p>
       }
@@ -210,19 +211,79 @@ view Addition(hers: OwnWeather, offered: Record, on.done) {
     <button
       class="primary"
       disabled={not @is_usable or @past.counted.is_empty()}
-      on.click={add_them()}
+      on.click={save(@joined, "The readings were added to “{hers.name}”.")}
     >
       "Add these to “{hers.name}”"
     </button>
   </div>
+  if not @corrections.is_empty() {
+    <Correction
+      record={hers.record()}
+      offered={offered}
+      dates={@corrections}
+      on.choose={save(value, "“{hers.name}” was corrected.")}
+    />
+  }
+}
+
+// `dates` are those whose readings would be taken from `offered`, in place of what she gave before.
+view Correction(record: Record, offered: Record, dates: [time.Date], on.choose: Record) {
+  live corrected = record.corrected_by(offered)
+  live past = history.from_readings(@corrected.readings)
+  live disputed = record.disputes(offered).filter(date => not @corrected.readings.has(date))
+
+  <div class="correction stack">
+    <p role="status">
+      "If what you gave before was wrong, these can correct it, and the rest are added as usual. That makes {seasons_after(@past, @disputed)}."
+    </p>
+    <Remarks lines={changes(record, offered, dates, choices.scale) + uncorrected(@disputed)}/>
+    <button disabled={@past.counted.is_empty()} on.click={on.choose(@corrected)}>
+      if dates.size == 1 {
+        "Correct that day"
+      } else {
+        "Correct those {dates.size.with_commas()} days"
+      }
+    </button>
+  </div>
+}
+
+fn changes(record: Record, offered: Record, dates: [time.Date], scale: Scale) -> List<Text> {
+  lines = dates.map(date => {
+    (had, given) = (record.given_on(date), offered.given_on(date))
+    "On {full_date(date)} you had {describe(had, scale)}. These give {describe(given, scale)}."
+  })
+
+  first_few(lines, "days to correct")
+}
+
+fn uncorrected(disputed: [time.Date]) -> List<Text> {
+  lines = disputed.map(date => "These have no reading to correct {full_date(date)} with.")
+  first_few(lines, "days that would stay in dispute")
+}
+
+// As in "−1 °C to 21 °C", or "lows between −1 °C and 15 °C, and no high".
+fn describe(given: Given, scale: Scale) -> Text {
+  if given.lows is some(low)
+      and given.highs is some(high)
+      and low.least == low.most <= high.least == high.most {
+    return "{scale.show(low.least)} to {scale.show(high.least)}"
+  }
+
+  "{describe_end("low", given.lows, scale)}, and {describe_end("high", given.highs, scale)}"
+}
+
+fn describe_end(end: Str, range: Range?, scale: Scale) -> Text {
+  Range { least, most } = range else return "no {end}"
+  if least == most { return "a {end} of {scale.show(least)}" }
+  "{end}s between {scale.show(least)} and {scale.show(most)}"
 }
 
 // A year whose every reading is disputed has no season left, and is named all the same.
-fn after_adding(past: History, disputed: [time.Date]) -> Text {
+fn seasons_after(past: History, disputed: [time.Date]) -> Text {
   years = past.left_out().map(it => it.year) + disputed.map(date => past.calendar.year_of(date))
   names = Set.of(years.sorted()).map(year => past.calendar.year_name(year))
   which = if names.is_empty() { "no year" } else { wording.listed(names) }
-  "Adding these makes {past.counted.size.with_noun("season", "seasons")}, with {which} left out."
+  "{past.counted.size.with_noun("season", "seasons")}, with {which} left out"
 }
 
 fn dispute_warning(record_name: Str, disputed: [time.Date]) -> Text {

@@ -125,3 +125,44 @@ pub fn Record.disputes(self, other: Record) -> List<time.Date> {
 
   other.dates().filter(date => @given_on(date).disagrees_with(other.given_on(date))).sorted()
 }
+
+// The disputed dates that `other` could settle. Half a line, or two at odds, can't settle one.
+pub fn Record.corrections(self, other: Record) -> List<time.Date> {
+  claim every date: time.Date {
+    result.has(date)
+      == (other.readings.get(date) is some(reading) and not @given_on(date).allows(reading))
+  }
+
+  @disputes(other).filter(date => other.readings.has(date))
+}
+
+// Joins the two, but where they disagree, `other`'s readings take the place of what was given.
+pub fn Record.corrected_by(self, other: Record) -> Record {
+  claim every date, reading in other.readings { result.readings.get(date) == reading }
+
+  // Nothing is forgotten of any date but those that she's asked about.
+  claim every date: time.Date {
+    if not @corrections(other).has(date) {
+      result.given_on(date) == @joined(other).given_on(date)
+        and result.readings.get(date) == @joined(other).readings.get(date)
+    }
+  }
+
+  var corrected = @joined(other)
+  spec joined = corrected
+  for date, reading in other.readings {
+    invariant every day: time.Date {
+      if other.readings.has(day) and not _rest.has(day) {
+        corrected.readings.get(day) == other.readings.get(day)
+      } else {
+        corrected.readings.get(day) == joined.readings.get(day)
+          and corrected.unsettled.get(day) == joined.unsettled.get(day)
+      }
+    }
+
+    corrected.readings[date] = reading
+    _ = corrected.unsettled.swap_remove(date)
+  }
+
+  corrected
+}

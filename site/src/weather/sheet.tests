@@ -205,6 +205,28 @@ test "any number of adds give what all of their lines would in one file" (
   }
 }
 
+test "after any adds and corrections, a date has what its lines since its last correction give" (
+  files: List<(List<(Few, Few, Few)>, Bool)>,
+) {
+  var hers = parse(opening).record(:celsius), standing = List<(Few, Few, Few)>()
+  for (rows, is_correction) in files {
+    offered = parse(opening + few_rows(rows)).record(:celsius)
+    if is_correction {
+      hers = hers.corrected_by(offered)
+      standing.retain(((day, _, _)) => not offered.readings.has(time.Date {
+        year: 2020,
+        month: 5,
+        day: day + 1,
+      }))
+    } else {
+      hers = hers.joined(offered)
+    }
+
+    standing.extend(rows)
+    expect hers == parse(opening + few_rows(standing)).record(:celsius)
+  }
+}
+
 test "text that isn't weather is refused with a reason" {
   expect parse("") fails Unreadable.no_columns
   expect parse("date,rain,sun\n2020-05-01,3,12") fails Unreadable.no_columns
