@@ -357,3 +357,30 @@ test "a correction can't leave her with no season" {
   expect tab.has_text(css(".correction"), "That makes 0 seasons, with 2025 left out.")
   expect tab.is_disabled("Correct that day")
 }
+
+// The farm with a plain 2026, all but its 31 May. A frost on that night gives Provider 3 of 5.
+fn open_gapped_farm() -> BrowserTab {
+  open_record(
+    "farm.csv",
+    farm_rows()
+      + "\n"
+      + plain_year(2026).lines()[1..].filter(it => not it.starts_with("2026-05-31")).join("\n"),
+  )
+}
+
+test "the scale that she chose stays with her rows, and goes once they're used" {
+  tab = open_gapped_farm()
+  give_rows(tab, "2026-05-31,30,48")
+  tab.type("Scale of the readings", "Read as °F")
+  tab.press_in(paste_field, "enter")
+  expect tab.is_visible("The readings run from 30 °F to 48 °F.")
+  tab.click("Close")
+  tab.click("Use my own")
+  expect tab.is_visible("The readings run from 30 °F to 48 °F.")
+  tab.click(add_button)
+  expect provider(tab) == "Ripe in 3 of 5 seasons."
+  give_rows(tab, "2023-12-25,-10,0")
+  expect tab.value("Scale of the readings") == "celsius"
+  tab.click(add_button)
+  expect provider(tab) == "Ripe in 4 of 6 seasons."
+}
