@@ -1,5 +1,5 @@
 import test_tabs { BrowserTab, css, open_tab, role }
-import ../farm { click_beside_dialog, farm_rows, offer_file, open_farm, rows }
+import ../farm { click_beside_dialog, farm_rows, offer_file, open_farm, open_record, rows }
 
 with test_tabs
 
@@ -242,4 +242,48 @@ test "rows that she typed are kept until she uses them, whatever she does in bet
   expect coverage(tab) == "1 season counted."
   tab.click("Use my own")
   expect tab.value(paste_field) == ""
+}
+
+type Step = choose(Scale) | edit_rows | spoil_rows | reopen | try_file(Scale) | empty_box | use_rows
+
+// Six steps are enough for any two detours to come between a choice and its use.
+type Steps = List<Step> where it.size <= 6
+
+test "her rows are read in the scale that she last chose for them, whatever she does next" (
+  steps: Steps,
+) {
+  set_time_limit(120s)
+  row = "2026-05-31,30,48"
+  tab = open_record("farm.csv", rows(2025, 2025, _ => "15,25"))
+  tab.click("Use my own")
+  tab.paste(paste_field, row)
+  var expected = Scale.celsius
+  for step in [Step.choose(:fahrenheit)] + steps {
+    match step {
+      :choose(scale) => {
+        tab.type("Scale of the readings", "Read as {scale.symbol}")
+        expected = scale
+      }
+      :edit_rows => tab.type(paste_field, "{row}\n")
+      :spoil_rows => for text in ["2026-", row] { tab.type(paste_field, text) }
+      :reopen => for button in ["Close", "Use my own"] { tab.click(button) }
+      :try_file(scale) => {
+        offer_file(tab, "other.csv", "2026-06-01,31,49")
+        expect tab.is_visible("The readings run from 31 °C to 49 °C.")
+        tab.type("Scale of the readings", "Read as {scale.symbol}")
+        tab.type(paste_field, "{row}\n\n")
+      }
+      :empty_box => {
+        for text in ["", row] { tab.type(paste_field, text) }
+        expected = :celsius
+      }
+      :use_rows => {
+        for button in ["Add these to “farm.csv”", "Use my own"] { tab.click(button) }
+        tab.paste(paste_field, row)
+        expected = :celsius
+      }
+    }
+
+    expect tab.is_visible("The readings run from 30 {expected.symbol} to 48 {expected.symbol}.")
+  }
 }
