@@ -20,7 +20,8 @@ only been tried in Chromium.
 
 Your temperatures, varieties, plan and choices are saved in your browser, and sent nowhere. Removing
 a sowing or a variety, and adding to, correcting, replacing or forgetting your temperatures, can be
-undone for ten seconds. Rows that you've typed or pasted are kept until you use them or leave the page.
+undone for ten seconds. Rows that you've typed or pasted are kept until you use them or leave the
+page. So is the scale that you chose for them, unless you empty the box.
 
 A file needs a date, a low and a high for each day, in °C or °F. The columns are found by names such
 as `low`, `TMIN` or `Min Temp`, and a file of just those three needs no header. A plain name is

@@ -19,8 +19,11 @@ const most_listed = 4
 // Rows that were pasted have no file's name.
 type Offer = nothing | refused(reason: Text) | understood(file_name: Text?, contents: Sheet)
 
+// The rows in the box, and the scale that she chose for them, if she did.
+data Draft { rows: Text = "", scale: Scale? = none }
+
 // This outlasts the dialog, since the rows may have been typed by hand.
-var pasted = ""
+var pasted = Draft {}
 
 pub view WeatherDialog(on.close) {
   var offer = Offer.nothing
@@ -28,19 +31,24 @@ pub view WeatherDialog(on.close) {
 
   task resume { consider_pasted() }
 
-  fn consider(file_name: Text?, text: Str) {
+  fn consider(file_name: Text?, text: Str, chosen: Scale? = none) {
     contents = sheet.parse(text) catch problem {
       @offer = :refused(problem.message)
       return
     }
 
-    @scale = contents.likely_scale(choices.scale)
+    @scale = chosen else contents.likely_scale(choices.scale)
     @offer = :understood(file_name, contents)
   }
 
   fn consider_pasted() {
     open_file.stop()
-    if @pasted.is_blank() { @offer = :nothing } else { consider(none, @pasted) }
+    if @pasted.rows.is_blank() {
+      @pasted.scale = none
+      @offer = :nothing
+    } else {
+      consider(none, @pasted.rows, chosen: @pasted.scale)
+    }
   }
 
   action open_file(files: List<File>) {
@@ -82,7 +90,7 @@ pub view WeatherDialog(on.close) {
       <textarea
         spellcheck="false"
         placeholder="date,low,high\n2024-01-01,-4.5,2.0\n2024-01-02,-6.1,0.5"
-        value={edit @pasted}
+        value={edit @pasted.rows}
         on.input={consider_pasted()}
       ></textarea>
     </label>
@@ -92,9 +100,13 @@ pub view WeatherDialog(on.close) {
       :understood(file_name, contents) => <Preview
         name={file_name else "Pasted readings"}
         contents={contents}
-        scale={edit @scale}
+        scale={@scale}
+        on.scale={
+          @scale = value
+          if file_name is none { @pasted.scale = value }
+        }
         on.done={
-          if file_name is none { @pasted = "" }
+          if file_name is none { @pasted = Draft {} }
           on.close()
         }
       />
@@ -117,21 +129,26 @@ pub view WeatherDialog(on.close) {
   </dialog.Dialog>
 }
 
-view Preview(name: Str, contents: Sheet, edit scale: Scale, on.done) {
-  live findings = contents.findings(@scale)
+view Preview(name: Str, contents: Sheet, scale: Scale, on.scale: Scale, on.done) {
+  live findings = contents.findings(scale)
   live past = history.from_readings(@findings.readings)
 
   fn use_them() {
-    own_weather.replace_with(OwnWeather(name, contents.record(@scale)))
+    own_weather.replace_with(OwnWeather(name, contents.record(scale)))
     choices.set_place(none)
-    choices.set_scale(@scale)
+    choices.set_scale(scale)
     on.done()
   }
 
   <section class="preview stack" aria-label="What was found">
     <div class="row">
       <h3>{name}</h3>
-      <select class="end" aria-label="Scale of the readings" value={edit @scale}>
+      <select
+        class="end"
+        aria-label="Scale of the readings"
+        value={scale}
+        on.change={on.scale(value)}
+      >
         for choice in Scale.all {
           <option value={choice.name}>"Read as {choice.symbol}"</option>
         }
@@ -140,10 +157,10 @@ view Preview(name: Str, contents: Sheet, edit scale: Scale, on.done) {
     if own_weather.weather is some(hers) {
       <Remarks
         lines={
-          dates_read(contents, @findings) + how_read(contents, @findings, @scale) + flaws(@findings)
+          dates_read(contents, @findings) + how_read(contents, @findings, scale) + flaws(@findings)
         }
       />
-      <Addition hers={hers} offered={contents.record(@scale)} on.done={on.done()}/>
+      <Addition hers={hers} offered={contents.record(scale)} on.done={on.done()}/>
       <div class="replacement stack">
         <p role="status">
           if @past.counted.is_empty() {
@@ -166,7 +183,7 @@ view Preview(name: Str, contents: Sheet, edit scale: Scale, on.done) {
         <p role="status">{wording.coverage(@past)}</p>
       }
       <Remarks
-        lines={how_read(contents, @findings, @scale) + about_years(@past) + flaws(@findings)}
+        lines={how_read(contents, @findings, scale) + about_years(@past) + flaws(@findings)}
       />
       <button class="primary" disabled={@past.counted.is_empty()} on.click={use_them()}>
         "Use these temperatures"

@@ -246,19 +246,20 @@ test "rows that she typed are kept until she uses them, whatever she does in bet
 
 type Step = choose(Scale) | edit_rows | spoil_rows | reopen | try_file(Scale) | empty_box | use_rows
 
-// Six steps are enough for any two detours to come between a choice and its use.
-type Steps = List<Step> where it.size <= 6
+const all_steps: List<Step> = [
+  :choose(:celsius), :choose(:fahrenheit), :edit_rows, :spoil_rows, :reopen, :try_file(:celsius),
+  :try_file(:fahrenheit), :empty_box, :use_rows,
+]
 
-test "her rows are read in the scale that she last chose for them, whatever she does next" (
-  steps: Steps,
-) {
+test "her rows are read in the scale that she last chose for them, whichever two steps follow" {
   set_time_limit(120s)
   row = "2026-05-31,30,48"
   tab = open_record("farm.csv", rows(2025, 2025, _ => "15,25"))
   tab.click("Use my own")
   tab.paste(paste_field, row)
   var expected = Scale.celsius
-  for step in [Step.choose(:fahrenheit)] + steps {
+  first = each(all_steps)
+  for step in all_steps.flat_map(second => [Step.choose(:fahrenheit), first, second]) {
     match step {
       :choose(scale) => {
         tab.type("Scale of the readings", "Read as {scale.symbol}")
