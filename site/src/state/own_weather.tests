@@ -384,3 +384,25 @@ test "the scale that she chose stays with her rows, and goes once they're used" 
   tab.click(add_button)
   expect provider(tab) == "Ripe in 4 of 6 seasons."
 }
+
+test "a frost in °F is found under each spelling of the header" {
+  header =
+    each("date,low ℉,high ℉", "Date,Min TemperatureF,Max TemperatureF", "Date,MinTempF,MaxTempF")
+  tab = open_gapped_farm()
+  add_file(tab, "{header}\n2026-05-31,30,48")
+  expect provider(tab) == "Ripe in 3 of 5 seasons."
+}
+
+test "a header in ℃ is read in °C, though the page shows °F" {
+  tab = open_gapped_farm()
+  tab.click("°F")
+  give_rows(tab, "date,low ℃,high ℃\n2026-05-31,-1,12")
+  expect tab.is_visible("The readings run from −1 °C to 12 °C.")
+}
+
+test "a low and a high in different scales are refused, and she's told why" {
+  tab = open_farm()
+  give_rows(tab, "Date,Low °F,High °F,Low °C\n2026-10-01,41,55,5")
+  expect tab.count(css(".preview")) == 0
+  expect tab.has_text(role(:alert), "The header gives both °C and °F")
+}
