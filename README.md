@@ -26,7 +26,20 @@ page. So is the scale that you chose for them, unless you empty the box.
 A file needs a date, a low and a high for each day, in °C or °F. The columns are found by names such
 as `low`, `TMIN` or `Min Temp`, and a file of just those three needs no header. A plain name is
 preferred to one such as `Shed Min Temp`, and a file is refused if two are as likely as each other.
-Dates need a four-digit year. The scale is the header's, or else a guess, and you can overrule it.
+Dates need a four-digit year.
+
+The scale is the one in the name of the low or the high, or else a guess, and you can overrule it. A
+file is refused if those two names state both scales between them. These spellings are understood,
+in capitals or not:
+
+| °C | °F | As in |
+|-|-|-|
+| `°C`, `℃`, `C`, `degC`, `degrees C` | `°F`, `℉`, `F`, `degF`, `degrees F` | `low ℉`, `Low (F)`, `tmin_f`, `MinTempF` |
+| `Celsius`, `Celcius`, `Centigrade` | `Fahrenheit`, `Farenheit`, `Fahr` | `Min Temp (Celsius)` |
+
+A letter that names a place, as in `Plot C`, isn't a scale. That's one just after area, bed, block,
+channel, field, garden, plot, probe, row, sensor, site, station or zone.
+
 A few winter days in °F look like °C, so where fewer than 365 rows name no scale and would be guessed
 as °C, they're read in the scale that the page is showing. Rows with no date or no believable high
 don't count toward the 365. You're shown what was read, and what wasn't, before it's used.

@@ -343,6 +343,9 @@ fn how_read(contents: Sheet, findings: Findings, scale: Scale) -> List<Text> {
   var lines = List<Text>()
   if contents.names is some(names) {
     lines.push("The lows are from “{names.low.trim()}”, and the highs from “{names.high.trim()}”.")
+    if names.scale is some(stated) and stated != scale {
+      lines.push("The header says {stated.symbol}, but you chose to read these as {scale.symbol}.")
+    }
   }
 
   readings = findings.readings.values()

@@ -54,6 +54,17 @@ test "Fahrenheit is noticed, and the guess can be overruled" {
   expect tab.attribute("°F", "aria-pressed") == "true"
 }
 
+test "she's told when her choice overrules a header that she has added since" {
+  remark = "The header says °F, but you chose to read these as °C."
+  tab = open_dialog()
+  tab.paste(paste_field, "2026-05-31,41,59")
+  tab.type("Scale of the readings", "Read as °C")
+  tab.type(paste_field, "date,low ℉,high ℉\n2026-05-31,41,59")
+  expect tab.is_visible(remark)
+  tab.type("Scale of the readings", "Read as °F")
+  expect not tab.is_visible(remark)
+}
+
 test "a southern garden gets a calendar that starts in July" {
   tab = open_dialog()
   offer_file(tab, "hobart.csv", rows(2023, 2025, date => if 4 <= date.month <= 9 {

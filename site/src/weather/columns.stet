@@ -1,17 +1,20 @@
 // Finds the date, the low and the high among the columns of a file, and reads their cells.
 import time
 import ../rules/units { Scale }
+import ./words { is_unit, scales_in, words_in }
 
 pub data Columns { date: Size, low: Size, high: Size, count: Size, names: Names? = none }
 
-// What a header calls the low and the high.
-pub data Names { low: Text, high: Text }
+// What a header calls the low and the high, and the scale that it states for them.
+pub data Names { low: Text, high: Text, scale: Scale? }
 
-// The scale that the header states, as in "Min Temp (°F)".
-pub fn Names.scale(self) -> Scale? { scale_in(@low) else scale_in(@high) }
-
-// Two columns are as likely as each other to be the low, or the high.
-pub data Ambiguous {}
+pub table Unreadable | message: Str {
+  not_csv            | "That couldn't be read as rows and columns. Save it as CSV, and try again."
+  no_columns         | "No columns of lows and highs were found. Start with a line such as “date,low,high”."
+  many_columns       | "Several columns could be the low or the high. Delete all but those of the outdoor air."
+  two_scales         | "The header gives both °C and °F for the low and the high. Keep a low and a high that are in one scale, and name just that one."
+  no_dates           | "No dates were found. Write them with the year in full, as in 2024-05-31."
+}
 
 // Columns with these words hold some other temperature than the air's, or a note about one.
 const other_words: List<Text> = [
@@ -22,12 +25,8 @@ const other_words: List<Text> = [
 // A name that's made of just these can only be the air's. Each comes before any that it contains.
 const plain_parts: List<Text> = [
   "temperature", "temp", "minimum", "min", "maximum", "max", "low", "high", "air", "outdoor",
-  "outside", "drybulb", "daily", "degrees", "degree",
+  "outside", "drybulb", "daily",
 ]
-
-const celsius_words: List<Text> = ["c", "celsius", "degc"]
-const fahrenheit_words: List<Text> = ["f", "fahrenheit", "degf"]
-const unit_words: List<Text> = celsius_words + fahrenheit_words + ["daily", "deg"]
 
 // Returns none unless the row names both a low and a high. If no column is called a date, it's
 // taken to be the first.
@@ -37,7 +36,9 @@ pub fn from_header(cells: [Text]) -> Columns? {
   highs = likeliest(cells, ["max", "high", "tx"])
   high = try highs.first()
   if low == high { return none }
-  if lows.size > 1 or highs.size > 1 { fail Ambiguous {} }
+  if lows.size > 1 or highs.size > 1 { fail Unreadable.many_columns }
+  scales = scales_in(words_in(cells[low]) + words_in(cells[high]))
+  if scales.size > 1 { fail Unreadable.two_scales }
 
   date = cells.find_where(cell => names_date(subject_of(cell))) else 0
   Columns {
@@ -45,7 +46,7 @@ pub fn from_header(cells: [Text]) -> Columns? {
     low,
     high,
     count: cells.size,
-    names: Names { low: cells[low], high: cells[high] },
+    names: Names { low: cells[low], high: cells[high], scale: scales.first() },
   }
 }
 
@@ -56,7 +57,7 @@ fn likeliest(cells: [Text], ends: [Str]) -> List<Size> {
   for position, cell in cells {
     words = subject_of(cell)
     if names_temperature(words, ends) {
-      ranked.push((position, (is_plain(words), scale_in(cell) != :fahrenheit)))
+      ranked.push((position, (is_plain(words), not scales_in(words_in(cell)).has(:fahrenheit))))
     }
   }
 
@@ -71,18 +72,9 @@ fn is_plain(words: [Text]) -> Bool {
   rest is "" | "t" | "tn" | "tx" | "m"
 }
 
-fn scale_in(name: Str) -> Scale? {
-  words = words_in(name)
-  if words.any(word => celsius_words.has(word)) { return :celsius }
-  if words.any(word => fahrenheit_words.has(word)) { :fahrenheit } else { none }
+fn subject_of(name: Str) -> List<Text> {
+  words_in(name).filter(word => word != "daily" and not is_unit(word))
 }
-
-fn words_in(name: Str) -> List<Text> {
-  letters = name.lower_ascii().bytes.map(byte => if byte is 'a'..='z' { byte } else { u8(' ') })
-  letters.words().list().map(word => word.utf8_lossy())
-}
-
-fn subject_of(name: Str) -> List<Text> { words_in(name).filter(word => not unit_words.has(word)) }
 
 fn names_date(words: [Text]) -> Bool {
   words.any(word => word.starts_with("date")) or words == ["time"]

@@ -4,15 +4,8 @@ import csv
 import time
 import ../rules/history { Reading }
 import ../rules/units { Scale, Temperature }
-import ./columns { Columns, DateOrder, Names }
+import ./columns { Columns, DateOrder, Names, Unreadable }
 import ./record { Given, Record }
-
-pub table Unreadable | message: Str {
-  not_csv            | "That couldn't be read as rows and columns. Save it as CSV, and try again."
-  no_columns         | "No columns of lows and highs were found. Start with a line such as “date,low,high”."
-  many_columns       | "Several columns could be the low or the high. Delete all but those of the outdoor air."
-  no_dates           | "No dates were found. Write them with the year in full, as in 2024-05-31."
-}
 
 data Line { number: Int, cells: List<Text> }
 data Row { line: Int, date: time.Date?, low: F64?, high: F64?, has_extra_cells: Bool }
@@ -22,8 +15,7 @@ pub type Sheet { rows: List<Row>, pub readonly names: Names?, pub readonly is_or
 
 pub fn parse(text: Str) -> Sheet {
   lines = lines_of(text) catch _ { fail Unreadable.not_csv }
-  found = find_columns(lines) catch _ { fail Unreadable.many_columns }
-  (layout, start) = found else fail Unreadable.no_columns
+  (layout, start) = find_columns(lines) else fail Unreadable.no_columns
 
   // A whole year has days past the 12th, which only make dates in one of the two orders. A few
   // rows may have none.
@@ -94,7 +86,7 @@ const days_in_a_year = 365
 
 // `shown` is the scale that the page is showing.
 pub fn Sheet.likely_scale(self, shown: Scale) -> Scale {
-  if @names is some(names) and names.scale() is some(stated) { return stated }
+  if @names?.scale is some(stated) { return stated }
 
   // Wherever anything grows, plenty of days pass 50 °F and hardly any pass 50 °C.
   highs = @rows

@@ -337,6 +337,17 @@ test "a header's scale is taken whatever is shown, however it's spelled and what
   expect parse("{header}\n2026-05-31,30,48").likely_scale(shown) == scale
 }
 
+test "the rarer names of the scales are understood" (shown: Scale) {
+  (word, scale) = each(
+    ("Celcius", Scale.celsius),
+    ("Centigrade", Scale.celsius),
+    ("Farenheit", Scale.fahrenheit),
+    ("Fahr", Scale.fahrenheit),
+  )
+
+  expect parse("Date,Low ({word}),High\n2026-05-31,30,48").likely_scale(shown) == scale
+}
+
 test "a header that states no scale isn't given one" (shown: Scale) {
   (low, high) = each(
     name_pairs
@@ -350,5 +361,5 @@ test "a low and a high that state both scales between them are never read" {
   (one, other) = (each(scale_spellings), each(scale_spellings))
   (celsius, fahrenheit) = (stating("Low", one, :celsius), stating("High", other, :fahrenheit))
   header = each("{celsius},{fahrenheit}", "{stating("{celsius} /", other, :fahrenheit)},High")
-  expect parse("Date,{header}\n2026-05-31,30,48") fails _
+  expect parse("Date,{header}\n2026-05-31,30,48") fails Unreadable.two_scales
 }
