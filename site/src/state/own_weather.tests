@@ -406,3 +406,16 @@ test "a low and a high in different scales are refused, and she's told why" {
   expect tab.count(css(".preview")) == 0
   expect tab.has_text(role(:alert), "The header gives both °C and °F")
 }
+
+test "the outdoor columns are added, and not the greenhouse's" {
+  text = each(
+    "Date,Outdoor Low,Outdoor High,Greenhouse Min Temp,Greenhouse Max Temp\n2026-05-31,-1,12,8,20",
+    "Date,Greenhouse Min Temp,Greenhouse Max Temp,Outdoor Low,Outdoor High\n2026-05-31,8,20,-1,12",
+  )
+
+  tab = open_gapped_farm()
+  give_file(tab, text)
+  expect tab.is_visible("The lows are from “Outdoor Low”, and the highs from “Outdoor High”.")
+  tab.click(add_button)
+  expect provider(tab) == "Ripe in 3 of 5 seasons."
+}

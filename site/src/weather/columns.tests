@@ -44,3 +44,13 @@ test "numbers are read as people write them" {
   expect [" -1.5", "−1,5", "-1.50"].all(cell => number(cell) == -1.5)
   expect ["", "NA", "M"].all(cell => number(cell) is none)
 }
+
+test "the temperature at noon isn't taken for the low" {
+  expect found("Date,Overnight Low,Temp at noon,High") == (0, 1, 3)
+  expect found("Date,Lowest,Temp at noon,Max Temp") == (0, 1, 3)
+}
+
+test "a column that's called just the date is the date" {
+  expect found("Date read,Date,Low,High") == (1, 2, 3)
+  expect found("Time,Date,Low,High") == (1, 2, 3)
+}
