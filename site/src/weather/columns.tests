@@ -54,3 +54,87 @@ test "a column that's called just the date is the date" {
   expect found("Date read,Date,Low,High") == (1, 2, 3)
   expect found("Time,Date,Low,High") == (1, 2, 3)
 }
+
+// `elsewhere` may or may not be the garden, and the header doesn't say.
+type Whose = garden | elsewhere | under_cover | not_air
+
+table Source | word: Str         | whose: Whose {
+  unnamed    | ""                | :garden
+  outdoor    | "Outdoor"         | :garden
+  outside    | "Outside Air"     | :garden
+  orchard    | "Orchard"         | :elsewhere
+  shed       | "Shed"            | :elsewhere
+  willow     | "Willow Terminal" | :elsewhere
+  greenhouse | "Greenhouse"      | :under_cover
+  polytunnel | "Polytunnel"      | :under_cover
+  soil       | "Soil"            | :not_air
+  humidity   | "Humidity"        | :not_air
+}
+
+type Holds = low | high | noon
+type Style = short | long | joined | snake | in_fahrenheit
+data Column { source: Source, holds: Holds, style: Style }
+
+fn Column.name(self) -> Text {
+  (word, short, long) = match @holds {
+    :low => (@source.word, "Low", "Min")
+    :high => (@source.word, "High", "Max")
+    :noon => return "{@source.word} Temp at noon"
+  }
+
+  match @style {
+    :short => "{word} {short}"
+    :long => "{word} {long} Temp"
+    :joined => "{word}Temp{long}"
+    :snake => "{word}_{short}est_temperature".lower_ascii()
+    :in_fahrenheit => "{word} {long} Temp °F"
+  }
+}
+
+fn expect_true_to_header(columns: [Column]) {
+  layout = from_header(["Date"] + columns.map(it => it.name())) catch _ { return }
+  Columns { low, high, .. } = layout else return
+  expect columns[low - 1].holds == :low and columns[high - 1].holds == :high
+  (one, other) = (columns[low - 1].source, columns[high - 1].source)
+  expect one == other or (one.whose == :garden and other.whose == :garden)
+  for taken in [columns[low - 1], columns[high - 1]] {
+    expect taken.source.whose is :garden | :elsewhere
+
+    // A place that may not be the garden is only taken if the file has no other.
+    expect taken.source.whose == :garden or columns.all(it => {
+      it.holds != taken.holds or it.source == taken.source or it.source.whose == :not_air
+    })
+  }
+}
+
+test "any header is refused, or gives the low and the high of a place that can only be the garden" (
+  columns: List<Column>,
+) {
+  for count in 0..=columns.size { expect_true_to_header(columns[..count]) }
+}
+
+fn pair(source: Source, style: Style) -> List<Column> {
+  [Column { source, holds: :low, style }, Column { source, holds: :high, style }]
+}
+
+test "a plain name wins over any other, and no two places are mixed up" (
+  style: Style,
+  other_style: Style,
+) {
+  for source in Source.all {
+    for other in Source.all {
+      columns = pair(other, other_style) + pair(source, style)
+      expect_true_to_header(columns)
+      if source.whose == :garden and other.whose != :garden {
+        expect found("Date,{columns.map(it => it.name()).join(",")}") == (0, 3, 4)
+      }
+    }
+  }
+}
+
+test "the plainest name for the date is taken, wherever it stands" {
+  date = each("Date", "DATE", "Date/Time", "datetime")
+  other = each("Time", "Date read", "Date entered", "Day", "Station")
+  expect found("{date},{other},Low,High") == (0, 2, 3)
+    and found("{other},{date},Low,High") == (1, 2, 3)
+}
