@@ -24,9 +24,15 @@ undone for ten seconds. Rows that you've typed or pasted are kept until you use 
 page. So is the scale that you chose for them, unless you empty the box.
 
 A file needs a date, a low and a high for each day, in °C or °F. The columns are found by names such
-as `low`, `TMIN` or `Min Temp`, and a file of just those three needs no header. A plain name is
-preferred to one such as `Shed Min Temp`, and a file is refused if two are as likely as each other.
-Dates need a four-digit year.
+as `low`, `TMIN`, `Min Temp` or `Outdoor Low`, and a file of just those three needs no header. Dates
+need a four-digit year. A plain name like those is preferred to one such as `Overnight Low` or
+`Garden Low`, and that to one such as `Shed Min Temp`. A file is refused, with the reason, where its
+header leaves doubt about a column:
+
+- Two names are as likely as each other, such as `Low` and `Outdoor Low`, or `Shed Min Temp` and
+  `Orchard Low`. One name in both scales is no doubt, and the one in °C is read.
+- The low and the high name different places, or one under cover, such as a greenhouse or a tunnel.
+- Two columns are as likely to be the date, and they disagree. One called just `Date` is preferred.
 
 The scale is the one in the name of the low or the high, or else a guess, and you can overrule it. A
 file is refused if those two names state both scales between them. These spellings are understood,
@@ -38,7 +44,8 @@ in capitals or not:
 | `Celsius`, `Celcius`, `Centigrade` | `Fahrenheit`, `Farenheit`, `Fahr` | `Min Temp (Celsius)` |
 
 A letter that names a place, as in `Plot C`, isn't a scale. That's one just after area, bed, block,
-channel, field, garden, plot, probe, row, sensor, site, station or zone.
+plot, row, site or zone. So is one after channel, field, garden, probe, sensor or station, unless it
+ends the name. Any other lone C or F is taken for a scale.
 
 A few winter days in °F look like °C, so where fewer than 365 rows name no scale and would be guessed
 as °C, they're read in the scale that the page is showing. Rows with no date or no believable high
@@ -120,6 +127,10 @@ For the plan:
 - Some faults in a file can hide a frost: a dropped or stray comma that moves a line's numbers into
   other columns, a mark for no reading that's a believable temperature (99.9 °F), and a change of
   scale partway.
+- Columns are known by lists of words, which are mostly English. A lone pair such as `Shed Min Temp`
+  and `Shed Max Temp` is taken for the garden's, and the preview names it. Beside such a pair, the
+  low or high of something that isn't on the lists gets the file refused. Renaming the right columns
+  to `low` and `high` mends that.
 - A record that an older version of the page saved has only its readings, and not the lines that were
   skipped or disputed. So a date that it lacks takes the next reading that's added.
 - Readings have to agree to 1/90 °C. The same days from another source, or rounded in the other

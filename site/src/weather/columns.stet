@@ -1,9 +1,17 @@
 // Finds the date, the low and the high among the columns of a file, and reads their cells.
 import time
 import ../rules/units { Scale }
-import ./words { is_unit, scales_in, words_in }
+import ./words { is_temperature, is_unit, scales_in, words_in }
 
-pub data Columns { date: Size, low: Size, high: Size, count: Size, names: Names? = none }
+// `other_dates` are as likely as `date` to hold the date, so they have to agree with it.
+pub data Columns {
+  date: Size,
+  low: Size,
+  high: Size,
+  count: Size,
+  other_dates: List<Size> = [],
+  names: Names? = none,
+}
 
 // What a header calls the low and the high, and the scale that it states for them.
 pub data Names { low: Text, high: Text, scale: Scale? }
@@ -12,82 +20,152 @@ pub table Unreadable | message: Str {
   not_csv            | "That couldn't be read as rows and columns. Save it as CSV, and try again."
   no_columns         | "No columns of lows and highs were found. Start with a line such as “date,low,high”."
   many_columns       | "Several columns could be the low or the high. Delete all but those of the outdoor air."
+  not_outdoors       | "The header doesn't show that the low and the high are both those of the outdoor air. If they are, call them “low” and “high”."
+  many_dates         | "Several columns could be the date, and they disagree. Call just the right one “date”."
   two_scales         | "The header gives both °C and °F for the low and the high. Keep a low and a high that are in one scale, and name just that one."
   no_dates           | "No dates were found. Write them with the year in full, as in 2024-05-31."
 }
 
-// Columns with these words hold some other temperature than the air's, or a note about one.
+// An end of the day's range. `hint` is too short a name to be sure of.
+table End | stem: Str | hint: Text | words: List<Text> {
+  low     | "minim"   | "lo"       | ["min", "mini", "mins", "low", "lows", "lowest", "tn"]
+  high    | "maxim"   | "hi"       | ["max", "maxi", "maxes", "high", "highs", "highest", "tx"]
+}
+
+fn End.is_named_by(self, word: Text) -> Bool { @words.has(word) or word.starts_with(@stem) }
+
+table usual_hours(end: End) -> List<Text> {
+  :low  => ["am", "morning", "night", "nightly", "nighttime", "overnight"]
+  :high => ["afternoon", "day", "daytime", "pm"]
+}
+
+// Columns with these words hold something other than the air's temperature, or a note about it.
 const other_words: List<Text> = [
-  "apparent", "attributes", "dew", "feels", "flag", "grass", "indoor", "inside", "quality", "soil",
-  "time", "water",
+  "apparent", "attributes", "battery", "chill", "depth", "dew", "dewpoint", "feels", "flag",
+  "grass", "gust", "hum", "humidity", "index", "indoor", "indoors", "inside", "percent", "precip",
+  "precipitation", "pressure", "quality", "radiation", "rain", "rh", "soil", "solar", "speed",
+  "time", "uv", "visibility", "water", "wet", "wetbulb", "wind", "windchill",
 ]
 
-// A name that's made of just these can only be the air's. Each comes before any that it contains.
-const plain_parts: List<Text> = [
-  "temperature", "temp", "minimum", "min", "maximum", "max", "low", "high", "air", "outdoor",
-  "outside", "drybulb", "daily",
+// These add nothing to a name. They include the T of "TMIN" and the m of "temperature_2m_min".
+const filler_words: List<Text> = ["air", "bulb", "daily", "dry", "drybulb", "luft", "m", "t"]
+
+const outdoor_words: List<Text> = ["outdoor", "outdoors", "outside"]
+
+// None of these puts a reading anywhere but in the garden.
+const harmless_words: List<Text> =
+  outdoor_words + ["from", "garden", "measured", "observed", "recorded", "to"]
+
+const covered_places: List<Text> = [
+  "coldframe", "conservatory", "glasshouse", "greenhouse", "hoophouse", "hothouse", "tunnel",
 ]
 
-// Returns none unless the row names both a low and a high. If no column is called a date, it's
-// taken to be the first.
+// How surely a name means the garden's air, from "Shed Min Temp" through "Overnight Low" to "Low".
+type Fit = doubtful | likely | plain
+
+// A column that may hold one end of the day's range. `qualifiers` are the words that set it apart.
+data Candidate {
+  position: Size,
+  words: List<Text>,
+  qualifiers: List<Text>,
+  fit: Fit,
+  is_readable: Bool,
+}
+
+// Returns none unless the row names both a low and a high.
 pub fn from_header(cells: [Text]) -> Columns? {
-  lows = likeliest(cells, ["min", "low", "tn"])
-  low = try lows.first()
-  highs = likeliest(cells, ["max", "high", "tx"])
-  high = try highs.first()
-  if low == high { return none }
-  if lows.size > 1 or highs.size > 1 { fail Unreadable.many_columns }
-  scales = scales_in(words_in(cells[low]) + words_in(cells[high]))
+  lows = candidates(cells, :low)
+  if not lows.any(it => it.is_readable) { return none }
+  highs = candidates(cells, :high)
+  if not highs.any(it => it.is_readable) { return none }
+
+  (low, high) = (likeliest(lows), likeliest(highs))
+  if low.place() != high.place() or covered_places.any(it => low.place().contains(it)) {
+    fail Unreadable.not_outdoors
+  }
+
+  scales = scales_in(low.words + high.words)
   if scales.size > 1 { fail Unreadable.two_scales }
 
-  date = cells.find_where(cell => names_date(subject_of(cell))) else 0
+  dates = date_columns(cells)
   Columns {
-    date,
-    low,
-    high,
+    date: dates[0],
+    other_dates: dates[1..],
+    low: low.position,
+    high: high.position,
     count: cells.size,
-    names: Names { low: cells[low], high: cells[high], scale: scales.first() },
+    names: Names { low: cells[low.position], high: cells[high.position], scale: scales.first() },
   }
 }
 
-// The positions of the best names for one end of the day's range. A plain name is better than one
-// such as "Greenhouse min temp". Where both scales are given, both ends are taken in Celsius.
-fn likeliest(cells: [Text], ends: [Str]) -> List<Size> {
-  var ranked = List<(Size, (Bool, Bool))>()
+// "Orchard Low" needn't be a temperature, so it's never read. But it may be, so it's a candidate,
+// and "Shed Min Temp" isn't taken in its place.
+fn candidates(cells: [Text], end: End) -> List<Candidate> {
+  var found = List<Candidate>()
   for position, cell in cells {
-    words = subject_of(cell)
-    if names_temperature(words, ends) {
-      ranked.push((position, (is_plain(words), not scales_in(words_in(cell)).has(:fahrenheit))))
+    words = words_in(cell)
+    if not words.any(word => end.is_named_by(word) or word == end.hint) { continue }
+    if words.any(word => other_words.has(word)) { continue }
+
+    qualifiers = words.filter(word => {
+      not (end.is_named_by(word) or is_temperature(word) or is_unit(word) or filler_words.has(word))
+    })
+
+    fit = fit_of(qualifiers, end)
+    ends = End.all.filter(it => words.any(word => it.is_named_by(word)))
+    is_readable = ends == [end] and (fit != :doubtful or words.any(is_temperature))
+    found.push(Candidate { position, words, qualifiers, fit, is_readable })
+  }
+
+  found
+}
+
+fn fit_of(qualifiers: [Text], end: End) -> Fit {
+  if qualifiers.all(word => outdoor_words.has(word)) { return :plain }
+  if qualifiers.all(word => harmless_words.has(word) or usual_hours(end).has(word)) {
+    :likely
+  } else {
+    :doubtful
+  }
+}
+
+// Fails if two fit as well as each other, unless they're one name in both scales. Then it's the one
+// in Celsius.
+fn likeliest(all: [Candidate]) -> Candidate {
+  best_fit = all.max_by(it => Int(it.fit))?.fit
+  best = all.filter(it => it.fit == best_fit)
+  if best.any(it => it.qualifiers != best[0].qualifiers) { fail Unreadable.many_columns }
+
+  readable = best.filter(it => it.is_readable)
+  metric = readable.filter(it => not scales_in(it.words).has(:fahrenheit))
+  [only] = (if metric.is_empty() { readable } else { metric }) else fail Unreadable.many_columns
+  only
+}
+
+// Where it was measured, which is empty for the garden.
+fn Candidate.place(self) -> Text {
+  @qualifiers
+    .filter(
+      word => not harmless_words.has(word) and not End.all.any(end => usual_hours(end).has(word))
+    )
+    .join("")
+}
+
+// The columns that are as likely as each other to be the date. There's always one, since the first
+// column may be the date under any name.
+fn date_columns(cells: [Text]) -> List<Size> {
+  var plain = List<Size>(), others = List<Size>()
+  for position, cell in cells {
+    words = words_in(cell.lower_ascii())
+    if words.join("") is "date" | "datetime" {
+      plain.push(position)
+    } else if words == ["time"] or words.any(word => word.starts_with("date")) {
+      others.push(position)
     }
   }
 
-  best = ranked.map(((_, rank)) => rank).max()
-  ranked.filter(((_, rank)) => rank == best).map(((position, _)) => position)
-}
-
-// What's left may be the T of "TMIN", all of "TN" or "TX", or the m of "temperature_2m_min".
-fn is_plain(words: [Text]) -> Bool {
-  var rest = words.join("")
-  for part in plain_parts { rest = rest.replace(part, "") }
-  rest is "" | "t" | "tn" | "tx" | "m"
-}
-
-fn subject_of(name: Str) -> List<Text> {
-  words_in(name).filter(word => word != "daily" and not is_unit(word))
-}
-
-fn names_date(words: [Text]) -> Bool {
-  words.any(word => word.starts_with("date")) or words == ["time"]
-}
-
-// "TMIN", "Low" and "Min Temp (°C)" all name the low, but "min humidity" doesn't.
-fn names_temperature(words: [Text], ends: [Str]) -> Bool {
-  if words.any(word => other_words.has(word)) { return false }
-  name = words.join("")
-  ends.any(end => {
-    is_alone = name == end or name == "t{end}" or name == "{end}imum"
-    is_alone or (name.contains("temp") and name.contains(end))
-  })
+  if not plain.is_empty() { return plain }
+  if others.has(0) { others } else { others + [0] }
 }
 
 // Reads a number that may have a decimal comma or a typographer's minus.

@@ -138,3 +138,36 @@ test "the plainest name for the date is taken, wherever it stands" {
   expect found("{date},{other},Low,High") == (0, 2, 3)
     and found("{other},{date},Low,High") == (1, 2, 3)
 }
+
+test "a header that leaves doubt about a column is refused with the reason" {
+  for header in [
+    "date,Orchard Low,Orchard High,Shed Min Temp,Shed Max Temp",
+    "date,Out Lo,Out Hi,Shed Min Temp,Shed Max Temp",
+    "date,Field Min Temp °F,Field Max Temp °F,Shed Min Temp °C,Shed Max Temp °C",
+    "date,Low,High,Outdoor Low,Outdoor High",
+  ] {
+    expect found(header) fails Unreadable.many_columns
+  }
+
+  for header in ["date,GreenHouse Min Temp,GreenHouse Max Temp", "date,Shed Min Temp,High"] {
+    expect found(header) fails Unreadable.not_outdoors
+  }
+}
+
+test "a name that isn't plain is still read where nothing else could be meant" {
+  for header in [
+    "date,Station Min Temp,Station Max Temp,Min Humidity,Max Gust,Min %,Indoor Low",
+    "date,Shed Min Temp °C,Shed Max Temp °C,Shed Min Temp °F,Shed Max Temp °F",
+    "date,Overnight Low Temp,High Temp",
+    "date,Min Temp (night),Max Temp (day)",
+    "date,Day Min Temp,Day Max Temp",
+    "date,Min Temp (to 9am),Max Temp (from 9am)",
+    "date,Min Temp (observed),Max Temp",
+    "date,Temp Mins,Temp Maxes",
+    "date,Garden Low,Garden High,Greenhouse Min Temp,Greenhouse Max Temp",
+    "date,Température minimale,Température maximale,Humidité minimale",
+    "date,Lufttemperatur Minimum,Lufttemperatur Maximum,Luftfeuchte Minimum",
+  ] {
+    expect found(header) == (0, 1, 2)
+  }
+}

@@ -21,7 +21,14 @@ pub fn parse(text: Str) -> Sheet {
   // rows may have none.
   by_day = lines[start..].map(line => row_of(line, layout, :day_first))
   by_month = lines[start..].map(line => row_of(line, layout, :month_first))
-  rows = if dated_count(by_month) > dated_count(by_day) { by_month } else { by_day }
+  order: DateOrder = if dated_count(by_month) > dated_count(by_day) {
+    :month_first
+  } else {
+    :day_first
+  }
+
+  rows = if order == :month_first { by_month } else { by_day }
+  if lines[start..].any(line => has_two_dates(line, layout, order)) { fail Unreadable.many_dates }
   if dated_count(rows) == 0 { fail Unreadable.no_dates }
   is_order_guessed = dated_count(by_month) == dated_count(by_day)
     and by_month.map(row => row.date) != by_day.map(row => row.date)
@@ -71,13 +78,25 @@ fn unnamed_columns(lines: [Line]) -> Columns {
 fn row_of(line: Line, layout: Columns, order: DateOrder) -> Row {
   Row {
     line: line.number,
-    date: columns.date(line.cells.get(layout.date) else "", order),
+    date: line.date(layout.date, order),
     low: columns.number(line.cells.get(layout.low) else ""),
     high: columns.number(line.cells.get(layout.high) else ""),
     has_extra_cells: line.cells[min(layout.count, line.cells.size)..].any(
       cell => not cell.is_blank()
     ),
   }
+}
+
+fn has_two_dates(line: Line, layout: Columns, order: DateOrder) -> Bool {
+  layout.other_dates.any(position => {
+    line.date(position, order) is some(other)
+      and line.date(layout.date, order) is some(date)
+      and other != date
+  })
+}
+
+fn Line.date(self, position: Size, order: DateOrder) -> time.Date? {
+  columns.date(try @cells.get(position), order)
 }
 
 fn dated_count(rows: [Row]) -> Int { rows.count(row => row.date is not none) }

@@ -227,6 +227,12 @@ test "after any adds and corrections, a date has what its lines since its last c
   }
 }
 
+test "two columns that could be the date are only refused if they disagree" {
+  header = each("Date,Low,High,Date", "Obs Date,Low,High,Date entered", "Day,Low,High,Date entered")
+  expect kept("{header}\n2020-05-01,3,12,2020-05-01") == ["2020-05-01 3 °C 12 °C"]
+  expect parse("{header}\n2020-05-01,3,12,2020-05-02") fails Unreadable.many_dates
+}
+
 test "text that isn't weather is refused with a reason" {
   expect parse("") fails Unreadable.no_columns
   expect parse("date,rain,sun\n2020-05-01,3,12") fails Unreadable.no_columns
@@ -346,6 +352,13 @@ test "the rarer names of the scales are understood" (shown: Scale) {
   )
 
   expect parse("Date,Low ({word}),High\n2026-05-31,30,48").likely_scale(shown) == scale
+}
+
+test "a letter after a sensor is only its scale at the very end of the name" (shown: Scale) {
+  expect parse("Date,Min Temp Sensor F,Max Temp Sensor F\n2026-05-31,30,48").likely_scale(shown)
+    == :fahrenheit
+  expect parse("Date,Min Temp (Sensor F),Max Temp (Sensor F)\n2026-05-31,30,48").likely_scale(shown)
+    == shown
 }
 
 test "a header that states no scale isn't given one" (shown: Scale) {

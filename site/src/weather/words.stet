@@ -6,28 +6,22 @@ table spellings(scale: Scale) -> List<Text> {
   :fahrenheit => ["f", "fahrenheit", "farenheit", "fahr"]
 }
 
-// A letter after one of these names a place, as in "Plot C", and isn't a scale.
-const lettered: List<Text> = [
-  "area", "bed", "block", "channel", "field", "garden", "plot", "probe", "row", "sensor", "site",
-  "station", "zone",
-]
+const plots: List<Text> = ["area", "bed", "block", "plot", "row", "site", "zone"]
+const sources: List<Text> = ["channel", "field", "garden", "probe", "sensor", "station"]
 
 // These are found inside a word such as "mintempf". Each comes before any that it contains.
 const parts: List<Text> = [
-  "temperature", "temp", "minimum", "min", "maximum", "max", "lowest", "low", "highest", "high",
-  "air", "outdoor", "outside", "drybulb", "daily", "degrees", "degree", "deg", "celsius",
-  "fahrenheit",
+  "temperature", "temperatura", "temperatuur", "temperatur", "temp", "minimum", "min", "maximum",
+  "max", "lowest", "low", "highest", "high", "air", "outdoor", "outside", "drybulb", "daily",
+  "degrees", "degree", "deg", "celsius", "fahrenheit",
 ]
 
 // The words are in lower case. "MinTemp(℉)", "min_temp_f" and "MINTEMPF" all have the same three.
 pub fn words_in(name: Str) -> List<Text> {
-  lower = name.lower_ascii()
+  spelled = name.replace("℃", "°C").replace("℉", "°F").replace("%", " percent ").replace("é", "e")
   var words = List<Text>()
-  for word in spaced(name.replace("℃", "°C").replace("℉", "°F")).words() {
-    if word.size == 1
-        and words.last() is some(place)
-        and lettered.has(place)
-        and ["{place} {word}", "{place}-{word}", "{place}_{word}_"].any(it => lower.contains(it)) {
+  for word in spaced(spelled).words() {
+    if word.size == 1 and words.last() is some(place) and is_label(name, place, word) {
       words[words.size - 1] = "{place} {word}"
     } else {
       words.append(parts_of(word))
@@ -35,6 +29,13 @@ pub fn words_in(name: Str) -> List<Text> {
   }
 
   words
+}
+
+// The letter of "Plot C" or "(Sensor F)" isn't a scale, but that of "Min Temp Sensor F" is.
+fn is_label(name: Str, place: Text, letter: Str) -> Bool {
+  lower = name.trim().lower_ascii()
+  (plots.has(place) or (sources.has(place) and not lower.ends_with(letter)))
+    and ["{place} {letter}", "{place}-{letter}", "{place}_{letter}_"].any(it => lower.contains(it))
 }
 
 // Leaves only lower-case letters and spaces, with a space wherever a capital starts a word.
@@ -70,6 +71,8 @@ fn parts_of(word: Str) -> List<Text> {
 pub fn scales_in(words: [Text]) -> List<Scale> {
   Scale.all.filter(scale => words.any(word => spellings(scale).has(word)))
 }
+
+pub fn is_temperature(word: Text) -> Bool { word.starts_with("temp") }
 
 pub fn is_unit(word: Text) -> Bool {
   word is "deg" | "degree" | "degrees" or not scales_in([word]).is_empty()
