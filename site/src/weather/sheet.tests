@@ -376,3 +376,20 @@ test "a low and a high that state both scales between them are never read" {
   header = each("{celsius},{fahrenheit}", "{stating("{celsius} /", other, :fahrenheit)},High")
   expect parse("Date,{header}\n2026-05-31,30,48") fails Unreadable.two_scales
 }
+
+test "a scale that's on a line of its own under the names is the header's" {
+  expect parse("Date,Low,High\n,°F,°F\n2026-05-31,30,48").likely_scale(:celsius) == :fahrenheit
+  expect flaws("Date,Low,High\n,°F,°F\n2026-05-31,30,48").is_empty()
+  expect parse("Date,Low,High\n,°C,°F\n2026-05-31,-1,48") fails Unreadable.two_scales
+}
+
+test "rows under a second header aren't read in the first one's scale" {
+  expect parse(
+    "date,low °C,high °C\n2026-05-30,5,15\ndate,low °F,high °F\n2026-05-31,30,48"
+  ) fails _
+}
+
+test "a frost above the header isn't hidden by a mild line below it" {
+  text = "2026-05-31,-1,9,frost\ndate,low,high,note\n2026-05-31,15,25,"
+  expect kept(text).is_empty() and flaws(text) == [(1, :conflict)]
+}
