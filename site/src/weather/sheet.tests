@@ -393,3 +393,52 @@ test "a frost above the header isn't hidden by a mild line below it" {
   text = "2026-05-31,-1,9,frost\ndate,low,high,note\n2026-05-31,15,25,"
   expect kept(text).is_empty() and flaws(text) == [(1, :conflict)]
 }
+
+type Heading = missing | in_names | on_second_line
+data Section { heading: Heading, scale: Scale, is_high_first: Bool }
+
+// A night of −5 °C on the given day of May.
+fn Section.text(self, day: Int) -> Text {
+  (low, high) = if @scale == :celsius { ("-5", "5") } else { ("23", "41") }
+  (names, cells) = if @is_high_first {
+    ("high #,low #", "{high},{low}")
+  } else {
+    ("low #,high #", "{low},{high}")
+  }
+
+  header = match @heading {
+    :missing => ""
+    :in_names => "date,{names.replace("#", @scale.symbol)}\n"
+    :on_second_line => "date,{names.replace(" #", "")}\n,{@scale.symbol},{@scale.symbol}\n"
+  }
+
+  "{header}2020-05-{day},{cells}\n"
+}
+
+test "files that are joined end to end are refused, or each is read as its own header says" (
+  first: Section,
+  second: Section,
+  shown: Scale,
+) {
+  if second.heading == :missing { return }
+  text = first.text(1) + second.text(2)
+  if first == second { expect parse(text).findings(first.scale).readings.size == 2 }
+  sheet = parse(text) catch _ { return }
+  readings = sheet.findings(sheet.likely_scale(shown)).readings
+  for day, section in [first, second] {
+    if section.heading == :missing { continue }
+    expect readings.get(time.Date { year: 2020, month: 5, day: day + 1 })
+      == Reading { low: -450, high: 450 }
+  }
+}
+
+test "a dated line with a temperature is used or named, wherever it stands" (
+  above: u8,
+  has_title: Bool,
+) {
+  var lines = List.filled_by(4, day => "2020-05-0{day + 1},3,12,dry")
+  lines.insert(above % 4, "date,low,high,note")
+  if has_title { lines.insert(0, "Elm Farm,46.5,9.8,1700") }
+  text = lines.join("\n")
+  expect kept(text).size + flaws(text).size == 4
+}
