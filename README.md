@@ -33,10 +33,11 @@ header leaves doubt about a column:
   `Orchard Low`. One name in both scales is no doubt, and the one in °C is read.
 - The low and the high name different places, or one under cover, such as a greenhouse or a tunnel.
 - Two columns are as likely to be the date, and they disagree. One called just `Date` is preferred.
+- A second header, partway down, changes the columns or the scale.
 
-The scale is the one in the name of the low or the high, or else a guess, and you can overrule it. A
-file is refused if those two names state both scales between them. These spellings are understood,
-in capitals or not:
+The scale is the one in the name of the low or the high, or on a line of units just below, or else a
+guess. You can overrule it. A file is refused if its low and high state both scales between them.
+These spellings are understood, in capitals or not:
 
 | °C | °F | As in |
 |-|-|-|
@@ -126,7 +127,7 @@ For the plan:
 
 - Some faults in a file can hide a frost: a dropped or stray comma that moves a line's numbers into
   other columns, a mark for no reading that's a believable temperature (99.9 °F), and a change of
-  scale partway.
+  scale partway that no header announces.
 - Columns are known by lists of words, which are mostly English. A lone pair such as `Shed Min Temp`
   and `Shed Max Temp` is taken for the garden's, and the preview names it. Beside such a pair, the
   low or high of something that isn't on the lists gets the file refused. Renaming the right columns
@@ -160,7 +161,8 @@ from the first two.
 
 The proofs start once a file's dates and temperatures have been read, and stop at the figures that
 the page is given to show. Finding the header, the columns and the scale is only tested, and a slip
-there can hide a frost. Lines above the header aren't covered: they're ignored, and aren't listed.
+there can hide a frost. A line above the header is only covered if it has a date and a number in the
+header's columns. Then it's skipped and can disagree, and otherwise it's ignored.
 
 - Every reading that's taken from a file is one that a line gave for that date. A whole, believable
   reading is used unless another line disagrees with it, and then neither is. No night is taken as

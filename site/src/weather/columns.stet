@@ -23,6 +23,7 @@ pub table Unreadable | message: Str {
   not_outdoors       | "The header doesn't show that the low and the high are both those of the outdoor air. If they are, call them “low” and “high”."
   many_dates         | "Several columns could be the date, and they disagree. Call just the right one “date”."
   two_scales         | "The header gives both °C and °F for the low and the high. Keep a low and a high that are in one scale, and name just that one."
+  two_headers        | "A second header changes the columns or the scale partway. Give each part as a file of its own."
   no_dates           | "No dates were found. Write them with the year in full, as in 2024-05-31."
 }
 
@@ -157,7 +158,7 @@ fn date_columns(cells: [Text]) -> List<Size> {
   var plain = List<Size>(), others = List<Size>()
   for position, cell in cells {
     words = words_in(cell.lower_ascii())
-    if words.join("") is "date" | "datetime" {
+    if is_called_date(cell) {
       plain.push(position)
     } else if words == ["time"] or words.any(word => word.starts_with("date")) {
       others.push(position)
@@ -167,6 +168,8 @@ fn date_columns(cells: [Text]) -> List<Size> {
   if not plain.is_empty() { return plain }
   if others.has(0) { others } else { others + [0] }
 }
+
+pub fn is_called_date(cell: Str) -> Bool { words_in(cell).join("") is "date" | "datetime" }
 
 // Reads a number that may have a decimal comma or a typographer's minus.
 pub fn number(cell: Str) -> F64? { cell.trim().replace(",", ".").replace("−", "-").to_float() }

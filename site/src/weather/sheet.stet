@@ -6,9 +6,18 @@ import ../rules/history { Reading }
 import ../rules/units { Scale, Temperature }
 import ./columns { Columns, DateOrder, Names, Unreadable }
 import ./record { Given, Record }
+import ./words
 
 data Line { number: Int, cells: List<Text> }
-data Row { line: Int, date: time.Date?, low: F64?, high: F64?, has_extra_cells: Bool }
+
+data Row {
+  line: Int,
+  date: time.Date?,
+  low: F64?,
+  high: F64?,
+  has_extra_cells: Bool,
+  is_above_header: Bool = false,
+}
 
 // A file's numbers, before it's known which scale they're on.
 pub type Sheet { rows: List<Row>, pub readonly names: Names?, pub readonly is_order_guessed: Bool }
@@ -21,18 +30,44 @@ pub fn parse(text: Str) -> Sheet {
   // rows may have none.
   by_day = lines[start..].map(line => row_of(line, layout, :day_first))
   by_month = lines[start..].map(line => row_of(line, layout, :month_first))
-  order: DateOrder = if dated_count(by_month) > dated_count(by_day) {
-    :month_first
-  } else {
-    :day_first
-  }
-
-  rows = if order == :month_first { by_month } else { by_day }
-  if lines[start..].any(line => has_two_dates(line, layout, order)) { fail Unreadable.many_dates }
-  if dated_count(rows) == 0 { fail Unreadable.no_dates }
   is_order_guessed = dated_count(by_month) == dated_count(by_day)
     and by_month.map(row => row.date) != by_day.map(row => row.date)
-  Sheet { rows, names: layout.names, is_order_guessed }
+  (order, rows) = if dated_count(by_month) > dated_count(by_day) {
+    (DateOrder.month_first, by_month)
+  } else {
+    (DateOrder.day_first, by_day)
+  }
+
+  if dated_count(rows) == 0 { fail Unreadable.no_dates }
+  if lines[start..].any(line => has_two_dates(line, layout, order)) { fail Unreadable.many_dates }
+  stated_later = later_scales(lines[start..], rows, layout)
+  above = lines[..start]
+    .map(line => Row { ..row_of(line, layout, order), is_above_header: true })
+    .filter(row => row.date is not none and (row.low is not none or row.high is not none))
+  sheet = Sheet { rows: above + rows, names: layout.names, is_order_guessed }
+  if stated_later.any(stated => Scale.all.any(shown => sheet.likely_scale(shown) != stated)) {
+    fail Unreadable.two_headers
+  }
+
+  sheet
+}
+
+// Files that were joined end to end keep their headers. Returns the scales that those state, and
+// fails if one has other columns.
+fn later_scales(lines: [Line], rows: [Row], layout: Columns) -> Set<Scale> {
+  var scales = Set<Scale>()
+  last_dated = rows.find_last_where(row => row.date is not none) else 0
+  for at, row in rows[..last_dated] {
+    if row.date is not none { continue }
+    if header_of(lines[at..]) is some((other, _)) {
+      if (other.low, other.high) != (layout.low, layout.high) { fail Unreadable.two_headers }
+      if other.names?.scale is some(stated) { scales.add(stated) }
+    } else if columns.is_called_date(lines[at].cell(layout.date)) {
+      fail Unreadable.two_headers
+    }
+  }
+
+  scales
 }
 
 fn lines_of(text: Str) -> List<Line> {
@@ -51,17 +86,27 @@ fn lines_of(text: Str) -> List<Line> {
 // Returns the columns, and the position of the first line of readings.
 fn find_columns(lines: [Line]) -> (Columns, Size)? {
   first = try lines.first()
-  if first.cells.size == 3
-      and DateOrder.all.any(order => columns.date(first.cells[0], order) is not none) {
-    return (unnamed_columns(lines), 0)
-  }
+  if first.cells.size == 3 and first.is_dated(0) { return (unnamed_columns(lines), 0) }
 
   // Some services put a few lines about the station above the header.
-  for position, line in lines {
-    if columns.from_header(line.cells) is some(layout) { return (layout, position + 1) }
+  for position in 0..lines.size {
+    if header_of(lines[position..]) is some((layout, size)) { return (layout, position + size) }
   }
 
   none
+}
+
+// Returns the header that these lines start with, and its number of lines. Some loggers give the
+// scales on a second.
+fn header_of(lines: [Line]) -> (Columns, Size)? {
+  layout = try columns.from_header(lines[0].cells)
+  units = lines.get(1) else return (layout, 1)
+  ends = [layout.low, layout.high].filter(at => words.is_scale(units.cell(at)))
+  if ends.is_empty() or units.is_dated(layout.date) { return (layout, 1) }
+
+  var names = copy lines[0].cells
+  for at in ends { names[at].add(" {units.cell(at)}") }
+  (try columns.from_header(names), 2)
 }
 
 // With no header, the high is whichever column is usually the larger.
@@ -79,8 +124,8 @@ fn row_of(line: Line, layout: Columns, order: DateOrder) -> Row {
   Row {
     line: line.number,
     date: line.date(layout.date, order),
-    low: columns.number(line.cells.get(layout.low) else ""),
-    high: columns.number(line.cells.get(layout.high) else ""),
+    low: columns.number(line.cell(layout.low)),
+    high: columns.number(line.cell(layout.high)),
     has_extra_cells: line.cells[min(layout.count, line.cells.size)..].any(
       cell => not cell.is_blank()
     ),
@@ -95,8 +140,14 @@ fn has_two_dates(line: Line, layout: Columns, order: DateOrder) -> Bool {
   })
 }
 
+fn Line.cell(self, position: Size) -> Str { @cells.get(position) else "" }
+
 fn Line.date(self, position: Size, order: DateOrder) -> time.Date? {
-  columns.date(try @cells.get(position), order)
+  columns.date(@cell(position), order)
+}
+
+fn Line.is_dated(self, position: Size) -> Bool {
+  DateOrder.all.any(order => @date(position, order) is not none)
 }
 
 fn dated_count(rows: [Row]) -> Int { rows.count(row => row.date is not none) }
@@ -119,6 +170,7 @@ pub fn Sheet.likely_scale(self, shown: Scale) -> Scale {
 
 pub table Flaw | description: Str {
   no_date      | "has no date that can be read"
+  above_header | "is above the header"
   extra_cells  | "has more cells than there are columns"
   no_reading   | "lacks a believable low or high"
   reversed     | "has a low above its high"
@@ -290,6 +342,7 @@ fn believable(cell: F64?, scale: Scale) -> Temperature? { scale.temperature(try 
 spec fn gives(row: Row, scale: Scale, date: time.Date, reading: Reading) -> Bool {
   row.date == date
     and not row.has_extra_cells
+    and not row.is_above_header
     and row.low is some(low)
     and scale.temperature(low) == reading.low
     and row.high is some(high)
@@ -313,6 +366,8 @@ fn Row.measurement(self, scale: Scale) -> (time.Date, Reading) {
       if gives(self, scale, date, reading) { succeeds }
     }
   }
+
+  if @is_above_header { fail Flaw.above_header }
 
   // A stray comma, as in "-1,5", would move every number after it into the wrong column.
   if @has_extra_cells { fail Flaw.extra_cells }

@@ -383,10 +383,19 @@ test "a scale that's on a line of its own under the names is the header's" {
   expect parse("Date,Low,High\n,°C,°F\n2026-05-31,-1,48") fails Unreadable.two_scales
 }
 
-test "rows under a second header aren't read in the first one's scale" {
-  expect parse(
-    "date,low °C,high °C\n2026-05-30,5,15\ndate,low °F,high °F\n2026-05-31,30,48"
-  ) fails _
+test "rows under a second header aren't read as the first one says" {
+  for header in ["date,low °F,high °F", "date,high,low", "date,rain,sun"] {
+    expect parse(
+      "date,low °C,high °C\n2026-05-30,5,15\n{header}\n2026-05-31,30,48"
+    ) fails Unreadable.two_headers
+  }
+}
+
+test "a second header that changes nothing, or has no rows, doesn't get the file refused" {
+  year = "date,low,high\n" + "2020-05-01,3,12\n".repeat(365)
+  for ending in ["Date,Min °C,Max °C\n2020-05-01,3,12", ",Max,Min\nYear,12,3"] {
+    expect kept(year + ending) == ["2020-05-01 3 °C 12 °C"]
+  }
 }
 
 test "a frost above the header isn't hidden by a mild line below it" {

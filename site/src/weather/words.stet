@@ -72,6 +72,12 @@ pub fn scales_in(words: [Text]) -> List<Scale> {
   Scale.all.filter(scale => words.any(word => spellings(scale).has(word)))
 }
 
+// Whether a cell states a scale and nothing else, as "°F" and "deg C" do.
+pub fn is_scale(cell: Str) -> Bool {
+  words = words_in(cell)
+  words.all(is_unit) and not scales_in(words).is_empty()
+}
+
 pub fn is_temperature(word: Text) -> Bool { word.starts_with("temp") }
 
 pub fn is_unit(word: Text) -> Bool {
