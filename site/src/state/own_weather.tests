@@ -419,3 +419,11 @@ test "the outdoor columns are added, and not the greenhouse's" {
   tab.click(add_button)
   expect provider(tab) == "Ripe in 3 of 5 seasons."
 }
+
+test "a bad date on the first line is skipped and named, and the good row is added" {
+  tab = open_gapped_farm()
+  give_rows(tab, "2026-02-29,0,1\n2026-05-31,-1,12")
+  expect tab.is_visible("Line 1 has no date that can be read.")
+  tab.click(add_button)
+  expect provider(tab) == "Ripe in 3 of 5 seasons."
+}
