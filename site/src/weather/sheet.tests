@@ -451,3 +451,34 @@ test "a dated line with a temperature is used or named, wherever it stands" (
   text = lines.join("\n")
   expect kept(text).size + flaws(text).size == 4
 }
+
+test "with no header, a bad line is skipped and named in the same way wherever it stands" {
+  bad = each(
+    "2026-02-29,0,1",
+    "31/31/2026,0,1",
+    "26-05-30,0,1",
+    "May 30,0,1",
+    ",0,1",
+    "2026-O5-30,NA,1",
+    "2026-02-29,NA,NA",
+    "20260229,,",
+    "2026-02-29",
+    "2026-05-30,1",
+    "2026-05-30,-1,5,12",
+  )
+
+  separator = each(",", ";", "\t")
+  good = List.filled_by(each(1, 3), day => "2026-06-0{day + 1},-1,12")
+  (last, expected) = (good + [bad], kept(good.join("\n")))
+  [(_, flaw)] = flaws(last.join("\n")) else panic("only the bad line is skipped")
+  for position in 0..=good.size {
+    text = (good[..position] + [bad] + good[position..]).join("\n").replace(",", separator)
+    expect kept(text) == expected and flaws(text) == [(position + 1, flaw)]
+  }
+}
+
+test "a first line that may name other columns isn't skipped as a bad row" {
+  first = each("date,rain,sun", "2026,rain,sun", "Date,10,20", "Soil,,", "日付,雨量,日照")
+  expect parse("{first}\n2026-05-31,3,12") fails Unreadable.no_columns
+  expect parse("2026-05-29,3,12,9\n2026-05-30,3,12,9\n2026-05-31,3,12") fails Unreadable.no_columns
+}
