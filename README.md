@@ -46,7 +46,10 @@ These spellings are understood, in capitals or not:
 
 A letter that names a place, as in `Plot C`, isn't a scale. That's one just after area, bed, block,
 plot, row, site or zone. So is one after channel, field, garden, probe, sensor or station, unless it
-ends the name. Any other lone C or F is taken for a scale.
+is the name's last character. Any other lone C or F is taken for a scale.
+
+A line that can't be read is skipped and named, wherever it stands. But a file that starts with a
+line of other words needs a header, since that line may say that its numbers are something else.
 
 A few winter days in °F look like °C, so where fewer than 365 rows name no scale and would be guessed
 as °C, they're read in the scale that the page is showing. Rows with no date or no believable high

@@ -194,6 +194,11 @@ pub fn date(cell: Str, order: DateOrder) -> time.Date? {
   if earliest_year <= year <= latest_year { time.Date.of(year, month, day) } else { none }
 }
 
+// Whether a cell is written as a date, even one that doesn't exist.
+pub fn looks_like_date(cell: Str) -> Bool {
+  date_parts(cell) is some([_, _, _] | [10_000_000..=99_999_999])
+}
+
 fn date_parts(cell: Str) -> List<Int>? {
   (written, _) = cell.trim().replace("T", " ").replace("/", "-").replace(".", "-").cut(' ')
   var parts = List<Int>()

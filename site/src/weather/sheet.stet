@@ -70,8 +70,13 @@ fn later_scales(lines: [Line], rows: [Row], layout: Columns) -> Set<Scale> {
   scales
 }
 
+const cell_marks = ascii_set(",;\t|\"")
+
 fn lines_of(text: Str) -> List<Line> {
-  separator = csv.guess_separator(text)
+  // A first line that's cut short says nothing of the separator, and would spoil the guess.
+  first_mark = text.bytes.find_in(cell_marks) else 0
+  start = text.bytes[..first_mark].find_last('\n').map(at => at + 1) else 0
+  separator = csv.guess_separator(text[start..])
   repaired =
     csv.repair(text, separator, csv.Leniency { quotes: :allow_bare, trim_around_quotes: true })
   var reader = csv.reader(repaired, separator), lines = List<Line>()
@@ -85,15 +90,27 @@ fn lines_of(text: Str) -> List<Line> {
 
 // Returns the columns, and the position of the first line of readings.
 fn find_columns(lines: [Line]) -> (Columns, Size)? {
-  first = try lines.first()
-  if first.cells.size == 3 and first.is_dated(0) { return (unnamed_columns(lines), 0) }
+  first_good = lines.find_where(line => line.cells.size == 3 and line.is_dated(0))
+  if first_good == 0 { return (unnamed_columns(lines), 0) }
 
   // Some services put a few lines about the station above the header.
   for position in 0..lines.size {
     if header_of(lines[position..]) is some((layout, size)) { return (layout, position + size) }
   }
 
+  // Bad rows may come before the first good one, but a header of other things may not.
+  of_three = lines.count(line => line.cells.size == 3)
+  has_three_columns = of_three > 0 and of_three >= lines.count(line => line.cells.size > 3)
+  if has_three_columns and lines[..first_good else lines.size].all(is_meant_as_row) {
+    return (unnamed_columns(lines), 0)
+  }
+
   none
+}
+
+fn is_meant_as_row(line: Line) -> Bool {
+  has_number = [1, 2].any(at => columns.number(line.cell(at)) is not none)
+  columns.looks_like_date(line.cell(0)) or (has_number and not columns.is_called_date(line.cell(0)))
 }
 
 // Returns the header that these lines start with, and its number of lines. Some loggers give the

@@ -241,6 +241,7 @@ test "text that isn't weather is refused with a reason" {
   ) fails Unreadable.many_columns
   expect parse("date,low,high,high\n2020-05-01,3,22,12") fails Unreadable.many_columns
   expect parse("date,low,high\nMonday,3,12") fails Unreadable.no_dates
+  expect parse("2026-02-29,3,12") fails Unreadable.no_dates
   expect parse("date,low,high\n\"2020-05-01,3,12") fails Unreadable.not_csv
 }
 
