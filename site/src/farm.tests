@@ -68,6 +68,16 @@ pub fn click_beside_dialog(tab: BrowserTab) {
   tab.pointer_up()
 }
 
+// Whether all of it lies within a window of that size, with nothing cut off.
+pub fn is_in_sight(tab: BrowserTab, target: Str, width: Int, height: Int) -> Bool {
+  box = tab.bounding_box(target)
+  0.0 <= box.x
+    and box.x + box.width <= F64(width)
+    and 0.0 <= box.y
+    and box.y + box.height <= F64(height)
+    and not tab.overflows_horizontally(target)
+}
+
 pub fn show_catalog(tab: BrowserTab) { tab.click("Catalog") }
 
 pub fn show_plan(tab: BrowserTab) { tab.click(css("[role=tab]", showing: "My plan")) }

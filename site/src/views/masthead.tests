@@ -1,5 +1,6 @@
 import test_tabs { BrowserTab, css, open_tab }
-import ../farm { open_farm, show_plan }
+import ../farm { is_in_sight, open_farm }
+import ../weather/made_up { Place }
 
 with test_tabs
 
@@ -12,4 +13,27 @@ test "on a phone, a first visit says that the valley is made up" {
   tab = open_tab("/")
   tab.resize(390, 800)
   expect says_made_up(tab)
+}
+
+test "at any width and on both screens, each made-up place is called so in sight, and the farm isn't" {
+  set_time_limit(120s)
+  width = each(320, 360, 390, 768, 1280)
+  tab = open_farm()
+  tab.resize(width, 700)
+  expect not says_made_up(tab)
+  for place in Place.all {
+    tab.type("Weather", "{place.label} (made up)")
+    for screen in ["My plan (0)", "Catalog"] {
+      tab.click(screen)
+      expect says_made_up(tab)
+      expect is_in_sight(tab, css(".masthead p", showing: "made up"), width, 700)
+    }
+  }
+
+  tab.click("Use my own")
+  tab.click("Forget my temperatures")
+  expect says_made_up(tab)
+  tab.click("Undo")
+  tab.type("Weather", "farm.csv")
+  expect not says_made_up(tab)
 }
