@@ -8,6 +8,7 @@ only been tried in Chromium.
 
 1. Pick one of three made-up places, each with twenty years of weather, or press **Use my own** and
    give a CSV file of daily lows and highs. Come back to it to add another year, or a single day.
+   While a made-up place is shown, a line under the list says so, at any width.
 2. Drag the sowing date along the calendar. The arrow keys move it by a day, and Page Up and Page
    Down by a week.
 3. Set how many seasons a variety must have ripened in. The rest go to the **Too risky** shelf.

@@ -38,6 +38,8 @@ h1, h2, h3 { font-family: var(--font-heading) }
 .masthead h1 { font-size: 2.1rem; line-height: 1.15; letter-spacing: -0.01em }
 .source { display: grid; gap: 0.3rem }
 .source select { flex: 1; width: 14.5rem; text-overflow: ellipsis }
+.source p { margin: 0 }
+.made-up { font-size: 0.8rem; font-weight: 600; color: var(--ripe-text) }
 .coverage { font-size: 0.8rem; color: var(--muted-foreground) }
 
 .screens [role=tab] { font: 700 1.15rem var(--font-heading) }

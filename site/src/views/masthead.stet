@@ -35,6 +35,10 @@ pub view Masthead() {
           }
         </div>
       </div>
+      // A narrow list cuts its own "(made up)" off.
+      if plan.place is not none {
+        <p class="made-up">"This weather is made up. Use your own before you order seed."</p>
+      }
       <p class="coverage">{wording.coverage(plan.past)}</p>
     </div>
   </header>
