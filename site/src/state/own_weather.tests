@@ -1,8 +1,8 @@
 // Adding readings to the farm of 2021 to 2025, through the page.
 import test_tabs { BrowserTab, css, open_tab, role, wait }
 import ../farm {
-  add_sowing, farm_rows, move_date, offer_file, open_farm, open_record, plain_day, plan_headline,
-  rows, sowings_shown,
+  add_sowing, farm_rows, is_in_sight, move_date, offer_file, open_farm, open_record, plain_day,
+  plan_headline, rows, sowings_shown,
 }
 
 with test_tabs
@@ -426,4 +426,24 @@ test "a bad date on the first line is skipped and named, and the good row is add
   expect tab.is_visible("Line 1 has no date that can be read.")
   tab.click(add_button)
   expect provider(tab) == "Ripe in 3 of 5 seasons."
+}
+
+const long_name = "open-meteo-46.50N9.84E1720m_daily_temperatures_2021_2025.csv"
+
+test "with a long name, Undo is on the screen and the warning can be read in full" {
+  set_time_limit(120s)
+  width = each(360, 1280)
+  tab = open_record(long_name, farm_rows())
+  tab.resize(width, 800)
+  give_file(tab, plain_year(2026))
+  tab.click("Add these to “{long_name}”")
+  wait(1s)
+  expect is_in_sight(tab, "Undo", width, 800)
+  tab.click("Undo")
+  give_rows(tab, mild_row)
+  expect not tab.overflows_horizontally(css("dialog"))
+    and not tab.overflows_horizontally(role(:alert))
+  tab.click("Close")
+  tab.resize(1280, 800)
+  expect provider(tab) == "Ripe in 3 of 4 seasons."
 }
