@@ -1,5 +1,5 @@
-import test_tabs { css, open_tab, role }
-import ./farm { offer_file, rows }
+import test_tabs { BrowserTab, css, open_tab, role, wait }
+import ./farm { farm_rows, is_in_sight, offer_file, open_record, rows }
 
 with test_tabs
 
@@ -81,4 +81,45 @@ test "no script, style sheet or error report could carry a grower's data away" {
   expect not page_html.lower_ascii().contains("<script")
   expect not main_styles.contains("url(")
   for (_, styles) in other_styles { expect not styles.contains("url(") }
+}
+
+// Every toast is wholly in sight, and nothing in the page or an open dialog is cut off at the side.
+fn expect_all_to_fit(tab: BrowserTab, width: Int) {
+  wait(1s)
+  expect not tab.overflows_horizontally(css("html"))
+  if tab.is_visible(role(:dialog)) { expect not tab.overflows_horizontally(css("dialog")) }
+  for box in tab.bounding_boxes(css("dialog :is(h3, p, li, button, select), .toast, .toast *")) {
+    expect 0.0 <= box.x and box.x + box.width <= F64(width)
+  }
+
+  if tab.is_visible("Undo") { expect is_in_sight(tab, "Undo", width, 640) }
+}
+
+test "whatever she has called a file, a column or a variety, everything can be read and pressed" {
+  set_time_limit(120s)
+  width = each(320, 1280)
+  name = each("W".repeat(251) + ".csv", "my farm ".repeat(31) + ".csv")
+  tab = open_record(name, farm_rows())
+  tab.resize(width, 640)
+  for button in ["Add these to “{name}”", "Correct that day"] {
+    tab.click("Use my own")
+    offer_file(tab, name, "date,Low Temp {name},High Temp {name}\n2021-05-31,15,25")
+    expect_all_to_fit(tab, width)
+    tab.click(button)
+    expect_all_to_fit(tab, width)
+    tab.click("Undo")
+  }
+
+  tab.click("Add a variety")
+  tab.type("Name", name[..39])
+  tab.type("Days to maturity on the packet", "60")
+  tab.click("Add it")
+  expect_all_to_fit(tab, width)
+  if not tab.is_visible("Remove this variety") {
+    tab.click(css(".varieties .name", showing: name[..39]))
+  }
+
+  tab.click("Remove this variety")
+  expect tab.is_visible("Undo")
+  expect_all_to_fit(tab, width)
 }
