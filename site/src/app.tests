@@ -88,9 +88,8 @@ fn expect_all_to_fit(tab: BrowserTab, width: Int) {
   wait(1s)
   expect not tab.overflows_horizontally(css("html"))
   if tab.is_visible(role(:dialog)) { expect not tab.overflows_horizontally(css("dialog")) }
-  for box in tab.bounding_boxes(css("dialog :is(h3, p, li, button, select), .toast, .toast *")) {
-    expect 0.0 <= box.x and box.x + box.width <= F64(width)
-  }
+  parts = css(":is(.masthead, dialog) :is(h3, p, li, button, select), .toast, .toast *")
+  for box in tab.bounding_boxes(parts) { expect 0.0 <= box.x and box.x + box.width <= F64(width) }
 
   if tab.is_visible("Undo") { expect is_in_sight(tab, "Undo", width, 640) }
 }

@@ -1,3 +1,6 @@
+/* These repeat the names that she gives, which may have no spaces to break at. */
+.preview, .toast { overflow-wrap: anywhere }
+
 dialog h2 { font-size: 1.45rem }
 
 .weather-dialog { width: min(36rem, 100vw - 1.5rem); max-width: none }
@@ -5,9 +8,8 @@ dialog h2 { font-size: 1.45rem }
 .weather-dialog textarea { field-sizing: fixed; height: 5rem; font-family: ui-monospace, monospace; font-size: 0.8rem }
 
 .preview { --gap: 0.6rem; padding: 0.9rem; border: 1px solid var(--rule); border-radius: 0.5rem; background: var(--paper) }
-.preview h3 { overflow-wrap: anywhere }
 .preview select { width: auto }
-.preview button { height: auto; white-space: normal; overflow-wrap: anywhere }
+.preview button { height: auto; padding-block: 0.35rem; white-space: normal }
 .addition, .correction, .replacement { --gap: 0.6rem; padding-top: 0.6rem; border-top: 1px solid var(--rule) }
 .remarks { margin: 0; padding-left: 1.1rem; font-size: 0.85rem; color: var(--muted-foreground) }
 
