@@ -310,7 +310,7 @@ fn dispute_warning(record_name: Str, disputed: [time.Date]) -> Text {
     ("{disputed.size.with_commas()} days from ", "Those days")
   }
 
-  "These disagree with “{record_name}” on {how_many}{span_of(disputed)}. {them} would have no reading."
+  "These disagree with “{record_name}” on {how_many}{span_of(disputed)}. {them} would have no reading until corrected."
 }
 
 // What a grower needs to see that the file was read rightly, and to mend it if it wasn't.
