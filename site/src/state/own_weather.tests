@@ -176,8 +176,9 @@ test "a mild year can't hide her frost: she's warned, and the day has no reading
   saved = tab.stored(:local, "weather")
   give_file(tab, plain_year(2021))
   expect promised(tab) == "Adding these makes 3 seasons, with 2021 and 2023 left out."
-  expect tab.texts(role(:alert))
-    == ["These disagree with “farm.csv” on 31 May 2021. That day would have no reading until corrected."]
+  expect tab.texts(role(:alert)) == [
+    "These disagree with “farm.csv” on 31 May 2021. That day would have no reading until corrected.",
+  ]
 
   tab.click(add_button)
   expect provider(tab) == "Ripe in 3 of 3 seasons." and years(tab)[0] == "2021 1 day missing"

@@ -43,7 +43,7 @@ pub fn parse(text: Str) -> Sheet {
   stated_later = later_scales(lines[start..], rows, layout)
   above = lines[..start]
     .map(line => Row { ..row_of(line, layout, order), is_above_header: true })
-    .filter(row => row.date is not none and (row.low is not none or row.high is not none))
+    .filter(row => row.date is not none and row.has_number())
   sheet = Sheet { rows: above + rows, names: layout.names, is_order_guessed }
   if stated_later.any(stated => Scale.all.any(shown => sheet.likely_scale(shown) != stated)) {
     fail Unreadable.two_headers
@@ -58,7 +58,7 @@ fn later_scales(lines: [Line], rows: [Row], layout: Columns) -> Set<Scale> {
   var scales = Set<Scale>()
   last_dated = rows.find_last_where(row => row.date is not none) else 0
   for at, row in rows[..last_dated] {
-    if row.date is not none { continue }
+    if row.date is not none or row.has_number() { continue }
     if header_of(lines[at..]) is some((other, _)) {
       if (other.low, other.high) != (layout.low, layout.high) { fail Unreadable.two_headers }
       if other.names?.scale is some(stated) { scales.add(stated) }
@@ -166,6 +166,8 @@ fn Line.date(self, position: Size, order: DateOrder) -> time.Date? {
 fn Line.is_dated(self, position: Size) -> Bool {
   DateOrder.all.any(order => @date(position, order) is not none)
 }
+
+fn Row.has_number(self) -> Bool { @low is not none or @high is not none }
 
 fn dated_count(rows: [Row]) -> Int { rows.count(row => row.date is not none) }
 
