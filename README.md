@@ -134,10 +134,14 @@ For the plan:
   scale partway that no header announces.
 - Columns are known by lists of words, which are mostly English. A lone pair such as `Shed Min Temp`
   and `Shed Max Temp` is taken for the garden's, and the preview names it. Beside such a pair, the
-  low or high of something that isn't on the lists gets the file refused. Renaming the right columns
-  to `low` and `high` mends that.
-- A record that an older version of the page saved has only its readings, and not the lines that were
-  skipped or disputed. So a date that it lacks takes the next reading that's added.
+  low or high of something that isn't on the lists gets the file refused. `Orchard Low` isn't read,
+  since it doesn't say that it's a temperature. Renaming the right columns to `low` and `high` mends
+  both.
+- A record that an older version of the page saved has only its readings, and not the lines that
+  were skipped or disputed. So a date that it lacks takes the next reading that's added. Going back
+  to that version forgets the disputes in the same way.
+- For a date with no reading, her record keeps just the lowest and highest of its lows, and of its
+  highs. So those are what the preview shows, and not each line that she gave.
 - Readings have to agree to 1/90 °C. The same days from another source, or rounded in the other
   scale, will mostly disagree with her record, so add only the days that it lacks.
 - Where no date in a file settles the order, 5/6/2026 is read as 5 June. The preview says so.
@@ -161,7 +165,7 @@ rules of thumb for each crop. None was measured, and rain, soil and day length a
 ## What's proved
 
 These hold for any weather, variety, sowing date and demand. The claims are in site/src/rules, apart
-from the first two.
+from the first three.
 
 The proofs start once a file's dates and temperatures have been read, and stop at the figures that
 the page is given to show. Finding the header, the columns and the scale is only tested, and a slip
@@ -174,8 +178,8 @@ header's columns. Then it's skipped and can disagree, and otherwise it's ignored
   the list of those skipped. (weather/sheet.stet)
 - After an add, a date has a reading exactly when her record or the file had one, and no line of
   either disagrees with it. However many adds she makes, no night is milder than a believable low
-  that they or her first file gave for it. Every date that loses its reading is on the list of those
-  that are disputed. (weather/record.stet, weather/sheet.stet)
+  that they or her first file gave for it, unless she has corrected that date. Every date that loses
+  its reading is on the list of those that are disputed. (weather/record.stet, weather/sheet.stet)
 - Correcting takes each of the file's readings. It differs from adding only on the dates where one
   of those disagrees with what she gave before. (weather/record.stet)
 - Each date has its own place in one growing year, and the only place without a date is 29 February
