@@ -1,5 +1,6 @@
 import test_tabs { BrowserTab, css, open_tab, role, wait }
-import ./farm { farm_rows, is_in_sight, offer_file, open_record, rows }
+import ./driver { add_variety, is_in_sight, offer_weather, use_weather }
+import ./farm { farm_rows, rows }
 
 with test_tabs
 
@@ -39,14 +40,13 @@ test "on a phone the page fits, and a variety opens in a sheet" {
 test "a century of weather is counted, and outlasts a reload" {
   set_time_limit(120s)
   tab = open_tab("/")
-  tab.click("Use my own")
 
   // Every tenth year has a frost in June, which kills all but the 12 hardy varieties.
-  offer_file(tab, "century.csv", rows(1926, 2025, date => {
+  century = rows(1926, 2025, date => {
     if date.year % 10 == 0 and date.month == 6 { "-1,21" } else { "15,25" }
-  }))
+  })
 
-  tab.click("Use these temperatures")
+  use_weather(tab, century, file: "century.csv")
   tab.reload()
   expect tab.value("Seasons that must ripen") == "80"
   expect tab.texts(css(".tally")) == ["Ripe in 90 of 100 seasons. Lost 10 to a late frost."]
@@ -98,21 +98,18 @@ test "whatever she has called a file, a column or a variety, everything can be r
   set_time_limit(120s)
   width = each(320, 1280)
   name = each("W".repeat(251) + ".csv", "my farm ".repeat(31) + ".csv")
-  tab = open_record(name, farm_rows())
+  tab = open_tab("/")
+  use_weather(tab, farm_rows(), file: name)
   tab.resize(width, 640)
   for button in ["Add these to “{name}”", "Correct that day"] {
-    tab.click("Use my own")
-    offer_file(tab, name, "date,Low Temp {name},High Temp {name}\n2021-05-31,15,25")
+    offer_weather(tab, "date,Low Temp {name},High Temp {name}\n2021-05-31,15,25", file: name)
     expect_all_to_fit(tab, width)
     tab.click(button)
     expect_all_to_fit(tab, width)
     tab.click("Undo")
   }
 
-  tab.click("Add a variety")
-  tab.type("Name", name[..39])
-  tab.type("Days to maturity on the packet", "60")
-  tab.click("Add it")
+  add_variety(tab, name[..39], "Tomato", "60")
   expect_all_to_fit(tab, width)
   if not tab.is_visible("Remove this variety") {
     tab.click(css(".varieties .name", showing: name[..39]))

@@ -7,9 +7,9 @@
 // - 2023 has no reading for 25 December, so it's left out
 // - 2024 has a cool June, from 10 °C to 20 °C, which gives five degree-days a day
 // - 2025 has nothing unusual
-import test_tabs { BrowserTab, css, open_tab }
 import time
-import ./rules/calendar { Calendar }
+
+pub const farm_coverage = "4 seasons counted. 2023 left out for missing readings."
 
 fn low_and_high(date: time.Date) -> Text {
   match (date.year, date.month, date.day) {
@@ -36,84 +36,17 @@ pub fn rows(first_year: time.Year, last_year: time.Year, cells: fn(time.Date) ->
 
 pub fn farm_rows() -> Text { rows(2021, 2025, low_and_high) }
 
-pub fn offer_file(tab: BrowserTab, name: Str, text: Str) {
-  tab.add_file(name, "text/csv", text.bytes)
-  tab.drop_files(css(".drop-zone"), [name])
+pub fn plain_year(year: time.Year) -> Text { rows(year, year, plain_day) }
+
+// The farm with a plain 2026, all but its 31 May. A frost on that night gives Provider 3 of 5.
+pub fn gapped_farm_rows() -> Text {
+  rest = plain_year(2026).lines()[1..].filter(line => not line.starts_with("2026-05-31"))
+  "{farm_rows()}\n{rest.join("\n")}"
 }
 
-pub fn open_record(name: Str, text: Str) -> BrowserTab {
-  tab = open_tab("/")
-  tab.click("Use my own")
-  offer_file(tab, name, text)
-  tab.click("Use these temperatures")
-  tab
-}
-
-// The date starts on 24 May, and the demand at all four of the counted seasons.
-pub fn open_farm() -> BrowserTab { open_record("farm.csv", farm_rows()) }
-
-pub fn move_date(tab: BrowserTab, days: Int) {
-  for _ in 0..days.abs() / 7 {
-    tab.press_in("Sowing date", if days > 0 { "pageup" } else { "pagedown" })
-  }
-
-  for _ in 0..days.abs() % 7 {
-    tab.press_in("Sowing date", if days > 0 { "right" } else { "left" })
-  }
-}
-
-pub fn click_beside_dialog(tab: BrowserTab) {
-  tab.point_at(css("dialog"), -40.0, 20.0)
-  tab.pointer_down()
-  tab.pointer_up()
-}
-
-// Whether all of it lies within a window of that size, with nothing cut off.
-pub fn is_in_sight(tab: BrowserTab, target: Str, width: Int, height: Int) -> Bool {
-  box = tab.bounding_box(target)
-  0.0 <= box.x
-    and box.x + box.width <= F64(width)
-    and 0.0 <= box.y
-    and box.y + box.height <= F64(height)
-    and not tab.overflows_horizontally(target)
-}
-
-pub fn show_catalog(tab: BrowserTab) { tab.click("Catalog") }
-
-pub fn show_plan(tab: BrowserTab) { tab.click(css("[role=tab]", showing: "My plan")) }
-
-// Adds a variety on a date of the northern year, from whichever shelf it's on, and opens the plan.
-pub fn add_sowing(tab: BrowserTab, name: Str, date: Str) {
-  show_catalog(tab)
-  day = List.filled_by(366, it => Calendar.northern.short_date(it)).find(date)
-    else panic("that's a date")
-  tab.point_at(
-    "Sowing date",
-    tab.bounding_box("Sowing date").width * (F64(day) + 0.5) / 366.0,
-    40.0,
-  )
-  tab.pointer_down()
-  tab.pointer_up()
-  if not tab.texts(css(".varieties .name")).has(name) {
-    tab.click(css(".catalog [role=tab][aria-selected=false]"))
-  }
-
-  tab.click(css(".varieties .name", text: name))
-  tab.click("Add to my plan")
-  show_plan(tab)
-}
-
-// Each sowing in the plan, as in "Provider, Sow 24 May, 3 of 4, Too risky".
-pub fn sowings_shown(tab: BrowserTab) -> List<Text> {
-  List.filled_by(tab.count(css(".sowings .name")), row => {
-    tab.texts(css(".sowings tbody tr:nth-child({row + 1}) :is(.name, .outdoors, .count, .badge)"))
-      .join(", ")
-  })
-}
-
-pub fn plan_headline(tab: BrowserTab) -> Text { tab.texts(css(".garden .headline")).join("") }
-
-pub fn jobs_shown(tab: BrowserTab) -> List<Text> {
-  (dates, jobs) = (tab.texts(css(".job-date")), tab.texts(css(".job")))
-  List.filled_by(jobs.size, i => "{dates[i]}: {jobs[i]}")
+// Two seasons, from July 2021 to June 2023, with the farm's winter from May to September.
+pub fn southern_rows() -> Text {
+  dates =
+    time.Date { year: 2021, month: 7, day: 1 }.through(time.Date { year: 2023, month: 6, day: 30 })
+  dates.map(date => "{date},{if 5 <= date.month <= 9 { "-10,0" } else { "15,25" }}").join("\n")
 }

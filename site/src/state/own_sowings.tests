@@ -1,22 +1,15 @@
 import test_tabs { BrowserTab, css, open_tab }
-import ../farm { add_sowing, open_farm, plan_headline, show_catalog, show_plan, sowings_shown }
+import ../driver {
+  add_sowing, add_variety, open_farm, plan_headline, show_catalog, show_plan, sowings_shown,
+}
 
 with test_tabs
 
 const both: List<Text> = ["Mine, Sow 1 Jun, 4 of 4", "Mine, Sow 15 Jun, 4 of 4"]
 
-fn add_bean(tab: BrowserTab, name: Str) {
-  show_catalog(tab)
-  tab.click("Add a variety")
-  tab.type("Name", name)
-  tab.type(css("dialog select"), "Bean")
-  tab.type("Days to maturity on the packet", "50")
-  tab.click("Add it")
-}
-
 fn open_with_her_bean() -> BrowserTab {
   tab = open_farm()
-  add_bean(tab, "Mine")
+  add_variety(tab, "Mine", "Bean", "50")
   add_sowing(tab, "Mine", "1 Jun")
   add_sowing(tab, "Mine", "15 Jun")
   tab
@@ -65,7 +58,7 @@ test "a variety's sowings go for good, and the others stay" {
   show_catalog(tab)
   tab.click("Mine")
   remove_variety(tab)
-  add_bean(tab, "Mine")
+  add_variety(tab, "Mine", "Bean", "50")
   show_plan(tab)
   expect sowings_shown(tab) == ["Provider, Sow 15 Jun, 4 of 4"]
 }
@@ -73,7 +66,7 @@ test "a variety's sowings go for good, and the others stay" {
 test "if she has added the variety again, Undo gives that one the sowings" {
   tab = open_with_her_bean()
   remove_variety(tab)
-  add_bean(tab, "MINE")
+  add_variety(tab, "MINE", "Bean", "50")
   tab.click("Undo")
   show_plan(tab)
   expect sowings_shown(tab) == both.map(line => line.replace("Mine", "MINE"))
@@ -104,14 +97,14 @@ test "a sowing whose variety can't be read is kept, and shows again once she add
   tab.store(:local, "varieties", "damaged")
   tab.reload()
   expect tab.is_visible("My plan (0)")
-  add_bean(tab, "Mine")
+  add_variety(tab, "Mine", "Bean", "50")
   show_plan(tab)
   expect sowings_shown(tab) == both
 }
 
 test "a name that a spreadsheet would run as a formula is plain text in the plan's download" {
   tab = open_tab("/")
-  add_bean(tab, "=1+1")
+  add_variety(tab, "=1+1", "Bean", "50")
   tab.click("Add to my plan")
   show_plan(tab)
   tab.click("Download my plan")

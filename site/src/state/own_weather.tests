@@ -1,64 +1,29 @@
 // Adding readings to the farm of 2021 to 2025, through the page.
 import test_tabs { BrowserTab, css, open_tab, role, wait }
-import ../farm {
-  add_sowing, farm_rows, is_in_sight, move_date, offer_file, open_farm, open_record, plain_day,
-  plan_headline, rows, sowings_shown,
+import ../driver {
+  add_button, add_sowing, add_weather, coverage, is_in_sight, move_date, offer_weather, open_farm,
+  paste_field, plan_headline, provider, replace_button, sowings_shown, use_weather, years_shown,
 }
+import ../farm { farm_coverage, farm_rows, gapped_farm_rows, plain_day, plain_year, rows }
 
 with test_tabs
 
-const paste_field = "Or paste rows from a spreadsheet"
-const add_button = "Add these to “farm.csv”"
-const replace_button = "Use these in place of “farm.csv”"
-const farm_coverage = "4 seasons counted. 2023 left out for missing readings."
-
-fn plain_year(year: time.Year) -> Text { rows(year, year, plain_day) }
-
-fn give_file(tab: BrowserTab, text: Str) {
-  tab.click("Use my own")
-  offer_file(tab, "new.csv", text)
-}
-
-fn give_rows(tab: BrowserTab, text: Str) {
-  tab.click("Use my own")
-  tab.paste(paste_field, text)
-}
-
-fn add_file(tab: BrowserTab, text: Str) {
-  give_file(tab, text)
-  tab.click(add_button)
-}
-
 fn promised(tab: BrowserTab) -> Text { tab.texts(css(".addition [role=status]")).join("") }
-
-fn coverage(tab: BrowserTab) -> Text { tab.texts(css(".coverage")).join("") }
 
 fn shown_weather(tab: BrowserTab) -> Text {
   tab.texts(css(".source option[value='{tab.value("Weather")}']")).join("")
 }
 
-// Picks Provider from whichever shelf it's on, and gives its count.
-fn provider(tab: BrowserTab) -> Text {
-  if not tab.texts(css(".varieties .name")).has("Provider") {
-    tab.click(css(".catalog [role=tab][aria-selected=false]"))
-  }
-
-  tab.click(css(".varieties .name", text: "Provider"))
-  tab.texts(css(".tally strong")).join("")
-}
-
-fn years(tab: BrowserTab) -> List<Text> { tab.texts(css(".year-labels li")) }
-
 test "a year is added only when she says so, and is saved under the record's name" {
   tab = open_farm()
   saved = tab.stored(:local, "weather")
-  give_file(tab, plain_year(2026))
+  offer_weather(tab, plain_year(2026), file: "new.csv")
   expect tab.is_visible("The readings are for 1 January 2026 to 31 December 2026.")
   expect promised(tab) == "Adding these makes 5 seasons, with 2023 left out."
   expect tab.texts(css(".replacement p")) == ["On their own: 1 season counted."]
   tab.click("Close")
   expect coverage(tab) == farm_coverage and tab.stored(:local, "weather") == saved
-  add_file(tab, plain_year(2026))
+  add_weather(tab, plain_year(2026), file: "new.csv")
   expect provider(tab) == "Ripe in 4 of 5 seasons." and shown_weather(tab) == "farm.csv"
   tab.reload()
   expect provider(tab) == "Ripe in 4 of 5 seasons." and shown_weather(tab) == "farm.csv"
@@ -67,7 +32,7 @@ test "a year is added only when she says so, and is saved under the record's nam
 test "Undo gives back exactly the record that she had" {
   tab = open_farm()
   saved = tab.stored(:local, "weather")
-  add_file(tab, plain_year(2026))
+  add_weather(tab, plain_year(2026), file: "new.csv")
   tab.click("Undo")
   expect provider(tab) == "Ripe in 3 of 4 seasons." and coverage(tab) == farm_coverage
   expect tab.stored(:local, "weather") == saved
@@ -79,14 +44,14 @@ test "the one day that a year lacks can be added in either scale, but can't repl
   (scale, row) = each(("°C", "2023-12-25,-10,0"), ("°F", "2023-12-25,14,32"))
   tab = open_farm()
   tab.click(scale)
-  give_rows(tab, row)
+  offer_weather(tab, row)
   expect tab.is_visible("The readings are for 25 December 2023.")
   expect tab.value("Scale of the readings") == if scale == "°C" { "celsius" } else { "fahrenheit" }
   expect promised(tab) == "Adding these makes 5 seasons, with no year left out."
   expect tab.is_disabled(replace_button)
   tab.click(add_button)
   expect coverage(tab) == "5 seasons counted." and provider(tab) == "Ripe in 4 of 5 seasons."
-  expect years(tab)[2] == "2023 Ripe 12 Jul"
+  expect years_shown(tab)[2] == "2023 Ripe 12 Jul"
   expect tab.stored(:local, "weather")?.contains(`"2023-12-25":{"low":-900,"high":0}`) == true
   tab.click("Use my own")
   expect tab.value(paste_field) == ""
@@ -94,7 +59,7 @@ test "the one day that a year lacks can be added in either scale, but can't repl
 
 test "she's told how a date that could be either way was read" {
   tab = open_farm()
-  give_rows(tab, "5/6/2026,15,25")
+  offer_weather(tab, "5/6/2026,15,25")
   expect tab.is_visible("The readings are for 5 June 2026.")
   expect tab.has_text(css(".preview"), "The dates were read with the day first.")
   tab.type(paste_field, "2026-05-06,15,25")
@@ -105,7 +70,7 @@ test "she's told how a date that could be either way was read" {
 test "she can overrule the page's scale for the rows, and the page keeps it" {
   tab = open_farm()
   tab.click("°F")
-  give_rows(tab, "2023-12-25,-10,0")
+  offer_weather(tab, "2023-12-25,-10,0")
   tab.type("Scale of the readings", "Read as °C")
   tab.click(add_button)
   expect tab.stored(:local, "weather")?.contains(`"2023-12-25":{"low":-900,"high":0}`) == true
@@ -115,14 +80,14 @@ test "she can overrule the page's scale for the rows, and the page keeps it" {
 test "a year that comes in two halves is counted once it's whole" {
   tab = open_farm()
   lines = plain_year(2026).replace("2026-09-10,15,25", "2026-09-10,-1,21").lines()
-  add_file(tab, lines[1..182].join("\n"))
+  add_weather(tab, lines[1..182].join("\n"), file: "new.csv")
   expect coverage(tab) == "4 seasons counted. 2023 and 2026 left out for missing readings."
-  add_file(tab, lines[182..].join("\n"))
+  add_weather(tab, lines[182..].join("\n"), file: "new.csv")
   expect coverage(tab) == "5 seasons counted. 2023 left out for missing readings."
   move_date(tab, 69)
   expect tab.attribute("Sowing date", "aria-valuetext") == "1 August"
   expect provider(tab) == "Ripe in 3 of 5 seasons."
-  expect years(tab).filter(it => it.contains("Frost"))
+  expect years_shown(tab).filter(it => it.contains("Frost"))
     == ["2022 Frost 10 Sep, 80%", "2026 Frost 10 Sep, 80%"]
 }
 
@@ -134,9 +99,10 @@ test "an earlier year with its own columns and scale comes first, and the page k
     else => "32,14"
   })
 
-  add_file(tab, text.replace("date,low,high", "date,high °F,low °F"))
+  add_weather(tab, text.replace("date,low,high", "date,high °F,low °F"), file: "new.csv")
   expect tab.attribute("°C", "aria-pressed") == "true"
-  expect provider(tab) == "Ripe in 3 of 5 seasons." and years(tab)[0] == "2020 Frost 31 May, 14%"
+  expect provider(tab) == "Ripe in 3 of 5 seasons."
+    and years_shown(tab)[0] == "2020 Frost 31 May, 14%"
 }
 
 test "adding from a made-up place shows her record, and the plan and the demand follow" {
@@ -145,7 +111,7 @@ test "adding from a made-up place shows her record, and the plan and the demand 
   add_sowing(tab, "Provider", "1 Aug")
   tab.type("Seasons that must ripen", "3")
   tab.type("Weather", "A cool valley (made up)")
-  add_file(tab, plain_year(2026))
+  add_weather(tab, plain_year(2026), file: "new.csv")
   expect shown_weather(tab) == "farm.csv"
   expect tab.texts(css(".demand-text strong")) == ["4 of 5 seasons"]
   expect sowings_shown(tab) == ["Provider, Sow 24 May, 4 of 5", "Provider, Sow 1 Aug, 4 of 5"]
@@ -154,56 +120,60 @@ test "adding from a made-up place shows her record, and the plan and the demand 
 
 test "rows with no usable reading can't be added, and nothing can without a record" {
   tab = open_farm()
-  give_rows(tab, "2026-01-01,,")
+  offer_weather(tab, "2026-01-01,,")
   expect tab.is_disabled(add_button) and tab.is_disabled(replace_button)
   expect tab.has_text(role(:alert), "No row has a usable reading")
   tab.click("Forget my temperatures")
-  give_file(tab, plain_year(2026))
+  offer_weather(tab, plain_year(2026), file: "new.csv")
   expect tab.texts(css(".preview button")) == ["Use these temperatures"]
   expect tab.is_enabled("Use these temperatures")
 }
 
 test "a year that she has already is still counted once" {
   tab = open_farm()
-  give_file(tab, rows(2025, 2026, plain_day))
+  offer_weather(tab, rows(2025, 2026, plain_day), file: "new.csv")
   expect tab.count(role(:alert)) == 0
   tab.click(add_button)
-  expect provider(tab) == "Ripe in 4 of 5 seasons." and years(tab).size == 6
+  expect provider(tab) == "Ripe in 4 of 5 seasons." and years_shown(tab).size == 6
 }
 
 test "a mild year can't hide her frost: she's warned, and the day has no reading until Undo" {
   tab = open_farm()
   saved = tab.stored(:local, "weather")
-  give_file(tab, plain_year(2021))
+  offer_weather(tab, plain_year(2021), file: "new.csv")
   expect promised(tab) == "Adding these makes 3 seasons, with 2021 and 2023 left out."
   expect tab.texts(role(:alert)) == [
     "These disagree with “farm.csv” on 31 May 2021. That day would have no reading until corrected.",
   ]
 
   tab.click(add_button)
-  expect provider(tab) == "Ripe in 3 of 3 seasons." and years(tab)[0] == "2021 1 day missing"
+  expect provider(tab) == "Ripe in 3 of 3 seasons." and years_shown(tab)[0] == "2021 1 day missing"
   tab.click("Undo")
   expect tab.stored(:local, "weather") == saved
 }
 
 test "every year that would be left out is named, even one that loses all of its readings" {
   tab = open_farm()
-  give_file(tab, rows(2025, 2025, _ => "1,2") + "\n2019-03-01,1,2\n2027-03-01,1,2")
+  offer_weather(
+    tab,
+    rows(2025, 2025, _ => "1,2") + "\n2019-03-01,1,2\n2027-03-01,1,2",
+    file: "new.csv",
+  )
   expect promised(tab) == "Adding these makes 3 seasons, with 2019, 2023, 2025 and 2027 left out."
   expect tab.has_text(role(:alert), "on 365 days from 1 January 2025 to 31 December 2025.")
 }
 
 test "another garden's years can replace hers, but can't be added to leave no season" {
   tab = open_farm()
-  give_file(tab, rows(2021, 2025, _ => "1,2"))
+  offer_weather(tab, rows(2021, 2025, _ => "1,2"), file: "new.csv")
   expect tab.is_visible("There would be nothing to count, so these can't be added.")
   expect tab.is_disabled(add_button) and tab.is_enabled(replace_button)
 }
 
 test "two tabs that add at once keep both years, and the first one's Undo loses neither" {
   (one, other) = (open_farm(), open_tab("/"))
-  give_file(one, plain_year(2026))
-  give_file(other, plain_year(2020))
+  offer_weather(one, plain_year(2026), file: "new.csv")
+  offer_weather(other, plain_year(2020), file: "new.csv")
   one.click(add_button)
   expect promised(other) == "Adding these makes 6 seasons, with 2023 left out."
   other.click(add_button)
@@ -211,12 +181,12 @@ test "two tabs that add at once keep both years, and the first one's Undo loses 
   expect one.is_visible("The temperatures that you've given since were kept.")
   expect provider(one) == "Ripe in 5 of 6 seasons."
   other.click("Undo")
-  expect provider(one) == "Ripe in 4 of 5 seasons." and years(one)[5].starts_with("2026")
+  expect provider(one) == "Ripe in 4 of 5 seasons." and years_shown(one)[5].starts_with("2026")
 }
 
 test "adding doesn't overwrite a change that this tab hasn't heard of yet" {
   tab = open_farm()
-  give_rows(tab, "2023-12-25,-10,0")
+  offer_weather(tab, "2023-12-25,-10,0")
   changed = tab.stored(:local, "weather")?.replace("farm.csv", "field.csv")
   tab.store(:local, "weather", changed, is_heard: false)
   tab.click(add_button)
@@ -229,8 +199,8 @@ test "adding doesn't overwrite a change that this tab hasn't heard of yet" {
 test "readings that can't be saved are still added for this visit" {
   tab = open_farm()
   tab.set_storage_full(true)
-  add_file(tab, plain_year(2026))
-  add_file(tab, "2023-12-25,-10,0")
+  add_weather(tab, plain_year(2026), file: "new.csv")
+  add_weather(tab, "2023-12-25,-10,0", file: "new.csv")
   expect coverage(tab) == "6 seasons counted."
 }
 
@@ -244,7 +214,7 @@ fn warns_of(tab: BrowserTab, date: Str) -> Bool {
 test "a disputed day stays without a reading, whichever row she adds next" {
   tab = open_farm()
   for row in [mild_row, mild_row, frosty_row] {
-    give_rows(tab, row)
+    offer_weather(tab, row)
     expect warns_of(tab, "31 May 2021")
     tab.click(add_button)
     expect provider(tab) == "Ripe in 3 of 3 seasons."
@@ -259,10 +229,10 @@ test "a frost on a half-filled line of her first file can be completed, but not 
     ("2025-05-31,-1,21", false, "Ripe in 2 of 4 seasons."),
   )
 
-  tab = open_record("farm.csv", farm_rows().replace("2025-05-31,15,25", "2025-05-31,-1,"))
+  tab = open_farm(farm_rows().replace("2025-05-31,15,25", "2025-05-31,-1,"))
   expect provider(tab) == "Ripe in 2 of 3 seasons."
   tab.reload()
-  give_rows(tab, row)
+  offer_weather(tab, row)
   expect warns_of(tab, "31 May 2025") == is_disputed
   tab.click(add_button)
   expect provider(tab) == count
@@ -283,7 +253,7 @@ test "a record that was saved with nothing but its readings opens, and can be ad
   )
   tab.reload()
   expect provider(tab) == "Ripe in 1 of 1 season."
-  add_file(tab, plain_year(2026))
+  add_weather(tab, plain_year(2026), file: "new.csv")
   expect provider(tab) == "Ripe in 2 of 2 seasons."
 }
 
@@ -291,10 +261,10 @@ fn corrections(tab: BrowserTab) -> List<Text> { tab.texts(css(".correction li"))
 
 test "correcting settles a dispute, and Undo brings the dispute back" {
   tab = open_farm()
-  add_file(tab, mild_row)
+  add_weather(tab, mild_row, file: "new.csv")
   wait(11s)
   saved = tab.stored(:local, "weather")
-  give_rows(tab, frosty_row)
+  offer_weather(tab, frosty_row)
   expect corrections(tab) == [
     "On 31 May 2021 you had lows between −1 °C and 15 °C, and highs between 21 °C and 25 °C. These give −1 °C to 21 °C.",
   ]
@@ -304,42 +274,43 @@ test "correcting settles a dispute, and Undo brings the dispute back" {
   expect provider(tab) == "Ripe in 3 of 4 seasons."
   tab.click("Undo")
   expect provider(tab) == "Ripe in 3 of 3 seasons." and tab.stored(:local, "weather") == saved
-  give_rows(tab, mild_row)
+  offer_weather(tab, mild_row)
   expect warns_of(tab, "31 May 2021")
 }
 
 test "she's shown her frost before she corrects it away, and the correction lasts" {
   tab = open_farm()
-  give_rows(tab, mild_row)
+  offer_weather(tab, mild_row)
   expect corrections(tab) == ["On 31 May 2021 you had −1 °C to 21 °C. These give 15 °C to 25 °C."]
   expect tab.texts(css(".preview .primary")) == [add_button]
   tab.click("Correct that day")
-  expect provider(tab) == "Ripe in 4 of 4 seasons." and years(tab)[0] == "2021 Ripe 12 Jul"
+  expect provider(tab) == "Ripe in 4 of 4 seasons." and years_shown(tab)[0] == "2021 Ripe 12 Jul"
   tab.reload()
-  expect provider(tab) == "Ripe in 4 of 4 seasons." and years(tab)[0] == "2021 Ripe 12 Jul"
-  give_rows(tab, mild_row)
+  expect provider(tab) == "Ripe in 4 of 4 seasons." and years_shown(tab)[0] == "2021 Ripe 12 Jul"
+  offer_weather(tab, mild_row)
   expect tab.count(role(:alert)) == 0 and tab.count(css(".correction")) == 0
 }
 
 test "correcting adds the other rows, and half a row corrects nothing" {
   tab = open_farm()
-  give_rows(tab, "2025-06-15,-2,20\n2021-05-31,15,\n2023-12-25,-10,0")
+  offer_weather(tab, "2025-06-15,-2,20\n2021-05-31,15,\n2023-12-25,-10,0")
   expect corrections(tab) == [
     "On 15 June 2025 you had 15 °C to 25 °C. These give −2 °C to 20 °C.",
     "These have no reading to correct 31 May 2021 with.",
   ]
 
   tab.click("Correct that day")
-  expect provider(tab) == "Ripe in 3 of 4 seasons." and years(tab)[4] == "2025 Frost 15 Jun, 44%"
+  expect provider(tab) == "Ripe in 3 of 4 seasons."
+    and years_shown(tab)[4] == "2025 Frost 15 Jun, 44%"
   expect coverage(tab) == "4 seasons counted. 2021 left out for missing readings."
-  give_rows(tab, mild_row)
+  offer_weather(tab, mild_row)
   expect warns_of(tab, "31 May 2021")
 }
 
 test "her only season can be corrected, though the same rows can't be added" {
-  tab = open_record("farm.csv", plain_year(2025) + "\n2024-12-31,-1,")
+  tab = open_farm(plain_year(2025) + "\n2024-12-31,-1,")
   tab.click("°F")
-  give_file(tab, rows(2025, 2025, _ => "41,59") + "\n2024-12-31,41,59")
+  offer_weather(tab, rows(2025, 2025, _ => "41,59") + "\n2024-12-31,41,59", file: "new.csv")
   expect tab.is_disabled(add_button)
   expect corrections(tab) == [
     "On 31 December 2024 you had a low of 30.2 °F, and no high. These give 41 °F to 59 °F.",
@@ -353,25 +324,15 @@ test "her only season can be corrected, though the same rows can't be added" {
 }
 
 test "a correction can't leave her with no season" {
-  tab = open_record("farm.csv", plain_year(2025))
-  give_rows(tab, "2025-06-15,-2,20\n2025-06-16,-2,")
+  tab = open_farm(plain_year(2025))
+  offer_weather(tab, "2025-06-15,-2,20\n2025-06-16,-2,")
   expect tab.has_text(css(".correction"), "That makes 0 seasons, with 2025 left out.")
   expect tab.is_disabled("Correct that day")
 }
 
-// The farm with a plain 2026, all but its 31 May. A frost on that night gives Provider 3 of 5.
-fn open_gapped_farm() -> BrowserTab {
-  open_record(
-    "farm.csv",
-    farm_rows()
-      + "\n"
-      + plain_year(2026).lines()[1..].filter(it => not it.starts_with("2026-05-31")).join("\n"),
-  )
-}
-
 test "the scale that she chose stays with her rows, and goes once they're used" {
-  tab = open_gapped_farm()
-  give_rows(tab, "2026-05-31,30,48")
+  tab = open_farm(gapped_farm_rows())
+  offer_weather(tab, "2026-05-31,30,48")
   tab.type("Scale of the readings", "Read as °F")
   tab.press_in(paste_field, "enter")
   expect tab.is_visible("The readings run from 30 °F to 48 °F.")
@@ -380,7 +341,7 @@ test "the scale that she chose stays with her rows, and goes once they're used" 
   expect tab.is_visible("The readings run from 30 °F to 48 °F.")
   tab.click(add_button)
   expect provider(tab) == "Ripe in 3 of 5 seasons."
-  give_rows(tab, "2023-12-25,-10,0")
+  offer_weather(tab, "2023-12-25,-10,0")
   expect tab.value("Scale of the readings") == "celsius"
   tab.click(add_button)
   expect provider(tab) == "Ripe in 4 of 6 seasons."
@@ -389,21 +350,21 @@ test "the scale that she chose stays with her rows, and goes once they're used" 
 test "a frost in °F is found under each spelling of the header" {
   header =
     each("date,low ℉,high ℉", "Date,Min TemperatureF,Max TemperatureF", "Date,MinTempF,MaxTempF")
-  tab = open_gapped_farm()
-  add_file(tab, "{header}\n2026-05-31,30,48")
+  tab = open_farm(gapped_farm_rows())
+  add_weather(tab, "{header}\n2026-05-31,30,48", file: "new.csv")
   expect provider(tab) == "Ripe in 3 of 5 seasons."
 }
 
 test "a header in ℃ is read in °C, though the page shows °F" {
-  tab = open_gapped_farm()
+  tab = open_farm(gapped_farm_rows())
   tab.click("°F")
-  give_rows(tab, "date,low ℃,high ℃\n2026-05-31,-1,12")
+  offer_weather(tab, "date,low ℃,high ℃\n2026-05-31,-1,12")
   expect tab.is_visible("The readings run from −1 °C to 12 °C.")
 }
 
 test "a low and a high in different scales are refused, and she's told why" {
   tab = open_farm()
-  give_rows(tab, "Date,Low °F,High °F,Low °C\n2026-10-01,41,55,5")
+  offer_weather(tab, "Date,Low °F,High °F,Low °C\n2026-10-01,41,55,5")
   expect tab.count(css(".preview")) == 0
   expect tab.has_text(role(:alert), "The header gives both °C and °F")
 }
@@ -414,16 +375,16 @@ test "the outdoor columns are added, and not the greenhouse's" {
     "Date,Greenhouse Min Temp,Greenhouse Max Temp,Outdoor Low,Outdoor High\n2026-05-31,8,20,-1,12",
   )
 
-  tab = open_gapped_farm()
-  give_file(tab, text)
+  tab = open_farm(gapped_farm_rows())
+  offer_weather(tab, text, file: "new.csv")
   expect tab.is_visible("The lows are from “Outdoor Low”, and the highs from “Outdoor High”.")
   tab.click(add_button)
   expect provider(tab) == "Ripe in 3 of 5 seasons."
 }
 
 test "a bad date on the first line is skipped and named, and the good row is added" {
-  tab = open_gapped_farm()
-  give_rows(tab, "2026-02-29,0,1\n2026-05-31,-1,12")
+  tab = open_farm(gapped_farm_rows())
+  offer_weather(tab, "2026-02-29,0,1\n2026-05-31,-1,12")
   expect tab.is_visible("Line 1 has no date that can be read.")
   tab.click(add_button)
   expect provider(tab) == "Ripe in 3 of 5 seasons."
@@ -434,14 +395,15 @@ const long_name = "open-meteo-46.50N9.84E1720m_daily_temperatures_2021_2025.csv"
 test "with a long name, Undo is on the screen and the warning can be read in full" {
   set_time_limit(120s)
   width = each(360, 1280)
-  tab = open_record(long_name, farm_rows())
+  tab = open_tab("/")
+  use_weather(tab, farm_rows(), file: long_name)
   tab.resize(width, 800)
-  give_file(tab, plain_year(2026))
+  offer_weather(tab, plain_year(2026), file: "new.csv")
   tab.click("Add these to “{long_name}”")
   wait(1s)
   expect is_in_sight(tab, "Undo", width, 800)
   tab.click("Undo")
-  give_rows(tab, mild_row)
+  offer_weather(tab, mild_row)
   expect not tab.overflows_horizontally(css("dialog"))
     and not tab.overflows_horizontally(role(:alert))
   tab.click("Close")

@@ -2,7 +2,9 @@
 import csv
 import random
 import test_tabs { BrowserTab, css, open_blank_tab }
-import ../farm { jobs_shown, plan_headline, show_plan }
+import ../driver {
+  jobs_shown, names_shown, offer_weather, plan_headline, show_plan, use_weather, years_shown,
+}
 import ../model { PlainSowing, Record, random_record }
 import ../rules/catalog { Variety }
 
@@ -16,12 +18,10 @@ fn Garden.open(self) -> BrowserTab {
   tab.store(:local, "choices", "\{\"sown\":{@sown}}")
   tab.visit("/")
   files: List<Text> = if @cut_by is some(seed) { @record.files(seed) } else { [@record.csv()] }
-  for position, text in files {
-    tab.click("Use my own")
-    tab.paste("Or paste rows from a spreadsheet", text)
-    tab.click(
-      if position == 0 { "Use these temperatures" } else { "Add these to “Pasted readings”" }
-    )
+  use_weather(tab, files[0])
+  for text in files[1..] {
+    offer_weather(tab, text)
+    tab.click("Add these to “Pasted readings”")
   }
 
   if @record.counted() > 1 { tab.type("Seasons that must ripen", "{@needed}") }
@@ -49,14 +49,14 @@ fn Garden.expect_shelf(self, tab: BrowserTab, varieties: [Variety]) {
     }
   }
 
-  expect tab.texts(css(".varieties .name")) == varieties.map(variety => variety.name)
+  expect names_shown(tab) == varieties.map(variety => variety.name)
   expect tab.texts(css(".varieties .count")) == counts
   expect tab.texts(css(".varieties .harvest-text")) == spreads
   expect tab.texts(css(".varieties .variety small")) == packets
 }
 
 fn Garden.expect_panel(self, tab: BrowserTab, variety: Variety) {
-  expect tab.texts(css(".year-labels li")) == @record.years.map(year => {
+  expect years_shown(tab) == @record.years.map(year => {
     if not year.is_complete { return "{year.name} 1 day missing" }
     ending = year.ending(variety, @sown)
     date = @record.date_name(ending.place)

@@ -1,6 +1,7 @@
 import json
 import test_tabs { BrowserTab, css, in_row, open_blank_tab, open_tab }
-import ../farm { move_date, offer_file, open_farm, rows }
+import ../driver { move_date, names_shown, open_farm, use_weather }
+import ../farm { rows }
 import ../rules/catalog { Variety }
 import ../rules/history
 import ../rules/reliability { Demand }
@@ -8,8 +9,6 @@ import ../rules/trial { Trial }
 import ../weather/made_up { Place }
 
 with test_tabs
-
-fn names(tab: BrowserTab) -> List<Text> { tab.texts(css(".varieties .name")) }
 
 fn row_text(tab: BrowserTab, name: Str) -> List<Text> {
   [".variety small", ".count", ".window-text", ".harvest-text"].flat_map(
@@ -23,11 +22,11 @@ fn drawn(tab: BrowserTab, name: Str, part: Str, attribute: Str) -> Text {
 
 test "each variety is on just one of the two shelves" {
   tab = open_farm()
-  kept = names(tab)
+  kept = names_shown(tab)
   expect kept.size == 12 and kept.has("Russet Burbank") and not kept.has("Provider")
   expect tab.is_visible("Ripen in time (12)")
   tab.click("Too risky (24)")
-  expect names(tab).size == 24 and names(tab).all(name => not kept.has(name))
+  expect names_shown(tab).size == 24 and names_shown(tab).all(name => not kept.has(name))
 }
 
 // Provider needs 500 degree-days, which is 50 days, or 65 with the whole of the cool June. Sown on
@@ -82,19 +81,19 @@ test "the search finds a crop, and stays as the date moves" {
   tab = open_farm()
   move_date(tab, 8)
   tab.type(css(".catalog input[type=search]"), "sweet corn")
-  expect names(tab) == ["Yukon Chief", "Earlivee", "Golden Bantam"]
+  expect names_shown(tab) == ["Yukon Chief", "Earlivee", "Golden Bantam"]
 
   // From 15 June, 2022 has 870 degree-days, and Golden Bantam needs 880.
   move_date(tab, 13)
-  expect names(tab).size == 3
+  expect names_shown(tab).size == 3
   move_date(tab, 1)
-  expect names(tab) == ["Yukon Chief", "Earlivee"]
+  expect names_shown(tab) == ["Yukon Chief", "Earlivee"]
 }
 
 test "the table sorts by the usual harvest" {
   tab = open_farm()
   tab.click(test_tabs.role(:button, "Sowing window and harvest"))
-  expect names(tab)[..3] == ["Sugar Ann", "Early Wonder", "Mokum"]
+  expect names_shown(tab)[..3] == ["Sugar Ann", "Early Wonder", "Mokum"]
 }
 
 // With the cool June in one year of four, the earliest, the typical and the latest harvest all put
@@ -104,7 +103,7 @@ test "sorting by the harvest goes by the typical date, and not the earliest or t
   tab.click(test_tabs.role(:button, "Sowing window and harvest"))
   past = history.from_readings(Place.valley.readings())
   verdicts = Trial(past, catalog.varieties).verdicts(144, Demand { ripe: 4, out_of: 5 })
-  expect names(tab)
+  expect names_shown(tab)
     == trial.kept(verdicts).sorted_by(it => it.harvest?.middle else 0).map(it => it.variety.name)
 }
 
@@ -113,29 +112,27 @@ test "the table sorts by the count of seasons" {
   tab = open_farm()
   tab.click("Too risky (24)")
   tab.click(test_tabs.role(:button, "Ripened"))
-  expect names(tab)[..3] == ["Habanero", "Moon and Stars", "Sub-Arctic Plenty"]
+  expect names_shown(tab)[..3] == ["Habanero", "Moon and Stars", "Sub-Arctic Plenty"]
 }
 
 test "the crop filter narrows the shelf" {
   tab = open_farm()
   tab.click("Filter by Crop")
   tab.click(css("label", showing: "Beet"))
-  expect names(tab) == ["Early Wonder", "Lutz Green Leaf"]
+  expect names_shown(tab) == ["Early Wonder", "Lutz Green Leaf"]
 }
 
 test "an empty shelf offers the date that keeps the most" {
   tab = open_farm()
   tab.press_in("Sowing date", "home")
-  expect names(tab).is_empty()
+  expect names_shown(tab).is_empty()
   tab.click("Try 1 June")
-  expect names(tab).size == 32
+  expect names_shown(tab).size == 32
 }
 
 test "where nothing ever ripens, no date is offered" {
   tab = open_tab("/")
-  tab.click("Use my own")
-  offer_file(tab, "pole.csv", rows(2025, 2025, _ => "-30,-20"))
-  tab.click("Use these temperatures")
+  use_weather(tab, rows(2025, 2025, _ => "-30,-20"), file: "pole.csv")
   expect tab.is_visible(
     "Nothing ripens this often here, on any date. Try asking for fewer seasons."
   )
@@ -143,9 +140,7 @@ test "where nothing ever ripens, no date is offered" {
 
 test "where everything ripens, the other shelf says so" {
   tab = open_tab("/")
-  tab.click("Use my own")
-  tab.paste("Or paste rows from a spreadsheet", rows(2025, 2025, _ => "15,25"))
-  tab.click("Use these temperatures")
+  use_weather(tab, rows(2025, 2025, _ => "15,25"))
   tab.click("Too risky (0)")
   expect tab.is_visible("Everything in the catalog ripens often enough from this date.")
 }
@@ -161,16 +156,16 @@ fn open_with_peas(pea_names: [Text]) -> BrowserTab {
 
 test "a shelf that's longer than a page loses none of its varieties" {
   tab = open_with_peas(List.filled_by(80, number => "Pea {number}"))
-  expect tab.is_visible("Ripen in time (102)") and names(tab).size == 100
+  expect tab.is_visible("Ripen in time (102)") and names_shown(tab).size == 100
   tab.click("Next page")
-  expect names(tab) == ["Sugar Ann", "Alderman"]
+  expect names_shown(tab) == ["Sugar Ann", "Alderman"]
 }
 
 test "a variety of hers stands in for the catalog's, but not for its namesake in another crop" {
   tab = open_with_peas(["Alderman", "Moskvich"])
   expect tab.texts(css(".headline strong")) == ["23 of 37"]
-  expect names(tab).count(name => name == "Alderman") == 1
-  expect names(tab)[..6]
+  expect names_shown(tab).count(name => name == "Alderman") == 1
+  expect names_shown(tab)[..6]
     == ["Alderman", "Moskvich", "Sub-Arctic Plenty", "Stupice", "Sungold", "Moskvich"]
   counts = tab.texts(css(".varieties .count"))
   expect (counts[1], counts[5]) == ("18 of 18", "15 of 18")

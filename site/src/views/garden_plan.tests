@@ -1,9 +1,10 @@
 import test_tabs { BrowserTab, css, open_blank_tab, open_tab }
 import time
-import ../farm {
-  add_sowing, jobs_shown, move_date, offer_file, open_farm, plan_headline, rows, show_catalog,
-  show_plan, sowings_shown,
+import ../driver {
+  add_sowing, jobs_shown, move_date, names_shown, open_farm, plan_headline, show_catalog, show_plan,
+  sowings_shown, use_weather,
 }
+import ../farm { farm_rows, rows, southern_rows }
 
 with test_tabs
 
@@ -86,19 +87,6 @@ test "two tabs add to one plan, but not the same sowing twice" {
   expect one.texts(css(".sowings .name")) == ["Ace", "Moskvich"]
 }
 
-fn go_south(tab: BrowserTab) {
-  dates =
-    time.Date { year: 2021, month: 7, day: 1 }.through(time.Date { year: 2023, month: 6, day: 30 })
-  lines = dates.map(date => "{date},{if 5 <= date.month <= 9 { "-10,0" } else { "15,25" }}")
-  use_file(tab, "south.csv", lines.join("\n"))
-}
-
-fn use_file(tab: BrowserTab, name: Str, text: Str) {
-  tab.click("Use my own")
-  offer_file(tab, name, text)
-  tab.click(css(".preview button", showing: "Use these"))
-}
-
 test "in the south the dates stay and the figures change, and back on the farm it's as before" {
   tab = open_farm()
   add_sowing(tab, "Provider", "1 Jun")
@@ -106,21 +94,21 @@ test "in the south the dates stay and the figures change, and back on the farm i
   expect sowings_shown(tab)
     == ["Provider, Sow 1 Jun, 4 of 4", "Provider, Sow 1 Oct, 0 of 4, Too risky"]
   before = whole_plan(tab)
-  go_south(tab)
+  use_weather(tab, southern_rows(), file: "south.csv")
   expect sowings_shown(tab)
     == ["Provider, Sow 1 Oct, 2 of 2", "Provider, Sow 1 Jun, 0 of 2, Too risky"]
   expect tab.texts(css(".sowings .harvest-text")) == ["Ripe 19 Nov", "No harvest"]
   expect tab.texts(css(".sowings .offer")) == ["Move to 12 Mar"]
   expect plan_headline(tab) == "Everything ripened in 0 of 2 seasons"
   expect tab.texts(css(".setbacks dt")) == ["2021–22", "2022–23"]
-  use_file(tab, "farm.csv", farm.farm_rows())
+  use_weather(tab, farm_rows(), file: "farm.csv")
   expect whole_plan(tab) == before
 }
 
 // The catalog's date keeps its place in the year, so 24 May has become 22 November.
 test "a sowing that's added in the south has the date that the catalog showed" {
   tab = open_tab("/")
-  go_south(tab)
+  use_weather(tab, southern_rows(), file: "south.csv")
   expect tab.attribute("Sowing date", "aria-valuetext") == "22 November"
   tab.click("Add to my plan")
   tab.type("Weather", "A cool valley (made up)")
@@ -134,7 +122,7 @@ test "the catalog keeps its search while she looks at the plan" {
   show_plan(tab)
   expect not tab.is_visible("Early Wonder")
   show_catalog(tab)
-  expect tab.texts(css(".varieties .name")) == ["Early Wonder", "Lutz Green Leaf"]
+  expect names_shown(tab) == ["Early Wonder", "Lutz Green Leaf"]
 }
 
 test "two sowings that each ripen in 3 of 4 ripen together in 2, and the losses are named" {
@@ -159,7 +147,7 @@ test "two sowings that each ripen in 3 of 4 ripen together in 2, and the losses 
 // A day gives a tender crop one degree-day, and the only frost is on 30 June.
 test "a season's losses are grouped by their causes" {
   tab = open_tab("/")
-  use_file(tab, "island.csv", rows(2025, 2025, date => {
+  use_weather(tab, rows(2025, 2025, date => {
     if (date.month, date.day) == (6, 30) { "0,13" } else { "9,13" }
   }))
 
@@ -216,7 +204,7 @@ test "in the south, it's a start before July that's in the year before" {
   tab = open_tab("/")
   add_sowing(tab, "Ace", "15 Feb")
   add_sowing(tab, "Moskvich", "1 Aug")
-  go_south(tab)
+  use_weather(tab, southern_rows(), file: "south.csv")
   expect jobs_shown(tab) == [
     "20 Jun, the year before: Start Moskvich indoors",
     "1 Aug: Set out Moskvich",

@@ -1,5 +1,5 @@
 import test_tabs { BrowserTab, css, open_tab }
-import ../farm { is_in_sight, open_farm }
+import ../driver { is_in_sight, open_farm }
 import ../weather/made_up { Place }
 
 with test_tabs

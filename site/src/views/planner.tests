@@ -1,5 +1,6 @@
 import test_tabs { BrowserTab, css, open_tab }
-import ../farm { move_date, open_farm, rows }
+import ../driver { move_date, open_farm, use_weather }
+import ../farm { rows }
 
 with test_tabs
 
@@ -56,9 +57,7 @@ test "the demand runs from one season to all of those that are counted" {
 // The 222 days from 24 May give 599 degree-days above 4 °C, and only Sugar Ann needs so few.
 test "with one season there's no demand to set, and one variety is spoken of as one" {
   tab = open_tab("/")
-  tab.click("Use my own")
-  tab.paste("Or paste rows from a spreadsheet", rows(2025, 2025, _ => "5,8.4"))
-  tab.click("Use these temperatures")
+  use_weather(tab, rows(2025, 2025, _ => "5,8.4"))
   expect tab.is_disabled("Seasons that must ripen")
   expect headline(tab) == "Sown on 24 May, 1 of 36 ripens in time"
 }

@@ -1,4 +1,5 @@
 import test_tabs { BrowserTab, css, open_blank_tab, open_tab }
+import ../driver { pixel_of, use_weather }
 import ../model { random_record }
 
 with test_tabs
@@ -6,10 +7,6 @@ with test_tabs
 const slider = "Sowing date"
 
 fn sowing_date(tab: BrowserTab) -> Text { tab.texts(css(".planner .handle")).join("") }
-
-fn pixel_of(tab: BrowserTab, day: Int) -> F64 {
-  tab.bounding_box(slider).width * (F64(day) + 0.5) / 366.0
-}
 
 test "the keys move the date by a day or a week, and stop at the ends of the year" {
   tab = open_tab("/")
@@ -73,9 +70,7 @@ test "a second finger is ignored, and a touch that's canceled puts the date back
 
 test "every chart's months are as wide as their days, and start in July in the south" {
   tab = open_tab("/")
-  tab.click("Use my own")
-  tab.paste("Or paste rows from a spreadsheet", random_record(1, 1, is_southern: true).csv())
-  tab.click("Use these temperatures")
+  use_weather(tab, random_record(1, 1, is_southern: true).csv())
   expect tab.attribute(css(".planner .month-lines"), "d")
     == [31, 62, 92, 123, 153, 184, 215, 244, 275, 305, 336].map(day => "M{day} 0V1").join("")
 

@@ -1,5 +1,5 @@
 import test_tabs
-import ../farm { move_date, open_farm }
+import ../driver { move_date, open_farm }
 
 test "the seed list has the varieties that are kept, and no others" with test_tabs {
   tab = open_farm()

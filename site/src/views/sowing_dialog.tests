@@ -1,5 +1,5 @@
 import test_tabs { BrowserTab, css, open_tab }
-import ../farm { add_sowing, open_farm, show_catalog, show_plan, sowings_shown }
+import ../driver { add_sowing, open_farm, show_catalog, show_plan, sowings_shown }
 
 with test_tabs
 

@@ -1,5 +1,6 @@
 import test_tabs { BrowserTab, css, open_tab }
-import ../farm { add_sowing, open_farm, plan_headline, rows, show_catalog, sowings_shown }
+import ../driver { add_sowing, open_farm, plan_headline, show_catalog, sowings_shown, use_weather }
+import ../farm { rows }
 
 with test_tabs
 
@@ -46,12 +47,10 @@ test "the earlier of two dates as near is offered, and a sowing with none says s
 // Provider needs all of the 50 days from 1 June to 20 July.
 test "a sowing whose whole window is taken says so" {
   tab = open_tab("/")
-  tab.click("Use my own")
-  tab.paste("Or paste rows from a spreadsheet", rows(2025, 2025, date => {
+  use_weather(tab, rows(2025, 2025, date => {
     if date.month == 6 or (date.month == 7 and date.day <= 20) { "15,25" } else { "-10,0" }
   }))
 
-  tab.click("Use these temperatures")
   add_sowing(tab, "Provider", "24 May")
   expect offers(tab) == ["Move to 1 Jun"]
   add_sowing(tab, "Provider", "1 Jun")

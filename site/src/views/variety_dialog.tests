@@ -1,29 +1,15 @@
 import test_tabs { BrowserTab, css, open_tab, role }
-import ../farm { click_beside_dialog, open_farm }
+import ../driver { add_variety, click_beside_dialog, fill_in_variety, names_shown, open_farm }
 
 with test_tabs
 
-const days_field = "Days to maturity on the packet"
-
-fn fill_in(tab: BrowserTab, name: Str, crop: Str, days: Str) {
-  tab.type("Name", name)
-  tab.type(css("dialog select"), crop)
-  tab.type(days_field, days)
-}
-
-fn add(tab: BrowserTab, name: Str, crop: Str, days: Str) {
-  tab.click("Add a variety")
-  fill_in(tab, name, crop, days)
-  tab.click("Add it")
-}
-
-fn first_name(tab: BrowserTab) -> Text { tab.texts(css(".varieties .name"))[0] }
+fn first_name(tab: BrowserTab) -> Text { names_shown(tab)[0] }
 
 test "a new variety is tried like any other, and is shown on the shelf where it lands" {
   tab = open_farm()
   tab.type(css(".catalog input[type=search]"), "carrot")
   tab.click("Add a variety")
-  fill_in(tab, " Gran's runner ", "Bean", "60")
+  fill_in_variety(tab, " Gran's runner ", "Bean", "60")
   expect tab.is_visible("Left blank, they're estimated at 600.")
   tab.click("Add it")
   expect tab.is_visible("Too risky (25)") and first_name(tab) == "Gran's runner"
@@ -36,7 +22,7 @@ test "degree-days that she knows are read in her scale, and used in place of the
   tab = open_farm()
   tab.click("°F")
   tab.click("Add a variety")
-  fill_in(tab, "Quick", "Bean", "60")
+  fill_in_variety(tab, "Quick", "Bean", "60")
   expect tab.is_visible("It grows above 50 °F, and dies at 32 °F.")
   expect tab.is_visible("Left blank, they're estimated at 1,080.")
   tab.type(css("dialog label:has(.estimate) input"), "126")
@@ -49,17 +35,17 @@ test "degree-days that she knows are read in her scale, and used in place of the
 
 test "a form that's half filled or wrong adds nothing" {
   tab = open_tab("/")
-  add(tab, " ", "Tomato", "60")
+  add_variety(tab, " ", "Tomato", "60")
   expect tab.texts(role(:alert)).has("Give the variety a name.")
-  fill_in(tab, "Mine", "Tomato", "")
+  fill_in_variety(tab, "Mine", "Tomato", "")
   tab.click("Add it")
   expect tab.is_visible("Give the days to maturity from the packet.")
   for days in ["0", "366", "soon"] {
-    fill_in(tab, "Mine", "Tomato", days)
+    fill_in_variety(tab, "Mine", "Tomato", days)
     tab.click("Add it")
   }
 
-  fill_in(tab, "SUNGOLD", "Tomato", "60")
+  fill_in_variety(tab, "SUNGOLD", "Tomato", "60")
   tab.click("Add it")
   expect tab.is_visible("That variety is already in the catalog.")
   tab.click("Cancel")
@@ -79,7 +65,7 @@ test "a stray click beside the dialog doesn't lose a variety that's half filled 
 test "only her own varieties can be removed, and that can be undone" {
   tab = open_tab("/")
   expect not tab.is_visible("Remove this variety")
-  add(tab, "Mine", "Pea", "60")
+  add_variety(tab, "Mine", "Pea", "60")
   tab.click("Remove this variety")
   expect tab.texts(css(".headline strong")) == ["22 of 36"]
   tab.click("Undo")
@@ -89,14 +75,14 @@ test "only her own varieties can be removed, and that can be undone" {
 
 test "a double click on Remove doesn't take her next variety too" {
   tab = open_tab("/")
-  for name in ["First", "Second"] { add(tab, name, "Pea", "60") }
+  for name in ["First", "Second"] { add_variety(tab, name, "Pea", "60") }
   tab.double_click("Remove this variety")
   expect tab.texts(css(".headline strong")) == ["23 of 37"] and first_name(tab) == "First"
 }
 
 test "no tab offers to remove a variety that she didn't pick" {
   (one, other) = (open_tab("/"), open_tab("/"))
-  for name in ["First", "Second", "Third"] { add(one, name, "Pea", "60") }
+  for name in ["First", "Second", "Third"] { add_variety(one, name, "Pea", "60") }
   one.click(each("First", "Second", "Third"))
   expect other.is_visible("Remove this variety")
   one.click("Remove this variety")
@@ -107,9 +93,9 @@ test "no tab offers to remove a variety that she didn't pick" {
 
 test "another crop may have a name that's taken, and removing that one leaves her others" {
   tab = open_tab("/")
-  add(tab, "Mine", "Pea", "60")
+  add_variety(tab, "Mine", "Pea", "60")
   tab.click("Add a variety")
-  fill_in(tab, "Sungold", "Pea", "60")
+  fill_in_variety(tab, "Sungold", "Pea", "60")
   expect tab.is_visible("It grows above 4 °C, and dies at −5 °C.")
   tab.click("Add it")
   expect tab.texts(css(".headline strong")) == ["24 of 38"]
@@ -119,7 +105,7 @@ test "another crop may have a name that's taken, and removing that one leaves he
 
 test "a name that a spreadsheet would run as a formula is plain text in the seed list" {
   tab = open_tab("/")
-  add(tab, "=1+1", "Pea", "60")
+  add_variety(tab, "=1+1", "Pea", "60")
   tab.click("Download my seed list")
   expect tab.downloads()[0].text().lines()[1].starts_with(`"Pea","'=1+1",`)
 }
@@ -127,11 +113,11 @@ test "a name that a spreadsheet would run as a formula is plain text in the seed
 test "two tabs that are adding at once keep both varieties, but not the same one twice" {
   (one, other) = (open_tab("/"), open_tab("/"))
   other.click("Add a variety")
-  fill_in(other, "Mine", "Pea", "60")
-  add(one, "Mine", "Pea", "60")
+  fill_in_variety(other, "Mine", "Pea", "60")
+  add_variety(one, "Mine", "Pea", "60")
   other.click("Add it")
   expect other.is_visible("That variety is already in the catalog.")
   other.type("Name", "Yours")
   other.click("Add it")
-  expect one.texts(css(".varieties .name"))[..2] == ["Yours", "Mine"]
+  expect names_shown(one)[..2] == ["Yours", "Mine"]
 }

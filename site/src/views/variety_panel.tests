@@ -1,5 +1,6 @@
 import test_tabs { BrowserTab, css, in_row, open_tab }
-import ../farm { move_date, offer_file, open_farm, rows }
+import ../driver { open_farm, use_weather, years_shown }
+import ../farm { rows }
 
 with test_tabs
 
@@ -28,7 +29,7 @@ test "the panel says how each year ended" {
     and tab.texts(css(".panel .badge")) == ["Too risky"]
   expect tab.texts(css(".tally"))
     == ["Ripe in 2 of 4 seasons. Lost 1 to a late frost and 1 to an early frost."]
-  expect tab.texts(css(".year-labels li")) == [
+  expect years_shown(tab) == [
     "2021 Frost 31 May, 5%",
     "2022 Frost 10 Sep, 90%",
     "2023 1 day missing",
@@ -55,10 +56,10 @@ test "the best date can be taken, and the panel stays on its variety as that cha
 
 test "Fahrenheit changes the figures and not the verdict" {
   tab = open_risky("Habanero")
-  years = tab.texts(css(".year-labels li"))
+  years = years_shown(tab)
   tab.click("°F")
   expect tab.texts(css(".facts dd"))[0] == "2,160 degree-days above 50 °F, and dies at 32 °F"
-  expect tab.texts(css(".year-labels li")) == years
+  expect years_shown(tab) == years
 }
 
 // Provider gathers 2% of its total each day, from day 144 until the frost on day 151.
@@ -117,11 +118,9 @@ test "the panel's own date moves the calendar's" {
 // One degree-day a day, for the 222 days from 24 May, out of the 682 that Moskvich needs.
 test "a place with no frost can still be too cool" {
   tab = open_tab("/")
-  tab.click("Use my own")
-  offer_file(tab, "island.csv", rows(2025, 2025, _ => "9,13"))
-  tab.click("Use these temperatures")
+  use_weather(tab, rows(2025, 2025, _ => "9,13"), file: "island.csv")
   expect tab.texts(css(".tally")) == ["Ripe in 0 of 1 season. Lost 1 to want of warmth."]
-  expect tab.texts(css(".year-labels li")) == ["2025 Too cool, 32%"]
+  expect years_shown(tab) == ["2025 Too cool, 32%"]
   expect tab.texts(css(".facts dd"))[1..]
     == ["No date would have ripened it.", "None from this sowing date"]
   expect tab.texts(css(".panel header small")) == ["Tomato, set out as young plants"]

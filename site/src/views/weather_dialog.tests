@@ -1,23 +1,16 @@
-import test_tabs { BrowserTab, css, open_tab, role }
-import ../farm { click_beside_dialog, farm_rows, offer_file, open_farm, open_record, rows }
+import test_tabs { css, open_tab, role }
+import ../driver {
+  click_beside_dialog, coverage, drop_file, offer_weather, open_farm, paste_field, use_weather,
+}
+import ../farm { farm_coverage, farm_rows, rows }
 
 with test_tabs
 
-const paste_field = "Or paste rows from a spreadsheet"
 const valley_coverage = "18 seasons counted. 2012 and 2019 left out for missing readings."
-const farm_coverage = "4 seasons counted. 2023 left out for missing readings."
-
-fn open_dialog() -> BrowserTab {
-  tab = open_tab("/")
-  tab.click("Use my own")
-  tab
-}
-
-fn coverage(tab: BrowserTab) -> Text { tab.texts(css(".coverage")).join("") }
 
 test "a file is described before it's used, and closing the dialog changes nothing" {
-  tab = open_dialog()
-  offer_file(tab, "farm.csv", farm_rows())
+  tab = open_tab("/")
+  offer_weather(tab, farm_rows(), file: "farm.csv")
   expect tab.texts(css(".preview [role=status]")) == [farm_coverage]
   expect tab.texts(css(".remarks li")) == [
     "The lows are from “low”, and the highs from “high”.",
@@ -43,8 +36,8 @@ test "her own temperatures outlast a reload, and a look at the made-up ones" {
 }
 
 test "Fahrenheit is noticed, and the guess can be overruled" {
-  tab = open_dialog()
-  tab.paste(paste_field, rows(2025, 2025, _ => "41,59"))
+  tab = open_tab("/")
+  offer_weather(tab, rows(2025, 2025, _ => "41,59"))
   expect tab.is_visible("The readings run from 41 °F to 59 °F.")
   tab.type("Scale of the readings", "Read as °C")
   expect tab.is_visible("The readings run from 41 °C to 59 °C.")
@@ -56,8 +49,8 @@ test "Fahrenheit is noticed, and the guess can be overruled" {
 
 test "she's told when her choice overrules a header that she has added since" {
   remark = "The header says °F, but you chose to read these as °C."
-  tab = open_dialog()
-  tab.paste(paste_field, "2026-05-31,41,59")
+  tab = open_tab("/")
+  offer_weather(tab, "2026-05-31,41,59")
   tab.type("Scale of the readings", "Read as °C")
   tab.type(paste_field, "date,low ℉,high ℉\n2026-05-31,41,59")
   expect tab.is_visible(remark)
@@ -66,12 +59,12 @@ test "she's told when her choice overrules a header that she has added since" {
 }
 
 test "a southern garden gets a calendar that starts in July" {
-  tab = open_dialog()
-  offer_file(tab, "hobart.csv", rows(2023, 2025, date => if 4 <= date.month <= 9 {
-    "-3,9"
-  } else {
-    "12,24"
-  }))
+  tab = open_tab("/")
+  offer_weather(
+    tab,
+    rows(2023, 2025, date => if 4 <= date.month <= 9 { "-3,9" } else { "12,24" }),
+    file: "hobart.csv",
+  )
 
   expect tab.is_visible("January is warmer than July, so each season runs from July to June.")
   tab.click("Use these temperatures")
@@ -81,12 +74,12 @@ test "a southern garden gets a calendar that starts in July" {
 }
 
 test "summers alone can't be used, and the gaps are spelled out" {
-  tab = open_dialog()
-  offer_file(tab, "summers.csv", rows(2021, 2025, date => if date.month == 1 {
-    ","
-  } else {
-    "5,15"
-  }))
+  tab = open_tab("/")
+  offer_weather(
+    tab,
+    rows(2021, 2025, date => if date.month == 1 { "," } else { "5,15" }),
+    file: "summers.csv",
+  )
 
   expect tab.is_visible("No year has a reading for every day, so there's nothing to count.")
   expect tab.is_disabled("Use these temperatures")
@@ -96,10 +89,10 @@ test "summers alone can't be used, and the gaps are spelled out" {
 }
 
 test "a wrong file takes the place of a good one, so the good one can't be used by mistake" {
-  tab = open_dialog()
-  offer_file(tab, "farm.csv", farm_rows())
+  tab = open_tab("/")
+  offer_weather(tab, farm_rows(), file: "farm.csv")
   expect tab.is_visible("Use these temperatures")
-  offer_file(tab, "recipes.csv", "dish,serves\nsoup,4")
+  drop_file(tab, "recipes.csv", "dish,serves\nsoup,4")
   expect tab.has_text(role(:alert), "No columns of lows and highs were found.")
   expect not tab.is_visible("Use these temperatures")
   tab.drop_files(css(".drop-zone"), ["farm.csv", "recipes.csv"])
@@ -107,9 +100,10 @@ test "a wrong file takes the place of a good one, so the good one can't be used 
 }
 
 test "the example that's offered can be read back" {
-  tab = open_dialog()
+  tab = open_tab("/")
+  tab.click("Use my own")
   tab.click("Download an example")
-  offer_file(tab, "example.csv", tab.downloads()[0].text())
+  drop_file(tab, "example.csv", tab.downloads()[0].text())
   expect tab.texts(css(".preview [role=status]")) == [valley_coverage]
 }
 
@@ -126,8 +120,7 @@ test "forgetting goes back to the valley in every tab, and can be undone" {
 
 test "replacing her temperatures can be undone" {
   tab = open_farm()
-  tab.click("Use my own")
-  tab.paste(paste_field, rows(2026, 2026, _ => "5,15"))
+  offer_weather(tab, rows(2026, 2026, _ => "5,15"))
   tab.click("Use these in place of “farm.csv”")
   expect coverage(tab) == "1 season counted."
   tab.click("Undo")
@@ -138,29 +131,25 @@ test "a late Undo doesn't overwrite temperatures that were given since" {
   tab = open_farm()
   tab.click("Use my own")
   tab.click("Forget my temperatures")
-  tab.click("Use my own")
-  offer_file(tab, "new.csv", rows(2025, 2025, _ => "5,15"))
-  tab.click("Use these temperatures")
+  use_weather(tab, rows(2025, 2025, _ => "5,15"), file: "new.csv")
   tab.click("Undo")
   expect coverage(tab) == "1 season counted."
   expect tab.is_visible("The temperatures that you've given since were kept.")
 }
 
 test "an Undo doesn't overwrite what another tab has given since" {
-  (one, other) = (open_farm(), open_dialog())
-  offer_file(other, "two.csv", rows(2024, 2025, _ => "5,15"))
-  one.click("Use my own")
-  offer_file(one, "one.csv", rows(2025, 2025, _ => "5,15"))
+  (one, other) = (open_farm(), open_tab("/"))
+  offer_weather(other, rows(2024, 2025, _ => "5,15"), file: "two.csv")
+  offer_weather(one, rows(2025, 2025, _ => "5,15"), file: "one.csv")
   for tab in [one, other] { tab.click(css(".replacement button")) }
   one.click("Undo")
   expect coverage(one) == "2 seasons counted." and coverage(other) == "2 seasons counted."
 }
 
 test "temperatures that can't be saved are still used for this visit" {
-  tab = open_dialog()
+  tab = open_tab("/")
   tab.set_storage_full(true)
-  offer_file(tab, "farm.csv", farm_rows())
-  tab.click("Use these temperatures")
+  use_weather(tab, farm_rows(), file: "farm.csv")
   expect coverage(tab) == farm_coverage
   tab.press_in("Sowing date", "right")
   expect tab.attribute("Sowing date", "aria-valuetext") == "25 May"
@@ -169,24 +158,24 @@ test "temperatures that can't be saved are still used for this visit" {
 
 // In Celsius this ripens the whole catalog, and in Fahrenheit it kills it all.
 test "the scale that she picks is the one that her readings are kept in" {
-  tab = open_dialog()
-  tab.paste(paste_field, rows(2025, 2025, _ => "15,25"))
+  tab = open_tab("/")
+  offer_weather(tab, rows(2025, 2025, _ => "15,25"))
   tab.type("Scale of the readings", "Read as °F")
   tab.click("Use these temperatures")
   expect tab.texts(css(".headline strong")) == ["0 of 36"]
 }
 
 test "clearing what was pasted takes its preview away" {
-  tab = open_dialog()
-  tab.paste(paste_field, rows(2025, 2025, _ => "15,25"))
+  tab = open_tab("/")
+  offer_weather(tab, rows(2025, 2025, _ => "15,25"))
   expect tab.is_visible("Use these temperatures")
   tab.type(paste_field, " ")
   expect not tab.is_visible("Use these temperatures")
 }
 
 test "many years that are left out are given as a number" {
-  tab = open_dialog()
-  tab.paste(paste_field, rows(2021, 2025, date => if date.year < 2025 and date.day_of_year() == 9 {
+  tab = open_tab("/")
+  offer_weather(tab, rows(2021, 2025, date => if date.year < 2025 and date.day_of_year() == 9 {
     ","
   } else {
     "5,15"
@@ -205,22 +194,23 @@ test "the example is in her own scale" {
 }
 
 test "a file that's too large isn't read" {
-  tab = open_dialog()
+  tab = open_tab("/")
+  tab.click("Use my own")
   tab.add_file("huge.csv", "text/csv", List.filled(30_000_001, u8('1')))
   tab.type(css("input[type=file]"), "huge.csv")
   expect tab.is_visible("That file is over 30 MB, which is too large.")
 }
 
 test "a home station's indoor columns aren't taken for the garden's" {
-  tab = open_dialog()
   header = "Date,Low Inside Temp,High Inside Temp,Low Temp,High Temp"
-  tab.paste(paste_field, rows(2025, 2025, _ => "18,22,-9,3").replace("date,low,high", header))
-  tab.click("Use these temperatures")
+  tab = open_tab("/")
+  use_weather(tab, rows(2025, 2025, _ => "18,22,-9,3").replace("date,low,high", header))
   expect tab.texts(css(".headline strong")) == ["0 of 36"]
 }
 
 test "a stray click beside the dialog doesn't lose the rows that she typed" {
-  tab = open_dialog()
+  tab = open_tab("/")
+  tab.click("Use my own")
   tab.type(paste_field, "2025-05-01,3,12")
   click_beside_dialog(tab)
   tab.click("Use my own")
@@ -230,19 +220,19 @@ test "a stray click beside the dialog doesn't lose the rows that she typed" {
 type Detour = escape | close | stray_click | good_file | wrong_file
 
 test "rows that she typed are kept until she uses them, whatever she does in between" {
-  tab = open_dialog()
   typed = rows(2025, 2025, _ => "15,25")
-  tab.paste(paste_field, typed)
+  tab = open_tab("/")
+  offer_weather(tab, typed)
   for detour in [each(Detour.all), Detour.close] {
     match detour {
       :escape => tab.press("escape")
       :close => tab.click("Close")
       :stray_click => click_beside_dialog(tab)
       :good_file => {
-        offer_file(tab, "farm.csv", farm_rows())
+        drop_file(tab, "farm.csv", farm_rows())
         tab.click("Use these temperatures")
       }
-      :wrong_file => offer_file(tab, "recipes.csv", "dish,serves\nsoup,4")
+      :wrong_file => drop_file(tab, "recipes.csv", "dish,serves\nsoup,4")
     }
 
     if not tab.is_visible(role(:dialog)) { tab.click("Use my own") }
@@ -265,9 +255,8 @@ const all_steps: List<Step> = [
 test "her rows are read in the scale that she last chose for them, whichever two steps follow" {
   set_time_limit(120s)
   row = "2026-05-31,30,48"
-  tab = open_record("farm.csv", rows(2025, 2025, _ => "15,25"))
-  tab.click("Use my own")
-  tab.paste(paste_field, row)
+  tab = open_farm(rows(2025, 2025, _ => "15,25"))
+  offer_weather(tab, row)
   var expected = Scale.celsius
   first = each(all_steps)
   for step in all_steps.flat_map(second => [Step.choose(:fahrenheit), first, second]) {
@@ -280,7 +269,7 @@ test "her rows are read in the scale that she last chose for them, whichever two
       :spoil_rows => for text in ["2026-", row] { tab.type(paste_field, text) }
       :reopen => for button in ["Close", "Use my own"] { tab.click(button) }
       :try_file(scale) => {
-        offer_file(tab, "other.csv", "2026-06-01,31,49")
+        drop_file(tab, "other.csv", "2026-06-01,31,49")
         expect tab.is_visible("The readings run from 31 °C to 49 °C.")
         tab.type("Scale of the readings", "Read as {scale.symbol}")
         tab.type(paste_field, "{row}\n\n")
