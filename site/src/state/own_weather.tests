@@ -1,10 +1,13 @@
 // Adding readings to the farm of 2021 to 2025, through the page.
-import test_tabs { BrowserTab, css, open_tab, role, wait }
+import test_tabs { BrowserTab, css, open_blank_tab, open_tab, role, wait }
 import ../driver {
-  add_button, add_sowing, add_weather, coverage, is_in_sight, move_date, offer_weather, open_farm,
-  paste_field, plan_headline, provider, replace_button, sowings_shown, use_weather, years_shown,
+  add_button, add_sowing, add_weather, coverage, drop_file, is_in_sight, move_date, offer_weather,
+  open_farm, paste_field, plan_headline, provider, replace_button, show_plan, sowings_shown,
+  use_weather, years_shown,
 }
-import ../farm { farm_coverage, farm_rows, gapped_farm_rows, plain_day, plain_year, rows }
+import ../farm {
+  farm_coverage, farm_rows, gapped_farm_rows, plain_day, plain_year, rows, southern_rows,
+}
 
 with test_tabs
 
@@ -239,18 +242,10 @@ test "a frost on a half-filled line of her first file can be completed, but not 
 }
 
 test "a record that was saved with nothing but its readings opens, and can be added to" {
-  readings = plain_year(2025).lines()[1..].map(line => {
-    cells = if line.ends_with("15,25") { `"low":1350,"high":2250` } else { `"low":-900,"high":0` }
-    "\"{line.cut(',').0}\":\{{cells}}"
-  })
-
+  readings = saved_readings(plain_year(2025))
   tab = open_tab("/")
   tab.store(:local, "choices", `{"prefers_own_weather":true}`)
-  tab.store(
-    :local,
-    "weather",
-    `{"weather":{"name":"farm.csv","readings":{` + readings.join(",") + "}}}",
-  )
+  tab.store(:local, "weather", `{"weather":{"name":"farm.csv",` + readings + "}}")
   tab.reload()
   expect provider(tab) == "Ripe in 1 of 1 season."
   add_weather(tab, plain_year(2026), file: "new.csv")
@@ -409,4 +404,110 @@ test "with a long name, Undo is on the screen and the warning can be read in ful
   tab.click("Close")
   tab.resize(1280, 800)
   expect provider(tab) == "Ripe in 3 of 4 seasons."
+}
+
+test "two rows at odds on one date are warned of and correct nothing, and the rest are added" {
+  tab = open_farm()
+  offer_weather(tab, "2021-05-31,-2,20\n2021-05-31,15,25\n2023-12-25,-10,0")
+  expect tab.is_visible("Line 2 gives a second, different reading for its date.")
+  expect warns_of(tab, "31 May 2021") and tab.count(css(".correction")) == 0
+  tab.click(add_button)
+  expect provider(tab) == "Ripe in 4 of 4 seasons."
+  expect coverage(tab) == "4 seasons counted. 2021 left out for missing readings."
+}
+
+test "a day whose low and high were swapped is shown as she gave it, and can be corrected" {
+  tab = open_farm(farm_rows().replace("2025-05-31,15,25", "2025-05-31,21,-1"))
+  expect provider(tab) == "Ripe in 2 of 3 seasons."
+  offer_weather(tab, "2025-05-31,-1,21")
+  expect warns_of(tab, "31 May 2025")
+  expect corrections(tab)
+    == ["On 31 May 2025 you had a low of 21 °C, and a high of −1 °C. These give −1 °C to 21 °C."]
+
+  tab.click("Correct that day")
+  expect provider(tab) == "Ripe in 2 of 4 seasons."
+}
+
+test "a dispute comes back with a record that was forgotten, and goes with one that's replaced" {
+  tab = open_farm()
+  add_weather(tab, mild_row)
+  wait(11s)
+  for button in ["Use my own", "Forget my temperatures", "Undo"] { tab.click(button) }
+  offer_weather(tab, frosty_row)
+  expect warns_of(tab, "31 May 2021")
+  drop_file(tab, "farm.csv", farm_rows())
+  tab.click(replace_button)
+  expect provider(tab) == "Ripe in 3 of 4 seasons."
+  tab.click("Use my own")
+  expect tab.value(paste_field) == frosty_row
+  expect tab.is_enabled(add_button) and tab.count(role(:alert)) == 0
+}
+
+test "in the south, adding and correcting name the seasons from July to June" {
+  tab = open_farm(southern_rows())
+  offer_weather(tab, "2022-01-15,-1,21")
+  expect promised(tab) == "Adding these makes 1 season, with 2021–22 left out."
+  expect tab.has_text(css(".correction"), "That makes 2 seasons, with no year left out.")
+}
+
+test "a row above the header is named, and isn't added" {
+  tab = open_farm()
+  offer_weather(tab, "2023-12-25,-10,0,cold\ndate,low,high,note\n2026-01-01,-10,0,")
+  expect tab.is_visible("Line 1 is above the header.")
+  tab.click(add_button)
+  expect provider(tab) == "Ripe in 3 of 4 seasons."
+  expect coverage(tab) == "4 seasons counted. 2023 and 2026 left out for missing readings."
+}
+
+test "four skipped lines are each named, and of five just the first three" {
+  (count, last) = each(
+    (4, "Line 5 has no date that can be read."),
+    (5, "There are 2 more lines that were skipped."),
+  )
+
+  tab = open_farm()
+  offer_weather(tab, "2023-12-25,-10,0" + "\n2026-02-30,0,1".repeat(count))
+  expect tab.texts(css(".preview > .remarks li"))[2..]
+    == [2, 3, 4].map(line => "Line {line} has no date that can be read.") + [last]
+  tab.click(add_button)
+  expect provider(tab) == "Ripe in 4 of 5 seasons."
+}
+
+// The readings of these rows, as the page saves them. It counts in steps of 1/90 °C.
+fn saved_readings(text: Str) -> Text {
+  entries = text.lines()[1..].filter_map(line => {
+    [date, low, high] = line.split(',').list() else return none
+    "\"{date}\":\{\"low\":{90 * try low.to_int()},\"high\":{90 * try high.to_int()}}"
+  })
+
+  "\"readings\":\{{entries.join(",")}}"
+}
+
+// This is the text that the page saved on 9 January 2027.
+test "a saved dispute, variety and plan open, and are still saved in the same way" {
+  readings = saved_readings(farm_rows().replace("{frosty_row}\n", ""))
+  unsettled = `{"2021-05-31":{"lows":{"least":-90,"most":1350},"highs":{"least":1890,"most":2250}}}`
+  saved = `{"weather":{"name":"farm.csv",` + readings + `,"unsettled":` + unsettled + "}}"
+  choices = `{"sown":144,"demand":{"ripe":4,"out_of":5},"scale":"celsius","place":"valley","prefers_own_weather":true,"picked_id":"bean/Mine"}`
+  varieties = `{"varieties":[{"name":"Mine","crop":"bean","packet_days":50,"total":90000}]}`
+  sowings = `{"all":[{"variety_id":"bean/Mine","date":{"month":5,"day":24}}]}`
+
+  tab = open_blank_tab()
+  tab.store(:local, "weather", saved)
+  tab.store(:local, "choices", choices)
+  tab.store(:local, "varieties", varieties)
+  tab.store(:local, "sowings", sowings)
+  tab.visit("/")
+  expect tab.texts(css(".headline")) == ["Sown on 24 May, 35 of 37 ripen in time"]
+  show_plan(tab)
+  expect sowings_shown(tab) == ["Mine, Sow 24 May, 3 of 3"]
+  offer_weather(tab, frosty_row)
+  expect warns_of(tab, "31 May 2021")
+  expect tab.has_text(
+    css(".correction"),
+    "you had lows between −1 °C and 15 °C, and highs between 21 °C and 25 °C.",
+  )
+
+  tab.click(add_button)
+  expect tab.is_visible("Undo") and tab.stored(:local, "weather") == saved
 }
