@@ -1,7 +1,7 @@
 .catalog { min-width: 0 }
 .catalog-top { display: flex; flex-wrap: wrap; gap: 0.5rem; align-items: center; margin-bottom: 0.6rem }
 .catalog-top [role=tablist] { margin-right: auto }
-.catalog-top input { width: 8.5rem }
+.catalog-top input[type=search] { width: 8.5rem }
 .catalog-bottom { display: flex; flex-wrap: wrap; gap: 0.5rem; align-items: center; justify-content: space-between; margin-top: 0.75rem }
 .catalog [role=tabpanel] { padding: 0; margin: 0 }
 
@@ -14,7 +14,7 @@
 /* On a phone, each row's chart goes on a line of its own. */
 @media (max-width: 48rem) {
   .catalog-top [role=tablist] { width: 100% }
-  .catalog-top input { width: 6.5rem }
+  .catalog-top input[type=search] { width: 6.5rem }
   .varieties :is(table, thead, tbody) { display: block; min-width: 0 }
   .varieties tr { display: grid; grid-template-columns: minmax(0, 1fr) auto; padding: 0.5rem 0.75rem; border-bottom: 1px solid var(--rule) }
   .varieties tr :is(th, td):nth-child(n) { display: block; height: auto; padding: 0; border: 0; box-shadow: none; white-space: normal }

@@ -122,6 +122,16 @@ test "the crop filter narrows the shelf" {
   expect names_shown(tab) == ["Early Wonder", "Lutz Green Leaf"]
 }
 
+test "the crop filter's checkboxes are square, and the search box keeps its width" {
+  (width, search_width) = each((360, 104.0), (1280, 136.0))
+  tab = open_farm()
+  tab.resize(width, 800)
+  tab.click("Filter by Crop")
+  boxes = tab.bounding_boxes(css(".catalog input[type=checkbox]"))
+  expect boxes.size == 5 and boxes.all(box => box.width > 0.0 and box.width == box.height)
+  expect tab.bounding_box(css(".catalog input[type=search]")).width == search_width
+}
+
 test "an empty shelf offers the date that keeps the most" {
   tab = open_farm()
   tab.press_in("Sowing date", "home")
