@@ -1,9 +1,9 @@
 @import "stet/look";
-@import "./styles/planner.css";
+@import "./styles/controls.css";
 @import "./styles/charts.css";
 @import "./styles/catalog.css";
 @import "./styles/panel.css";
-@import "./styles/garden.css";
+@import "./styles/plan.css";
 @import "./styles/dialogs.css";
 
 @palette { color: #3d6b35; gray: warm }
@@ -27,7 +27,7 @@
 }
 
 html, body { background: var(--paper); color: var(--ink) }
-/* Whatever gets the focus has to clear the planner. */
+/* Whatever gets the focus has to clear the controls. */
 html { scroll-padding-top: 14rem }
 
 h1, h2, h3 { font-family: var(--font-heading) }
@@ -48,7 +48,7 @@ h1, h2, h3 { font-family: var(--font-heading) }
 .shelves[hidden] { display: none }
 .shelves { display: grid; grid-template-columns: minmax(0, 1fr) clamp(28rem, 39vw, 36rem); gap: 1rem; align-items: start }
 
-/* The panel rides just under the planner. */
+/* The panel rides just under the controls. */
 .beside {
   position: sticky;
   top: 12rem;

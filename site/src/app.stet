@@ -4,12 +4,12 @@ import widgets/dialog
 import widgets/tabs
 import widgets/toasts
 import ./state/choices
-import ./state/plan
+import ./state/derived
 import ./views/catalog_table { CatalogTable }
-import ./views/garden_plan { GardenPlan }
+import ./views/controls { CatalogControls }
 import ./views/masthead { Masthead }
 import ./views/method { Method }
-import ./views/planner { Planner }
+import ./views/plan_screen { PlanScreen }
 import ./views/variety_panel { VarietyPanel }
 
 const config = site.Config { base: "./" }
@@ -20,7 +20,7 @@ claim never uses network
 // Below this width, style.css has no room for the panel beside the catalog.
 const narrow_screen = "(max-width: 72rem)"
 
-type Screen = catalog | garden
+type Screen = catalog | plan
 
 // The list rules out the other ways that data could leave, such as a cookie or the page's address.
 view Page() uses Storage, Files, Window, Intl {
@@ -51,16 +51,20 @@ view Page() uses Storage, Files, Window, Intl {
       on.select={@screen = value}
     >
       view label(tab) {
-        if tab == :catalog { "Catalog" } else { "My plan ({plan.sowings.size})" }
+        if tab == :catalog { "Catalog" } else { "My plan ({derived.sowings.size})" }
       }
     </tabs.Tabs>
     <tabs.Panel id="screens" class="screen">
-      if @screen == :catalog { <Planner/> } else { <GardenPlan on.browse={go_to(:catalog)}/> }
+      if @screen == :catalog {
+        <CatalogControls/>
+      } else {
+        <PlanScreen on.browse={go_to(:catalog)}/>
+      }
       // This is only hidden, so that her shelf and her search are still there when she comes back.
       <div class="shelves" hidden={@screen != :catalog}>
         <CatalogTable on.pick={pick(value)}/>
         <aside class="beside" aria-label="The picked variety">
-          <VarietyPanel verdict={plan.picked} on.see_plan={go_to(:garden)}/>
+          <VarietyPanel verdict={derived.picked} on.see_plan={go_to(:plan)}/>
         </aside>
       </div>
     </tabs.Panel>
@@ -70,13 +74,13 @@ view Page() uses Storage, Files, Window, Intl {
     <dialog.Sheet
       side={:bottom}
       class="panel-sheet"
-      aria-label={plan.picked.variety.name}
+      aria-label={derived.picked.variety.name}
       on.close={@is_sheet_open = false}
     >
       <VarietyPanel
-        verdict={plan.picked}
+        verdict={derived.picked}
         on.remove={@is_sheet_open = false}
-        on.see_plan={go_to(:garden)}
+        on.see_plan={go_to(:plan)}
       />
       <button on.click={@is_sheet_open = false}>"Back to the catalog"</button>
     </dialog.Sheet>

@@ -129,7 +129,7 @@ pub fn sowings_shown(tab: BrowserTab) -> List<Text> {
   })
 }
 
-pub fn plan_headline(tab: BrowserTab) -> Text { tab.texts(css(".garden .headline")).join("") }
+pub fn plan_headline(tab: BrowserTab) -> Text { tab.texts(css(".plan .headline")).join("") }
 
 pub fn jobs_shown(tab: BrowserTab) -> List<Text> {
   (dates, jobs) = (tab.texts(css(".job-date")), tab.texts(css(".job")))

@@ -9,7 +9,7 @@ import ./rules/catalog { Variety }
 data PlainDay { date: time.Date, place: Int, low: Int, high: Int }
 
 pub data PlainYear { name: Text, days: List<PlainDay>, is_complete: Bool }
-pub data Record { is_southern: Bool, years: List<PlainYear> }
+pub data PlainHistory { is_southern: Bool, years: List<PlainYear> }
 
 // The sowing stopped on the day at `place`, after `days` days, with `percent` of its total.
 pub data Ending { is_ripe: Bool, is_frozen: Bool, place: Int, days: Int, percent: Int }
@@ -27,7 +27,7 @@ fn leap_dates(is_southern: Bool) -> [time.Date] {
 }
 
 // The years start in 1985, and differ in warmth. After the first, one in five lacks a day.
-pub fn random_record(seed: Int, length: Int, is_southern: Bool) -> Record {
+pub fn random_history(seed: Int, length: Int, is_southern: Bool) -> PlainHistory {
   var rng = random.new(seed), years = List<PlainYear>()
   for year in 1985..1985 + length {
     var days = List<PlainDay>()
@@ -45,14 +45,14 @@ pub fn random_record(seed: Int, length: Int, is_southern: Bool) -> Record {
     years.push(PlainYear { name, days, is_complete })
   }
 
-  Record { is_southern, years }
+  PlainHistory { is_southern, years }
 }
 
-pub fn Record.csv(self) -> Text { in_celsius(@years.flat_map(year => year.days)) }
+pub fn PlainHistory.csv(self) -> Text { in_celsius(@years.flat_map(year => year.days)) }
 
 // The same record as the first year and then several files, which are cut anywhere, overlap by a
 // few days and come in any order. Every other one is in °F, with its highs first.
-pub fn Record.files(self, seed: Int) -> List<Text> {
+pub fn PlainHistory.files(self, seed: Int) -> List<Text> {
   var rng = random.new(seed), files = List<Text>(), start = @years[0].days.size
   days = @years.flat_map(year => year.days)
   while start < days.size {
@@ -75,14 +75,14 @@ fn in_fahrenheit(days: [PlainDay]) -> Text {
   "date,high °F,low °F\n{lines.join("\n")}"
 }
 
-pub fn Record.counted(self) -> Int { @years.count(year => year.is_complete) }
+pub fn PlainHistory.counted(self) -> Int { @years.count(year => year.is_complete) }
 
-pub fn Record.date_name(self, place: Int) -> Text {
+pub fn PlainHistory.date_name(self, place: Int) -> Text {
   date = leap_dates(@is_southern)[place]
   "{date.day} {time.month_names[date.month - 1].first_bytes(3)}"
 }
 
-pub fn Record.range_name(self, first: Int, last: Int) -> Text {
+pub fn PlainHistory.range_name(self, first: Int, last: Int) -> Text {
   if first == last { @date_name(first) } else { "{@date_name(first)} – {@date_name(last)}" }
 }
 
@@ -108,13 +108,13 @@ pub fn PlainYear.ending(self, variety: Variety, sown: Int) -> Ending {
 }
 
 // The successes among the complete years, from the earliest harvest to the latest.
-pub fn Record.harvests(self, variety: Variety, sown: Int) -> List<Ending> {
+pub fn PlainHistory.harvests(self, variety: Variety, sown: Int) -> List<Ending> {
   endings = @years.filter(year => year.is_complete).map(year => year.ending(variety, sown))
   endings.filter(ending => ending.is_ripe).sorted_by(ending => ending.place)
 }
 
 // The first and the last day of each run of days from which it ripens often enough.
-pub fn Record.window(self, variety: Variety, needed: Int) -> List<(Int, Int)> {
+pub fn PlainHistory.window(self, variety: Variety, needed: Int) -> List<(Int, Int)> {
   days = List.filled_by(366, day => day).filter(day => @harvests(variety, day).size >= needed)
   lasts = days.filter(day => not days.has(day + 1))
   firsts = days.filter(day => not days.has(day - 1))
@@ -124,7 +124,7 @@ pub fn Record.window(self, variety: Variety, needed: Int) -> List<(Int, Int)> {
 // `weeks` is 0 for a crop that isn't started indoors.
 pub data PlainSowing { variety: Variety, place: Int, weeks: Int }
 
-pub fn Record.saved_plan(self, sowings: [PlainSowing]) -> Text {
+pub fn PlainHistory.saved_plan(self, sowings: [PlainSowing]) -> Text {
   entries = sowings.map(it => {
     date = leap_dates(@is_southern)[it.place]
     weeks = if it.weeks == 0 { "" } else { ",\"weeks\":{it.weeks}" }
@@ -136,7 +136,7 @@ pub fn Record.saved_plan(self, sowings: [PlainSowing]) -> Text {
 }
 
 // Looks a day further each way at a time, and at the earlier first.
-pub fn Record.offer(self, sowing: PlainSowing, plan: [PlainSowing], needed: Int) -> Int? {
+pub fn PlainHistory.offer(self, sowing: PlainSowing, plan: [PlainSowing], needed: Int) -> Int? {
   for distance in 1..366 {
     for place in [sowing.place - distance, sowing.place + distance] {
       if not (0 <= place < 366) { continue }
@@ -150,7 +150,7 @@ pub fn Record.offer(self, sowing: PlainSowing, plan: [PlainSowing], needed: Int)
 
 // Gives a start's place, which is negative in the year before, and its name. It counts real days,
 // in years that have no 29 February.
-pub fn Record.start(self, sowing: PlainSowing) -> (Int, Text) {
+pub fn PlainHistory.start(self, sowing: PlainSowing) -> (Int, Text) {
   (dates, year) = (leap_dates(@is_southern), dates_of(2022, @is_southern))
   sown = dates[sowing.place]
   outdoors = year.first_where(it => (it.month, it.day) == (sown.month, sown.day))

@@ -89,7 +89,7 @@ test "the keys keep their place in the plan when its last sowing is removed" {
   tab.click("Add to my plan")
   show_plan(tab)
   tab.press_in("Remove Moskvich on 24 May", "enter")
-  expect tab.is_focused(css(".garden"))
+  expect tab.is_focused(css(".plan"))
 }
 
 test "a sowing whose variety can't be read is kept, and shows again once she adds the variety" {

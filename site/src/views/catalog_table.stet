@@ -6,7 +6,7 @@ import widgets/tabs
 import ../rules/calendar { Day }
 import ../rules/trial { Verdict }
 import ../state/choices
-import ../state/plan
+import ../state/derived
 import ./glyph { Glyph }
 import ./seed_list { SeedListButton }
 import ./strips { PipLegend, SeasonPips, YearStrip }
@@ -41,12 +41,12 @@ pub view CatalogTable(on.pick: Text) {
   var query = Query { page_size: 100 }
   var is_adding = false
 
-  live rows = (if @shelf == :kept { plan.kept } else { plan.too_risky }).map(row_of)
+  live rows = (if @shelf == :kept { derived.kept } else { derived.too_risky }).map(row_of)
   live table = data_table.table(@rows, row => row.id, columns, @query, on.query: @query = value)
 
   fn reveal_added(id: Str) {
     on.pick(id)
-    @shelf = if plan.picked.is_kept { :kept } else { :too_risky }
+    @shelf = if derived.picked.is_kept { :kept } else { :too_risky }
     @query = Query { page_size: @query.page_size }
     @is_adding = false
   }
@@ -62,9 +62,9 @@ pub view CatalogTable(on.pick: Text) {
       >
         view label(tab) {
           if tab == :kept {
-            "Ripen in time ({plan.kept.size})"
+            "Ripen in time ({derived.kept.size})"
           } else {
-            "Too risky ({plan.too_risky.size})"
+            "Too risky ({derived.too_risky.size})"
           }
         }
       </tabs.Tabs>
@@ -92,7 +92,7 @@ pub view CatalogTable(on.pick: Text) {
 }
 
 view Cell(id: Str, field: Str, on.pick) {
-  verdict = plan.verdicts.first_where(it => it.variety.id() == id) else return
+  verdict = derived.verdicts.first_where(it => it.variety.id() == id) else return
 
   match field {
     "name" => <NameCell verdict={verdict} on.pick={on.pick()}/>
@@ -104,10 +104,10 @@ view Cell(id: Str, field: Str, on.pick) {
       <YearStrip verdict={verdict}/>
       <div class="dates">
         <span class="window-text" class.none={verdict.window.is_empty()}>
-          {wording.short_window(plan.calendar, verdict)}
+          {wording.short_window(derived.calendar, verdict)}
         </span>
         <span class="harvest-text" class.none={verdict.harvest is none}>
-          {wording.short_harvest(plan.calendar, verdict)}
+          {wording.short_harvest(derived.calendar, verdict)}
         </span>
       </div>
     }
@@ -122,7 +122,7 @@ view NameCell(verdict: Verdict, on.pick) {
     <div>
       <button
         class="plain name row-link"
-        aria-current={variety.id() == plan.picked.variety.id()}
+        aria-current={variety.id() == derived.picked.variety.id()}
         on.click={on.pick()}
       >
         {variety.name}
@@ -139,10 +139,10 @@ view EmptyShelf(shelf: Shelf) {
   <div class="empty">
     if shelf == :too_risky {
       <p>"Everything in the catalog ripens often enough from this date."</p>
-    } else if trial.best_day(plan.kept_by_day) is some(day) {
+    } else if trial.best_day(derived.kept_by_day) is some(day) {
       <p>"Nothing that's sown on this date ripens often enough."</p>
       <button class="primary" on.click={choices.sow_on(day)}>
-        "Try {plan.calendar.long_date(day)}"
+        "Try {derived.calendar.long_date(day)}"
       </button>
     } else {
       <p>"Nothing ripens this often here, on any date. Try asking for fewer seasons."</p>

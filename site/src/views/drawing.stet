@@ -38,15 +38,18 @@ pub view Layer(height: Int, children: view(), ...svg) {
   </svg>
 }
 
-pub view MonthLines(months: Calendar) {
+pub view MonthLines(calendar: Calendar) {
   <Layer height={1}>
-    <path class="month-lines" d={months.months()[1..].map(month => "M{month.first} 0V1").join("")}/>
+    <path
+      class="month-lines"
+      d={calendar.months()[1..].map(month => "M{month.first} 0V1").join("")}
+    />
   </Layer>
 }
 
-pub view MonthNames(months: Calendar) {
+pub view MonthNames(calendar: Calendar) {
   <div class="month-names" aria-hidden="true">
-    for month in months.months() {
+    for month in calendar.months() {
       <span style.flex-grow={month.length}>{month.short_name()}</span>
     }
   </div>

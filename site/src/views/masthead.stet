@@ -2,8 +2,8 @@
 import icons { Icon }
 import ../rules/units { Scale }
 import ../state/choices
+import ../state/derived
 import ../state/own_weather
-import ../state/plan
 import ../weather/made_up { Place }
 import ./weather_dialog { WeatherDialog }
 import ./wording
@@ -18,7 +18,7 @@ pub view Masthead() {
     </hgroup>
     <div class="source">
       <div class="row">
-        <select aria-label="Weather" value={plan.place} on.change={choices.set_place(value)}>
+        <select aria-label="Weather" value={derived.place} on.change={choices.set_place(value)}>
           if own_weather.weather is some(own) { <option value="">{own.name}</option> }
           for place in Place.all {
             <option value={place.name}>"{place.label} (made up)"</option>
@@ -36,10 +36,10 @@ pub view Masthead() {
         </div>
       </div>
       // A narrow list cuts its own "(made up)" off.
-      if plan.place is not none {
+      if derived.place is not none {
         <p class="made-up">"This weather is made up. Use your own before you order seed."</p>
       }
-      <p class="coverage">{wording.coverage(plan.past)}</p>
+      <p class="coverage">{wording.coverage(derived.past)}</p>
     </div>
   </header>
   if @is_importing { <WeatherDialog on.close={@is_importing = false}/> }

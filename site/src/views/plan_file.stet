@@ -3,8 +3,8 @@ import browser
 import csv
 import icons { Icon }
 import ../rules/calendar { Calendar }
-import ../rules/garden { Planned }
-import ../state/plan
+import ../rules/plan { Planned }
+import ../state/derived
 import ./wording
 
 pub view PlanFileButton() {
@@ -12,10 +12,10 @@ pub view PlanFileButton() {
 }
 
 fn download() {
-  Files.download(File([plan_file(plan.sowings, plan.calendar)], "garden-plan.csv"))
+  Files.download(File([plan_file(derived.sowings, derived.calendar)], "garden-plan.csv"))
 }
 
-fn plan_file(sowings: [Planned], dates: Calendar) -> Text {
+fn plan_file(sowings: [Planned], calendar: Calendar) -> Text {
   var out = csv.Writer.for_people(',')
   out.write_row([
     "Crop", "Variety", "Start indoors", "Outdoors", "Seasons ripe", "Seasons counted",
@@ -26,14 +26,14 @@ fn plan_file(sowings: [Planned], dates: Calendar) -> Text {
     out.write_row([
       verdict.variety.crop.label,
       verdict.variety.name,
-      planned.indoor_start(dates).map(start => wording.job_date(dates, start)) else "",
-      dates.short_date(planned.day),
+      planned.indoor_start(calendar).map(start => wording.job_date(calendar, start)) else "",
+      calendar.short_date(planned.day),
       "{verdict.ripe}",
       "{verdict.counted}",
       if verdict.is_kept { "yes" } else { "no" },
-      verdict.harvest.map(spread => dates.short_date(spread.earliest)) else "",
-      verdict.harvest.map(spread => dates.short_date(spread.middle)) else "",
-      verdict.harvest.map(spread => dates.short_date(spread.latest)) else "",
+      verdict.harvest.map(spread => calendar.short_date(spread.earliest)) else "",
+      verdict.harvest.map(spread => calendar.short_date(spread.middle)) else "",
+      verdict.harvest.map(spread => calendar.short_date(spread.latest)) else "",
     ])
   }
 

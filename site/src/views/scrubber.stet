@@ -1,7 +1,7 @@
 // Lays the sowing date over a chart of the year, to be dragged or moved by the keys.
 import ../rules/calendar { Day, nearest_day, year_length }
 import ../state/choices
-import ../state/plan
+import ../state/derived
 import ./drawing { MonthLines, MonthNames, across }
 
 data Drag { pointer: Int, started_on: Day }
@@ -47,7 +47,7 @@ pub view Scrubber(label: Str, children: view()) {
     aria-valuemin="0"
     aria-valuemax={year_length - 1}
     aria-valuenow={choices.sown}
-    aria-valuetext={plan.calendar.long_date(choices.sown)}
+    aria-valuetext={derived.calendar.long_date(choices.sown)}
     on.pointerdown={grab(event)}
     on.pointermove={follow(event)}
     on.pointerup={release(event)}
@@ -55,12 +55,12 @@ pub view Scrubber(label: Str, children: view()) {
     on.keydown={if event.key == "Escape" { abandon() } else { step(event) }}
   >
     <div class="plot">
-      <MonthLines months={plan.calendar}/>
+      <MonthLines calendar={derived.calendar}/>
       children()
     </div>
-    <MonthNames months={plan.calendar}/>
+    <MonthNames calendar={derived.calendar}/>
     <div class="sowing-line" style.left="{across(choices.sown)}%">
-      <span class="handle">{plan.calendar.short_date(choices.sown)}</span>
+      <span class="handle">{derived.calendar.short_date(choices.sown)}</span>
     </div>
   </div>
 }

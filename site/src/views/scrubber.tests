@@ -1,12 +1,12 @@
 import test_tabs { BrowserTab, css, open_blank_tab, open_tab }
 import ../driver { pixel_of, use_weather }
-import ../model { random_record }
+import ../model { random_history }
 
 with test_tabs
 
 const slider = "Sowing date"
 
-fn sowing_date(tab: BrowserTab) -> Text { tab.texts(css(".planner .handle")).join("") }
+fn sowing_date(tab: BrowserTab) -> Text { tab.texts(css(".controls .handle")).join("") }
 
 test "the keys move the date by a day or a week, and stop at the ends of the year" {
   tab = open_tab("/")
@@ -37,7 +37,7 @@ test "the date follows a drag, even past the edge, and stays where it's let go" 
   tab.point_at(slider, pixel_of(tab, 300), 40.0)
   expect sowing_date(tab) == "1 Jul"
 
-  line = tab.bounding_box(css(".planner .sowing-line"))
+  line = tab.bounding_box(css(".controls .sowing-line"))
   expect (line.x + line.width / 2.0 - tab.bounding_box(slider).x - pixel_of(tab, 182)).abs() < 1.0
 }
 
@@ -70,15 +70,15 @@ test "a second finger is ignored, and a touch that's canceled puts the date back
 
 test "every chart's months are as wide as their days, and start in July in the south" {
   tab = open_tab("/")
-  use_weather(tab, random_record(1, 1, is_southern: true).csv())
-  expect tab.attribute(css(".planner .month-lines"), "d")
+  use_weather(tab, random_history(1, 1, is_southern: true).csv())
+  expect tab.attribute(css(".controls .month-lines"), "d")
     == [31, 62, 92, 123, 153, 184, 215, 244, 275, 305, 336].map(day => "M{day} 0V1").join("")
 
   tab.click(css("[role=tab]", showing: "Too risky"))
   for (position, initial, days) in [(1, "J", 31), (3, "S", 30), (8, "F", 29)] {
     in_strip = css(".varieties tbody tr:first-child .initials span:nth-child({position})")
     expect tab.attribute(in_strip, "data-initial") == initial
-    for month in [in_strip, css(".planner .month-names span:nth-child({position})")] {
+    for month in [in_strip, css(".controls .month-names span:nth-child({position})")] {
       expect tab.attribute(month, "style") == "flex-grow: {days};"
     }
   }

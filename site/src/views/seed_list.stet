@@ -5,22 +5,22 @@ import icons { Icon }
 import ../rules/calendar { Calendar, Day }
 import ../rules/trial { Verdict }
 import ../state/choices
-import ../state/plan
+import ../state/derived
 import ./wording
 
 pub view SeedListButton() {
-  <button disabled={plan.kept.is_empty()} on.click={download()}>
+  <button disabled={derived.kept.is_empty()} on.click={download()}>
     <Icon name={icons.download}/>"Download my seed list"
   </button>
 }
 
 fn download() {
-  Files.download(File([seed_list(plan.kept, plan.calendar, choices.sown)], "seed-list.csv"))
+  Files.download(File([seed_list(derived.kept, derived.calendar, choices.sown)], "seed-list.csv"))
 }
 
 // The count is in two columns, since a spreadsheet would take "3/4" for a date. The text has no
 // dashes, which an old one would garble.
-fn seed_list(verdicts: [Verdict], dates: Calendar, sown: Day) -> Text {
+fn seed_list(verdicts: [Verdict], calendar: Calendar, sown: Day) -> Text {
   var out = csv.Writer.for_people(',')
   out.write_row([
     "Crop", "Variety", "Sown", "Seasons ripe", "Seasons counted", "Sowing window",
@@ -31,12 +31,12 @@ fn seed_list(verdicts: [Verdict], dates: Calendar, sown: Day) -> Text {
     out.write_row([
       verdict.variety.crop.label,
       verdict.variety.name,
-      dates.short_date(sown),
+      calendar.short_date(sown),
       "{verdict.ripe}",
       "{verdict.counted}",
-      wording.whole_window(dates, verdict).replace("–", "to"),
-      dates.short_date(spread.earliest),
-      dates.short_date(spread.latest),
+      wording.whole_window(calendar, verdict).replace("–", "to"),
+      calendar.short_date(spread.earliest),
+      calendar.short_date(spread.latest),
     ])
   }
 

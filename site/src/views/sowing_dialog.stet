@@ -3,10 +3,10 @@
 import time
 import widgets/dialog
 import ../rules/calendar { MonthDay }
-import ../rules/garden { Planned }
+import ../rules/plan { Planned }
 import ../rules/sowings { Sowing, Weeks }
+import ../state/derived
 import ../state/own_sowings
-import ../state/plan
 import ./wording
 
 pub view SowingDialog(planned: Planned, on.close, on.save: Sowing) {
@@ -31,8 +31,9 @@ pub view SowingDialog(planned: Planned, on.close, on.save: Sowing) {
     match own_sowings.revise(planned.sowing.date, wanted) {
       :made => on.save(wanted)
       :gone => refuse("This sowing has been moved or removed since you opened it.")
-      :date_taken =>
-        refuse(wording.already_planned(@variety.name, plan.calendar, plan.calendar.place_of(date)))
+      :date_taken => refuse(
+        wording.already_planned(@variety.name, derived.calendar, derived.calendar.place_of(date))
+      )
     }
   }
 
@@ -52,14 +53,14 @@ pub view SowingDialog(planned: Planned, on.close, on.save: Sowing) {
             for number in 1..=31 { <option value={number}>"{number}"</option> }
           </select>
           <select aria-label="Month" value={edit @month}>
-            for it in plan.calendar.months() { <option value={it.number}>{it.name()}</option> }
+            for it in derived.calendar.months() { <option value={it.number}>{it.name()}</option> }
           </select>
         </div>
         <small class="window-hint">
           if planned.verdict.window.is_empty() {
             "No date is sure enough."
           } else {
-            "Its window is {wording.unbroken(wording.whole_window(plan.calendar, planned.verdict))}."
+            "Its window is {wording.unbroken(wording.whole_window(derived.calendar, planned.verdict))}."
           }
         </small>
       </fieldset>

@@ -4,11 +4,11 @@ import icons { Icon }
 import extra/data_table { Query }
 import widgets/toasts
 import ../rules/calendar { Day }
-import ../rules/garden { Planned }
+import ../rules/plan { Planned }
 import ../rules/sowings { Sowing }
 import ../rules/trial { Verdict }
+import ../state/derived
 import ../state/own_sowings
-import ../state/plan
 import ./glyph { Glyph }
 import ./sowing_dialog { SowingDialog }
 import ./strips { SeasonPips }
@@ -30,8 +30,8 @@ pub view SowingsTable() {
   var query = Query { page_size: 100 }
   var changing: Planned? = none
 
-  live rows = List.filled_by(plan.sowings.size, position => {
-    sowing = plan.sowings[position].sowing
+  live rows = List.filled_by(derived.sowings.size, position => {
+    sowing = derived.sowings[position].sowing
     Row { id: "{sowing.date.month}-{sowing.date.day} {sowing.variety_id}", position }
   })
 
@@ -40,14 +40,14 @@ pub view SowingsTable() {
   // A sowing with a new date is a new row, which may be anywhere, so the focus follows it there.
   fn follow(sowing: Sowing) {
     @changing = none
-    position = plan.sowings.find_where(it => it.sowing == sowing) else return
+    position = derived.sowings.find_where(it => it.sowing == sowing) else return
     @query.page = position / @query.page_size + 1
     Window.focus("change-sowing-{position}")
   }
 
   <data_table.Table table={@table} label="Sowings" class="sowings" cards={false}>
     view cell(row, field) {
-      planned = plan.sowings.get(row.position) else return
+      planned = derived.sowings.get(row.position) else return
       match field {
         "variety" => <NameCell planned={planned}/>
         "when" => <WhenCell planned={planned} on.move={follow(value)}/>
@@ -79,11 +79,11 @@ view WhenCell(planned: Planned, on.move: Sowing) {
   verb = wording.verb(planned.verdict.variety.crop.start)
 
   <span class="outdoors">
-    "{verb} " <strong>{unbroken(plan.calendar.short_date(planned.day))}</strong>
+    "{verb} " <strong>{unbroken(derived.calendar.short_date(planned.day))}</strong>
   </span>
-  if planned.indoor_start(plan.calendar) is some(start) {
+  if planned.indoor_start(derived.calendar) is some(start) {
     <small class="indoors">
-      "Start indoors {unbroken(wording.job_date(plan.calendar, start))}"
+      "Start indoors {unbroken(wording.job_date(derived.calendar, start))}"
     </small>
   }
   if not planned.verdict.is_kept { <Offer planned={planned} on.move={on.move(value)}/> }
@@ -93,7 +93,7 @@ view Offer(planned: Planned, on.move: Sowing) {
   live name = planned.verdict.variety.name
 
   fn move_to(day: Day) {
-    wanted = Sowing { ..planned.sowing, date: plan.calendar.month_day(day) }
+    wanted = Sowing { ..planned.sowing, date: derived.calendar.month_day(day) }
     if own_sowings.revise(planned.sowing.date, wanted) == :made {
       on.move(wanted)
     } else {
@@ -102,8 +102,8 @@ view Offer(planned: Planned, on.move: Sowing) {
   }
 
   <div class="offer">
-    if planned.nearest_safe_day(plan.calendar, own_sowings.saved) is some(day) {
-      (from, to) = (plan.calendar.short_date(planned.day), plan.calendar.short_date(day))
+    if planned.nearest_safe_day(derived.calendar, own_sowings.saved) is some(day) {
+      (from, to) = (derived.calendar.short_date(planned.day), derived.calendar.short_date(day))
       <button class="small" aria-label="Move to {to}: {@name} on {from}" on.click={move_to(day)}>
         "Move to {unbroken(to)}"
       </button>
@@ -123,15 +123,17 @@ view CountCell(verdict: Verdict) {
 
 view HarvestCell(verdict: Verdict) {
   <span class="harvest-text" class.none={verdict.harvest is none}>
-    {unbroken(wording.short_harvest(plan.calendar, verdict))}
+    {unbroken(wording.short_harvest(derived.calendar, verdict))}
   </span>
   if verdict.harvest is some(spread) {
-    <small class="typical">"Typically {unbroken(plan.calendar.short_date(spread.middle))}"</small>
+    <small class="typical">
+      "Typically {unbroken(derived.calendar.short_date(spread.middle))}"
+    </small>
   }
 }
 
 view Buttons(planned: Planned, position: Int, on.change) {
-  (variety, date) = (planned.verdict.variety, plan.calendar.short_date(planned.day))
+  (variety, date) = (planned.verdict.variety, derived.calendar.short_date(planned.day))
 
   <button
     id="change-sowing-{position}"

@@ -2,7 +2,7 @@
 import ../rules/growth { Fate, Outcome }
 import ../rules/trial { Verdict }
 import ../state/choices
-import ../state/plan
+import ../state/derived
 import ./drawing { Layer, dots }
 
 // One mark for each counted season, in order, colored by how it ended.
@@ -42,7 +42,7 @@ pub view YearStrip(verdict: Verdict) {
 
   <div class="plot strip">
     <div class="initials" aria-hidden="true">
-      for month in plan.calendar.months() {
+      for month in derived.calendar.months() {
         <span style.flex-grow={month.length} data-initial={month.initial()}></span>
       }
     </div>

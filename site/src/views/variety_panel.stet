@@ -6,9 +6,9 @@ import ../rules/growth { Fate }
 import ../rules/sowings { Sowing }
 import ../rules/trial { Verdict }
 import ../state/choices
+import ../state/derived
 import ../state/own_sowings
 import ../state/own_varieties
-import ../state/plan
 import ./glyph { Glyph }
 import ./wording
 import ./years_chart { YearsChart }
@@ -49,13 +49,13 @@ pub view VarietyPanel(verdict: Verdict, on.remove, on.see_plan) {
 }
 
 view AddToPlan(variety: Variety, on.see_plan) {
-  live planned = plan.sowings.filter(it => it.sowing.variety_id == variety.id())
-  live dates = @planned.map(it => plan.calendar.short_date(it.day))
+  live planned = derived.sowings.filter(it => it.sowing.variety_id == variety.id())
+  live date_names = @planned.map(it => derived.calendar.short_date(it.day))
 
   fn add() {
-    sowing = Sowing { variety_id: variety.id(), date: plan.calendar.month_day(choices.sown) }
+    sowing = Sowing { variety_id: variety.id(), date: derived.calendar.month_day(choices.sown) }
     if not own_sowings.add(sowing) {
-      toasts.show(wording.already_planned(variety.name, plan.calendar, choices.sown))
+      toasts.show(wording.already_planned(variety.name, derived.calendar, choices.sown))
     }
   }
 
@@ -63,9 +63,9 @@ view AddToPlan(variety: Variety, on.see_plan) {
     <button class="primary" on.click={add()}><Icon name={icons.plus}/>"Add to my plan"</button>
     <p>
       <span role="status">
-        if not @dates.is_empty() { "Planned for {wording.listed(@dates)}. " }
+        if not @date_names.is_empty() { "Planned for {wording.listed(@date_names)}. " }
       </span>
-      if not @dates.is_empty() {
+      if not @date_names.is_empty() {
         <button class="link" on.click={on.see_plan()}>"See my plan"</button>
       }
     </p>
@@ -93,7 +93,7 @@ fn losses(verdict: Verdict) -> Text {
 }
 
 view Facts(verdict: Verdict) {
-  (needs, scale, dates) = (verdict.variety.needs(), choices.scale, plan.calendar)
+  (needs, scale, calendar) = (verdict.variety.needs(), choices.scale, derived.calendar)
 
   <dl class="facts">
     <dt>"Needs"</dt>
@@ -105,14 +105,16 @@ view Facts(verdict: Verdict) {
       if verdict.window.is_empty() {
         <BestChance verdict={verdict}/>
       } else {
-        {wording.whole_window(dates, verdict)}
+        {wording.whole_window(calendar, verdict)}
       }
     </dd>
     <dt>"Harvest"</dt>
     <dd>
       if verdict.harvest is some(spread) {
-        {wording.date_range(dates, spread.earliest, spread.latest)}
-        if spread.earliest != spread.latest { ", and typically {dates.short_date(spread.middle)}" }
+        {wording.date_range(calendar, spread.earliest, spread.latest)}
+        if spread.earliest != spread.latest {
+          ", and typically {calendar.short_date(spread.middle)}"
+        }
       } else {
         "None from this sowing date"
       }
@@ -123,7 +125,7 @@ view Facts(verdict: Verdict) {
 view BestChance(verdict: Verdict) {
   if trial.best_day(verdict.counts) is some(day) {
     "No date is sure enough. The best is "
-    <button class="link" on.click={choices.sow_on(day)}>{plan.calendar.short_date(day)}</button>
+    <button class="link" on.click={choices.sow_on(day)}>{derived.calendar.short_date(day)}</button>
     ", with {verdict.counts[day]} of {verdict.counted}."
   } else {
     "No date would have ripened it."

@@ -69,7 +69,7 @@ test "a southern garden gets a calendar that starts in July" {
   expect tab.is_visible("January is warmer than July, so each season runs from July to June.")
   tab.click("Use these temperatures")
   expect coverage(tab) == "2 seasons counted. 2022–23 and 2025–26 left out for missing readings."
-  expect tab.texts(css(".planner .month-names span"))[..2] == ["Jul", "Aug"]
+  expect tab.texts(css(".controls .month-names span"))[..2] == ["Jul", "Aug"]
   expect tab.attribute("Sowing date", "aria-valuetext") == "22 November"
 }
 

@@ -21,10 +21,10 @@ pub fn coverage(past: History) -> Text {
   "{counted} {which} left out for missing readings."
 }
 
-pub fn gap(dates: Calendar, season: Season) -> Text {
-  year = dates.year_name(season.year)
+pub fn gap(calendar: Calendar, season: Season) -> Text {
+  year = calendar.year_name(season.year)
   first = season.days.find(:missing) else return "{year} is complete."
-  date = dates.short_date(nearest_day(first))
+  date = calendar.short_date(nearest_day(first))
   days = season.missing_days()
   if days == 1 { "{year} lacks {date}." } else { "{year} lacks {days} days, starting with {date}." }
 }
@@ -41,9 +41,9 @@ pub fn unbroken(words: Str) -> Text {
   text
 }
 
-pub fn date_range(dates: Calendar, first: Day, last: Day) -> Text {
-  if first == last { return dates.short_date(first) }
-  "{dates.short_date(first)} – {dates.short_date(last)}"
+pub fn date_range(calendar: Calendar, first: Day, last: Day) -> Text {
+  if first == last { return calendar.short_date(first) }
+  "{calendar.short_date(first)} – {calendar.short_date(last)}"
 }
 
 // What a grower does outdoors on the sowing date.
@@ -53,27 +53,27 @@ pub table verb(start: Start) -> Str {
   :tubers => "Plant"
 }
 
-pub fn whole_window(dates: Calendar, verdict: Verdict) -> Text {
-  listed(verdict.window.map(span => date_range(dates, span.first, span.last)))
+pub fn whole_window(calendar: Calendar, verdict: Verdict) -> Text {
+  listed(verdict.window.map(span => date_range(calendar, span.first, span.last)))
 }
 
 // A window in several pieces is named by its longest, since the days between them aren't safe.
-pub fn short_window(dates: Calendar, verdict: Verdict) -> Text {
+pub fn short_window(calendar: Calendar, verdict: Verdict) -> Text {
   longest = verdict.window.max_by(span => span.length()) else return "No date is sure enough"
   others = verdict.window.size - 1
   more = if others == 0 { "" } else { " (+{others.with_noun("spell", "spells")})" }
-  "{verb(verdict.variety.crop.start)} {date_range(dates, longest.first, longest.last)}{more}"
+  "{verb(verdict.variety.crop.start)} {date_range(calendar, longest.first, longest.last)}{more}"
 }
 
-pub fn short_harvest(dates: Calendar, verdict: Verdict) -> Text {
+pub fn short_harvest(calendar: Calendar, verdict: Verdict) -> Text {
   spread = verdict.harvest else return "No harvest"
-  "Ripe {date_range(dates, spread.earliest, spread.latest)}"
+  "Ripe {date_range(calendar, spread.earliest, spread.latest)}"
 }
 
-pub fn already_planned(name: Str, dates: Calendar, day: Day) -> Text {
-  "{name} is already in your plan on {dates.short_date(day)}, and can't have the same date twice."
+pub fn already_planned(name: Str, calendar: Calendar, day: Day) -> Text {
+  "{name} is already in your plan on {calendar.short_date(day)}, and can't have the same date twice."
 }
 
-pub fn job_date(dates: Calendar, when: JobDay) -> Text {
-  "{dates.short_date(when.day)}{if when.is_year_before { ", the year before" } else { "" }}"
+pub fn job_date(calendar: Calendar, when: JobDay) -> Text {
+  "{calendar.short_date(when.day)}{if when.is_year_before { ", the year before" } else { "" }}"
 }

@@ -5,7 +5,7 @@ import ../rules/growth { Needs, Outcome, running_warmth }
 import ../rules/history { Season }
 import ../rules/trial { Verdict }
 import ../state/choices
-import ../state/plan
+import ../state/derived
 import ./drawing { Layer, bands, dots, skyline }
 import ./scrubber { Scrubber }
 
@@ -15,19 +15,19 @@ const row_height = 100
 pub view YearsChart(verdict: Verdict) {
   live needs = verdict.variety.needs()
 
-  <div class="years" class.southern={plan.calendar == :southern}>
+  <div class="years" class.southern={derived.calendar == :southern}>
     <ol class="year-labels" aria-label="Year by year">
-      for season in plan.past.seasons {
+      for season in derived.past.seasons {
         outcome = outcome_in(verdict, season)
         <li data-fate={outcome?.fate}>
-          <span>"{plan.calendar.year_name(season.year)} "</span>
-          <span>{ending(plan.calendar, @needs, season, outcome)}</span>
+          <span>"{derived.calendar.year_name(season.year)} "</span>
+          <span>{ending(derived.calendar, @needs, season, outcome)}</span>
         </li>
       }
     </ol>
     <p class="odds-label">"Ripe seasons by sowing date"</p>
     <Scrubber label="Sowing date for {verdict.variety.name}">
-      for season in plan.past.seasons {
+      for season in derived.past.seasons {
         <YearRow needs={@needs} season={season} outcome={outcome_in(verdict, season)}/>
       }
       <Odds verdict={verdict}/>
@@ -47,9 +47,9 @@ fn outcome_in(verdict: Verdict, season: Season) -> Outcome? {
   verdict.outcomes.first_where(outcome => outcome.year == season.year)
 }
 
-fn ending(dates: Calendar, needs: Needs, season: Season, found: Outcome?) -> Text {
+fn ending(calendar: Calendar, needs: Needs, season: Season, found: Outcome?) -> Text {
   outcome = found else return "{season.missing_days().with_noun("day", "days")} missing"
-  date = dates.short_date(outcome.ended)
+  date = calendar.short_date(outcome.ended)
   match outcome.fate {
     :ripe => "Ripe {date}"
     :late_frost | :early_frost => "Frost {date}, {needs.percent_of(outcome.warmth)}%"
@@ -95,7 +95,7 @@ view Odds(verdict: Verdict) {
     <Layer height={verdict.counted}>
       <path class="all-days" d={skyline(@counts, verdict.counted)}/>
       <path class="window" d={skyline(@enough, verdict.counted)}/>
-      <path class="demanded" d="M0 {verdict.counted - plan.needed}H{year_length}"/>
+      <path class="demanded" d="M0 {verdict.counted - derived.needed}H{year_length}"/>
     </Layer>
   </div>
 }

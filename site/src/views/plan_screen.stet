@@ -1,18 +1,18 @@
 // The grower's own plan, in which each sowing has its own date.
 import ../rules/calendar { Calendar }
-import ../rules/garden { Job, Loss }
 import ../rules/growth { Outcome }
-import ../state/plan
+import ../rules/plan { Job, Loss }
+import ../state/derived
+import ./controls { DemandSlider }
 import ./glyph { Glyph }
 import ./plan_file { PlanFileButton }
-import ./planner { DemandSlider }
 import ./sowings_table { SowingsTable }
 import ./strips { PipLegend }
 import ./wording { unbroken }
 
-pub view GardenPlan(on.browse) {
-  <div class="garden" tabindex="-1">
-    if plan.sowings.is_empty() {
+pub view PlanScreen(on.browse) {
+  <div class="plan" tabindex="-1">
+    if derived.sowings.is_empty() {
       <div class="empty">
         <p>
           "Your plan is empty. Pick a variety in the catalog, drag the sowing date to suit it, and press “Add to my plan”."
@@ -20,31 +20,33 @@ pub view GardenPlan(on.browse) {
         <button class="primary" on.click={on.browse()}>"Go to the catalog"</button>
       </div>
     } else {
-      <section class="planner" aria-label="The whole plan">
+      <section class="controls" aria-label="The whole plan">
         <Headline/>
         <DemandSlider lead="Each should ripen in at least"/>
       </section>
-      <section class="garden-sowings">
+      <section class="plan-sowings">
         <header><h2>"Sowings"</h2><PlanFileButton/></header>
         <SowingsTable/>
         <PipLegend/>
       </section>
       <Jobs/>
-      if not plan.tally.setbacks.is_empty() { <Setbacks/> }
+      if not derived.tally.setbacks.is_empty() { <Setbacks/> }
     }
   </div>
 }
 
 view Headline() {
-  live risky = plan.sowings.count(it => not it.verdict.is_kept)
+  live risky = derived.sowings.count(it => not it.verdict.is_kept)
 
   <hgroup>
     <h2 class="headline">
       "Everything ripened in "
-      <strong>"{plan.tally.ripe} of {plan.tally.counted.with_noun("season", "seasons")}"</strong>
+      <strong>
+        "{derived.tally.ripe} of {derived.tally.counted.with_noun("season", "seasons")}"
+      </strong>
     </h2>
     <p class="risky-count">
-      {plan.sowings.size.with_noun("sowing", "sowings")}
+      {derived.sowings.size.with_noun("sowing", "sowings")}
       if @risky > 0 { ", with {@risky} too risky" }
     </p>
   </hgroup>
@@ -54,9 +56,9 @@ view Jobs() {
   <section class="jobs">
     <h2>"Jobs"</h2>
     <ol>
-      for position, job in plan.jobs key position {
+      for position, job in derived.jobs key position {
         <li>
-          <span class="job-date">{unbroken(wording.job_date(plan.calendar, job.when))}</span>
+          <span class="job-date">{unbroken(wording.job_date(derived.calendar, job.when))}</span>
           <Glyph crop={job.variety.crop}/>
           <span>
             <span class="job">{describe(job)}</span>" "<small>{job.variety.crop.label}</small>
@@ -76,10 +78,10 @@ view Setbacks() {
   <section class="setbacks">
     <h2>"What failed, and why"</h2>
     <dl>
-      for setback in plan.tally.setbacks {
+      for setback in derived.tally.setbacks {
         <div>
-          <dt>{plan.calendar.year_name(setback.year)}</dt>
-          for reason, names in by_cause(plan.calendar, setback.losses) {
+          <dt>{derived.calendar.year_name(setback.year)}</dt>
+          for reason, names in by_cause(derived.calendar, setback.losses) {
             <dd><strong>"{reason}: "</strong>{wording.listed(names)}</dd>
           }
         </div>
@@ -89,18 +91,18 @@ view Setbacks() {
 }
 
 // One frost often takes many sowings, so it's named once for all of them.
-fn by_cause(dates: Calendar, losses: [Loss]) -> Map<Text, List<Text>> {
+fn by_cause(calendar: Calendar, losses: [Loss]) -> Map<Text, List<Text>> {
   var names = Map<Text, List<Text>>()
   for loss in losses.sorted_by(it => it.outcome.ended) {
     crop = loss.variety.crop.label.lower_ascii()
-    name = "{loss.variety.name} ({crop}, {unbroken(dates.short_date(loss.sown))})"
-    names.get_or_insert(cause(dates, loss.outcome), []).push(name)
+    name = "{loss.variety.name} ({crop}, {unbroken(calendar.short_date(loss.sown))})"
+    names.get_or_insert(cause(calendar, loss.outcome), []).push(name)
   }
 
   names
 }
 
-fn cause(dates: Calendar, outcome: Outcome) -> Text {
+fn cause(calendar: Calendar, outcome: Outcome) -> Text {
   if outcome.fate == :too_cool { return "Too cool" }
-  "Frost on {unbroken(dates.short_date(outcome.ended))}"
+  "Frost on {unbroken(calendar.short_date(outcome.ended))}"
 }

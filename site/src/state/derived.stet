@@ -1,6 +1,6 @@
 // All that follows from the grower's choices. Nothing here is stored.
-import ../rules/garden
 import ../rules/history
+import ../rules/plan
 import ../rules/trial { Trial }
 import ./choices
 import ./own_sowings
@@ -24,9 +24,9 @@ pub live kept = trial.kept(@verdicts)
 pub live too_risky = trial.too_risky(@verdicts)
 pub live kept_by_day = @tried.kept_by_day(choices.demand)
 
-pub live sowings = garden.lay_out(@tried, own_sowings.saved, choices.demand)
-pub live tally = garden.tally(@past, @sowings)
-pub live jobs = garden.jobs(@sowings, @calendar)
+pub live sowings = plan.lay_out(@tried, own_sowings.saved, choices.demand)
+pub live tally = plan.tally(@past, @sowings)
+pub live jobs = plan.jobs(@sowings, @calendar)
 
 // If her pick has gone, one of her own mustn't take its place, or a second press of Remove would
 // delete that too.

@@ -16,7 +16,7 @@ fn three_sowings() -> BrowserTab {
   tab
 }
 
-fn whole_plan(tab: BrowserTab) -> List<Text> { tab.texts(css(".garden")) }
+fn whole_plan(tab: BrowserTab) -> List<Text> { tab.texts(css(".plan")) }
 
 test "what she saved before there were plans opens with an empty one, which says how to begin" {
   tab = open_blank_tab()
@@ -28,8 +28,8 @@ test "what she saved before there were plans opens with an empty one, which says
   )
   tab.visit("/")
   tab.click("My plan (0)")
-  expect tab.has_text(css(".garden"), "press “Add to my plan”")
-  expect not tab.has_text(css(".garden"), " of ")
+  expect tab.has_text(css(".plan"), "press “Add to my plan”")
+  expect not tab.has_text(css(".plan"), " of ")
   tab.click("Go to the catalog")
   tab.click("Add to my plan")
   expect tab.is_visible("Planned for 1 Jun.")
@@ -247,7 +247,7 @@ test "the plan fits every screen, and on a phone a variety's sheet leads to it" 
   tab.click(css("dialog button", text: "Add to my plan"))
   tab.click(css("dialog button", text: "See my plan"))
   expect tab.count(css("dialog")) == 0 and tab.is_focused("My plan (3)")
-  expect 0.0 < tab.bounding_box(css(".garden .headline")).y < 400.0
+  expect 0.0 < tab.bounding_box(css(".plan .headline")).y < 400.0
   for width in [360, 780, 1160, 1440] {
     tab.resize(width, 740)
     expect not tab.overflows_horizontally(css("html"))

@@ -1,9 +1,9 @@
-.garden { display: grid; grid-template-columns: minmax(0, 1fr); gap: 1.25rem; outline: none }
-.garden .planner { position: static; align-items: center; padding-block: 0.75rem }
-.garden .headline { font-size: 1.6rem; line-height: 1.2 }
-.garden h2 { margin: 0; font-size: 1.25rem }
-.garden-sowings .legend { margin-top: 0.5rem }
-.garden-sowings header, .jobs h2, .setbacks h2 { display: flex; align-items: center; justify-content: space-between; min-height: 2.25rem; margin-bottom: 0.5rem }
+.plan { display: grid; grid-template-columns: minmax(0, 1fr); gap: 1.25rem; outline: none }
+.plan .controls { position: static; align-items: center; padding-block: 0.75rem }
+.plan .headline { font-size: 1.6rem; line-height: 1.2 }
+.plan h2 { margin: 0; font-size: 1.25rem }
+.plan-sowings .legend { margin-top: 0.5rem }
+.plan-sowings header, .jobs h2, .setbacks h2 { display: flex; align-items: center; justify-content: space-between; min-height: 2.25rem; margin-bottom: 0.5rem }
 
 .sowings { margin: 0; padding: 0; --row-background: var(--sheet); background: var(--sheet); border: 1px solid var(--rule); border-radius: 0.75rem }
 .sowings td { padding: 0.55rem 0.5rem }
@@ -33,15 +33,15 @@
 
 /* The jobs go beside the sowings where there's room. */
 @media (min-width: 72.01rem) {
-  .garden:has(.jobs) { grid-template-columns: minmax(0, 1fr) clamp(21rem, 28vw, 26rem); grid-template-rows: auto auto 1fr; column-gap: 1.5rem }
-  .garden .planner { grid-column: 1 / -1 }
+  .plan:has(.jobs) { grid-template-columns: minmax(0, 1fr) clamp(21rem, 28vw, 26rem); grid-template-rows: auto auto 1fr; column-gap: 1.5rem }
+  .plan .controls { grid-column: 1 / -1 }
   .jobs { grid-area: 2 / 2 / span 2 }
 }
 
 /* On a phone, each sowing is folded into three lines, as the catalog's rows are into two. */
 @media (max-width: 48rem) {
-  .garden .planner { gap: 0.5rem }
-  .garden .headline { font-size: 1.2rem }
+  .plan .controls { gap: 0.5rem }
+  .plan .headline { font-size: 1.2rem }
   .sowings :is(table, tbody) { display: block; min-width: 0 }
   .sowings thead { display: none }
   .sowings tr { display: grid; grid-template-columns: minmax(0, 1fr) auto; grid-template-areas: "name buttons" "when count" "when harvest"; grid-template-rows: auto auto 1fr; gap: 0.3rem 0.75rem; padding: 0.6rem 0.75rem }

@@ -50,28 +50,29 @@ pub fn Planned.weeks_indoors(self) -> Weeks? {
   @sowing.weeks else usual
 }
 
-pub fn Planned.indoor_start(self, dates: Calendar) -> JobDay? {
+pub fn Planned.indoor_start(self, calendar: Calendar) -> JobDay? {
   claim (result is not none) == (@verdict.variety.crop is :tomato | :pepper | :cabbage)
   claim if result is some(start) {
     usual_weeks(@verdict.variety.crop) is some(usual)
-      and start == dates.count_back(@day, 7 * (@sowing.weeks else usual))
+      and start == calendar.count_back(@day, 7 * (@sowing.weeks else usual))
   }
 
   // No plant is set out before it has been started.
   claim if result is some(start) { start.position() < @day }
 
-  dates.count_back(@day, 7 * try @weeks_indoors())
+  calendar.count_back(@day, 7 * try @weeks_indoors())
 }
 
 // The nearest date in a sowing's window that its variety doesn't have yet, or the earlier of two.
-pub fn Planned.nearest_safe_day(self, dates: Calendar, sowings: Sowings) -> Day? {
-  claim @is_nearest(result, year_length, dates, sowings)
+pub fn Planned.nearest_safe_day(self, calendar: Calendar, sowings: Sowings) -> Day? {
+  claim @is_nearest(result, year_length, calendar, sowings)
 
-  taken =
-    sowings.all.filter(it => it.variety_id == @sowing.variety_id).map(it => dates.place_of(it.date))
+  taken = sowings.all
+    .filter(it => it.variety_id == @sowing.variety_id)
+    .map(it => calendar.place_of(it.date))
   var best: Day? = none
   for day in 0..year_length {
-    invariant @is_nearest(best, day, dates, sowings)
+    invariant @is_nearest(best, day, calendar, sowings)
 
     if not @verdict.window.any(span => span.has(day)) or taken.has(day) { continue }
     if best is some(earlier) and (earlier - @day).abs() <= (day - @day).abs() { continue }
@@ -82,22 +83,28 @@ pub fn Planned.nearest_safe_day(self, dates: Calendar, sowings: Sowings) -> Day?
 }
 
 // Whether `found` is the answer among the days before `end`.
-spec fn Planned.is_nearest(self, found: Day?, end: Int, dates: Calendar, sowings: Sowings) -> Bool {
+spec fn Planned.is_nearest(
+  self,
+  found: Day?,
+  end: Int,
+  calendar: Calendar,
+  sowings: Sowings,
+) -> Bool {
   if found is some(best) {
-    best < end and @can_move_to(best, dates, sowings) and every day in 0..end {
-      if @can_move_to(day, dates, sowings) {
+    best < end and @can_move_to(best, calendar, sowings) and every day in 0..end {
+      if @can_move_to(day, calendar, sowings) {
         (best - @day).abs() < (day - @day).abs()
           or ((best - @day).abs() == (day - @day).abs() and best <= day)
       }
     }
   } else {
-    every day in 0..end { not @can_move_to(day, dates, sowings) }
+    every day in 0..end { not @can_move_to(day, calendar, sowings) }
   }
 }
 
-spec fn Planned.can_move_to(self, day: Int, dates: Calendar, sowings: Sowings) -> Bool {
+spec fn Planned.can_move_to(self, day: Int, calendar: Calendar, sowings: Sowings) -> Bool {
   @verdict.window.any(span => span.has(day)) and every it in sowings.all {
-    it.variety_id != @sowing.variety_id or dates.place_of(it.date) != day
+    it.variety_id != @sowing.variety_id or calendar.place_of(it.date) != day
   }
 }
 
@@ -178,24 +185,24 @@ fn losses_in(season: Season, planned: [Planned]) -> List<Loss> {
 pub data Job { when: JobDay, variety: Variety, is_indoors: Bool }
 
 // Lists what there is to do, from the earliest, and then by crop and name.
-pub fn jobs(planned: [Planned], dates: Calendar) -> List<Job> {
+pub fn jobs(planned: [Planned], calendar: Calendar) -> List<Job> {
   // Each sowing goes outdoors once, and is started indoors once if it has a start.
   claim is_permutation(
     result,
-    planned.filter_map(it => it.indoor_job(dates)) + planned.map(it => it.outdoor_job()),
+    planned.filter_map(it => it.indoor_job(calendar)) + planned.map(it => it.outdoor_job()),
   )
 
   claim every i in 1..result.size { result[i - 1].when.position() <= result[i].when.position() }
 
-  all = planned.filter_map(it => it.indoor_job(dates)) + planned.map(it => it.outdoor_job())
+  all = planned.filter_map(it => it.indoor_job(calendar)) + planned.map(it => it.outdoor_job())
   all.sorted_by(job => (job.when.position(), crop_and_name(job.variety)))
 }
 
-fn Planned.indoor_job(self, dates: Calendar) -> Job? {
-  claim result?.when == @indoor_start(dates)
+fn Planned.indoor_job(self, calendar: Calendar) -> Job? {
+  claim result?.when == @indoor_start(calendar)
   claim if result is some(job) { job.variety == @verdict.variety and job.is_indoors }
 
-  Job { when: try @indoor_start(dates), variety: @verdict.variety, is_indoors: true }
+  Job { when: try @indoor_start(calendar), variety: @verdict.variety, is_indoors: true }
 }
 
 fn Planned.outdoor_job(self) -> Job {

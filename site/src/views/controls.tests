@@ -29,17 +29,17 @@ test "waiting until the day after the frost brings most of them back" {
 
 test "the calendar draws the frosts of the counted seasons, and the number kept on each day" {
   tab = open_farm()
-  expect tab.attribute(css(".planner .frost-hills"), "d")
+  expect tab.attribute(css(".controls .frost-hills"), "d")
     == "M0 4H0V0H91V4H151V3H152V4H253V3H254V4H305V0H366V4Z"
 
-  expect tab.attribute(css(".planner svg:has(.frost-hills)"), "viewBox") == "0 0 366 4"
-  expect tab.attribute(css(".planner svg:has(.green-hill)"), "viewBox") == "0 0 366 36"
-  expect (tab.attribute(css(".planner .month-lines"), "d") else "").starts_with(
+  expect tab.attribute(css(".controls svg:has(.frost-hills)"), "viewBox") == "0 0 366 4"
+  expect tab.attribute(css(".controls svg:has(.green-hill)"), "viewBox") == "0 0 366 36"
+  expect (tab.attribute(css(".controls .month-lines"), "d") else "").starts_with(
     "M31 0V1M60 0V1M91 0V1"
   )
 
   // Of 36, there are 32 on day 152, which is 1 June.
-  hill = tab.attribute(css(".planner .green-hill"), "d") else ""
+  hill = tab.attribute(css(".controls .green-hill"), "d") else ""
   expect hill.starts_with("M0 36H91V") and hill.contains("H152V4H")
 }
 
