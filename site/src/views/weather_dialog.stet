@@ -9,6 +9,7 @@ import ../rules/history { History }
 import ../rules/units { Scale }
 import ../state/choices
 import ../state/own_weather { OwnWeather }
+import ../weather/example
 import ../weather/record { Given, Range, Record }
 import ../weather/sheet { Findings, Sheet }
 import ./wording
@@ -378,6 +379,6 @@ fn first_few(lines: [Text], what: Str) -> List<Text> {
 }
 
 fn download_example() {
-  text = sheet.write(choices.made_up_place.readings(), choices.scale)
+  text = example.write(choices.made_up_place.readings(), choices.scale)
   Files.download(File([text], "made-up-temperatures.csv"))
 }

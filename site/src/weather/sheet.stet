@@ -1,4 +1,4 @@
-// Reads and writes daily temperatures as CSV. A day whose reading is in any doubt is left missing,
+// Reads daily temperatures as CSV. A day whose reading is in any doubt is left missing,
 // and never guessed at, since the guess could hide a frost.
 import csv
 import time
@@ -10,7 +10,7 @@ import ./words
 
 data Line { number: Int, cells: List<Text> }
 
-data Row {
+pub data Row {
   line: Int,
   date: time.Date?,
   low: F64?,
@@ -20,7 +20,11 @@ data Row {
 }
 
 // A file's numbers, before it's known which scale they're on.
-pub type Sheet { rows: List<Row>, pub readonly names: Names?, pub readonly is_order_guessed: Bool }
+pub type Sheet {
+  pub readonly rows: List<Row>,
+  pub readonly names: Names?,
+  pub readonly is_order_guessed: Bool,
+}
 
 pub fn parse(text: Str) -> Sheet {
   lines = lines_of(text) catch _ { fail Unreadable.not_csv }
@@ -284,63 +288,6 @@ pub fn Sheet.record(self, scale: Scale) -> Record {
   Record { readings, unsettled }
 }
 
-// However many files she adds to her first, a night that she hasn't corrected is no milder than a
-// believable low that any of them gave for it.
-pub proof fn no_add_hides_a_frost(files: [(Sheet, Scale)], records: [Record], date: time.Date) {
-  require are_given_in_turn(files, records, date)
-  claim every (file, scale) in files {
-    every row in file.rows {
-      if row.date == date
-          and row.low is some(degrees)
-          and scale.temperature(degrees) is some(low)
-          and records[files.size - 1].readings.get(date) is some(used) {
-        used.low <= low
-      }
-    }
-  }
-
-  if records[files.size - 1].readings.get(date) is some(used) {
-    no_file_is_forgotten(files, records, date, used)
-  }
-}
-
-// `records` are what she has after each file. Each later file is added, or corrects other dates.
-spec fn are_given_in_turn(files: [(Sheet, Scale)], records: [Record], date: time.Date) -> Bool {
-  records.size == files.size > 0 and every at in 0..files.size {
-    (file, scale) = files[at]
-    file.record(scale) returns _
-      and if at == 0 {
-        identical(records[0], file.record(scale))
-      } else {
-        follows(records[at], records[at - 1], file.record(scale), date)
-      }
-  }
-}
-
-spec fn follows(after: Record, hers: Record, offered: Record, date: time.Date) -> Bool {
-  hers.joined(offered) returns _
-    and (identical(after, hers.joined(offered))
-      or (hers.corrections(offered) returns _
-        and not hers.corrections(offered).has(date)
-        and hers.corrected_by(offered) returns _
-        and identical(after, hers.corrected_by(offered))))
-}
-
-proof fn no_file_is_forgotten(
-  files: [(Sheet, Scale)],
-  records: [Record],
-  date: time.Date,
-  reading: Reading,
-) {
-  require are_given_in_turn(files, records, date)
-  require records[files.size - 1].given_on(date).allows(reading)
-  claim every (file, scale) in files { not is_disputed(file.rows, scale, date, reading) }
-
-  if files.size > 1 {
-    no_file_is_forgotten(files[..files.size - 1], records[..files.size - 1], date, reading)
-  }
-}
-
 // The first whole reading that's given for each date.
 fn first_readings(rows: [Row], scale: Scale) -> Map<time.Date, Reading> {
   claim every date, reading in result { rows.any(row => gives(row, scale, date, reading)) }
@@ -380,7 +327,7 @@ spec fn gives(row: Row, scale: Scale, date: time.Date, reading: Reading) -> Bool
 }
 
 // Whether some line, whole or not, gives that date another low or another high.
-spec fn is_disputed(rows: [Row], scale: Scale, date: time.Date, reading: Reading) -> Bool {
+pub spec fn is_disputed(rows: [Row], scale: Scale, date: time.Date, reading: Reading) -> Bool {
   any row in rows {
     row.date == date and any other: Temperature {
       (other != reading.low and row.low is some(low) and scale.temperature(low) == other)
@@ -406,16 +353,4 @@ fn Row.measurement(self, scale: Scale) -> (time.Date, Reading) {
   high = scale.temperature(@high else fail Flaw.no_reading) else fail Flaw.no_reading
   if low > high { fail Flaw.reversed }
   (date, Reading { low, high })
-}
-
-// Two decimal places tell every Temperature apart, so the text reads back exactly.
-pub fn write(readings: Map<time.Date, Reading>, scale: Scale) -> Text {
-  var out = csv.Writer.for_programs(',')
-  out.write_row(["date", "low {scale.symbol}", "high {scale.symbol}"])
-  for date, reading in readings {
-    (low, high) = (scale.degrees(reading.low), scale.degrees(reading.high))
-    out.write_row(["{date}", low.to_fixed(2), high.to_fixed(2)])
-  }
-
-  out.take_text()
 }

@@ -1,5 +1,4 @@
 import random
-import ./made_up { Place }
 
 // Each reading as text, in °C.
 fn kept(text: Str, scale: Scale = :celsius) -> List<Text> {
@@ -152,81 +151,6 @@ test "a line that's skipped doesn't spoil a whole reading that it agrees with" {
   expect kept(text) == ["2020-05-01 3 °C 12 °C"] and flaws(text) == [(2, :no_reading)]
 }
 
-// The lows of May 2020, in °C, once some lines have been added to a record of the 1st and the 2nd.
-fn lows_after_adding(lines: Str, scale: Scale = :celsius) -> List<Text> {
-  hers = parse("2020-05-01,-5,10\n2020-05-02,5,10").record(:celsius)
-  readings = hers.joined(parse("date,low,high\n{lines}").record(scale)).readings
-  readings.map((date, reading) => "{date.day}: {Scale.celsius.show(reading.low)}").sorted()
-}
-
-test "new dates are added to a record, and one that agrees changes nothing, in either scale" {
-  expected: List<Text> = ["1: −5 °C", "2: 5 °C", "3: 0 °C"]
-  expect lows_after_adding("2020-05-03,0,10\n2020-05-01,-5,10") == expected
-  expect lows_after_adding("2020-05-03,32,50\n2020-05-01,23,50", scale: :fahrenheit) == expected
-}
-
-test "a line that disagrees with the record leaves its date with no reading, even if it's skipped" {
-  cells = each("3,10", "-9,10", "-5,11", "-9,", "10,-5", "-9,5,10")
-  expect lows_after_adding("2020-05-01,{cells}") == ["2: 5 °C"]
-  expect lows_after_adding("2020-05-01,-5,10\n2020-05-01,{cells}") == ["2: 5 °C"]
-}
-
-test "a blank or a mark for no reading takes nothing from the record" {
-  expect lows_after_adding("2020-05-01,{each(",", "-5,", "-99,999")}") == ["1: −5 °C", "2: 5 °C"]
-}
-
-// There are few dates and temperatures, so that they often meet. A cell of 0 is left blank.
-type Few = Int where 0 <= it <= 3
-
-fn few_rows(rows: [(Few, Few, Few)]) -> Text {
-  rows.map(((day, low, high)) => "2020-05-0{day + 1},{low},{high}\n".replace(",0", ",")).join("")
-}
-
-test "adding gives what joining her readings and the new rows in one file would" (
-  first: List<(Few, Few, Few)>,
-  second: List<(Few, Few, Few)>,
-) {
-  readings = parse(opening + few_rows(first)).findings(:celsius).readings
-  joined = parse(write(readings, :celsius) + few_rows(second)).findings(:celsius).readings
-  expect Record { readings }.joined(parse(opening + few_rows(second)).record(:celsius)).readings
-    == joined
-}
-
-const opening = "date,low,high\n2020-06-01,1,2\n"
-
-test "any number of adds give what all of their lines would in one file" (
-  files: List<List<(Few, Few, Few)>>,
-) {
-  var hers = parse(opening).record(:celsius), joined = "{opening}"
-  for rows in files {
-    hers = hers.joined(parse(opening + few_rows(rows)).record(:celsius))
-    joined.add(few_rows(rows))
-    expect hers.readings == parse(joined).findings(:celsius).readings
-  }
-}
-
-test "after any adds and corrections, a date has what its lines since its last correction give" (
-  files: List<(List<(Few, Few, Few)>, Bool)>,
-) {
-  var hers = parse(opening).record(:celsius), standing = List<(Few, Few, Few)>()
-  for (rows, is_correction) in files {
-    offered = parse(opening + few_rows(rows)).record(:celsius)
-    if is_correction {
-      hers = hers.corrected_by(offered)
-      standing.retain(((day, _, _)) => not offered.readings.has(time.Date {
-        year: 2020,
-        month: 5,
-        day: day + 1,
-      }))
-    } else {
-      hers = hers.joined(offered)
-    }
-
-    standing.extend(rows)
-    expect hers == parse(opening + few_rows(standing)).record(:celsius)
-  }
-}
-
 test "two columns that could be the date are only refused if they disagree" {
   header = each("Date,Low,High,Date", "Obs Date,Low,High,Date entered", "Day,Low,High,Date entered")
   expect kept("{header}\n2020-05-01,3,12,2020-05-01") == ["2020-05-01 3 °C 12 °C"]
@@ -243,23 +167,6 @@ test "text that isn't weather is refused with a reason" {
   expect parse("date,low,high\nMonday,3,12") fails Unreadable.no_dates
   expect parse("2026-02-29,3,12") fails Unreadable.no_dates
   expect parse("date,low,high\n\"2020-05-01,3,12") fails Unreadable.not_csv
-}
-
-test "the made-up years read back exactly, and their scale is guessed" (scale: Scale) {
-  readings = Place.upland.readings()
-  sheet = parse(write(readings, scale))
-  expect sheet.likely_scale(:celsius) == scale
-  expect sheet.findings(scale).readings == readings
-}
-
-test "any readings read back, with their scale" (scale: Scale, first: Reading, second: Reading) {
-  readings = Map.of(
-    [(1, first), (2, second)],
-    ((day, reading)) => (time.Date { year: 2020, month: 5, day }, reading),
-  )
-  sheet = parse(write(readings, scale))
-  expect sheet.likely_scale(:celsius) == scale
-  expect sheet.findings(scale).readings == readings
 }
 
 test "no cells can make the reader panic" (date: Text, low: Text, high: Text, scale: Scale) {
