@@ -36,6 +36,7 @@ pub fn Given.allows(self, reading: Reading) -> Bool {
   not @disagrees_with(Given.of(reading.low, reading.high))
 }
 
+// This alone decides what disagrees, between two lines of a file as between a file and her record.
 fn Given.disagrees_with(self, other: Given) -> Bool {
   differ(@lows, other.lows) or differ(@highs, other.highs)
 }

@@ -244,7 +244,9 @@ pub fn Sheet.findings(self, scale: Scale) -> Findings {
         }
     }
 
-    if row.date is some(date) and firsts.get(date) is some(first) and row.differs(scale, first) {
+    if row.date is some(date)
+        and firsts.get(date) is some(first)
+        and not row.given(scale).allows(first) {
       skipped.push(Skipped { line: row.line, flaw: :conflict })
       _ = readings.swap_remove(date)
     } else {
@@ -279,7 +281,7 @@ pub fn Sheet.record(self, scale: Scale) -> Record {
 
     date = row.date else continue
     if readings.has(date) { continue }
-    given = Given.of(believable(row.low, scale), believable(row.high, scale))
+    given = row.given(scale)
     if given != Given {} {
       unsettled[date] = given.joined(unsettled.get(date) else Given {})
     }
@@ -304,13 +306,9 @@ fn first_readings(rows: [Row], scale: Scale) -> Map<time.Date, Reading> {
   readings
 }
 
-// Even half of a reading can differ. A blank or a mark for no reading can't.
-fn Row.differs(self, scale: Scale, reading: Reading) -> Bool {
-  is_other(@low, scale, reading.low) or is_other(@high, scale, reading.high)
-}
-
-fn is_other(cell: F64?, scale: Scale, expected: Temperature) -> Bool {
-  believable(cell, scale) is some(found) and found != expected
+// Even half of a reading counts. A blank or a mark for no reading says nothing.
+fn Row.given(self, scale: Scale) -> Given {
+  Given.of(believable(@low, scale), believable(@high, scale))
 }
 
 fn believable(cell: F64?, scale: Scale) -> Temperature? { scale.temperature(try cell) }
