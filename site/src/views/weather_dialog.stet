@@ -10,15 +10,16 @@ import ../rules/units { Scale }
 import ../state/choices
 import ../state/own_weather { OwnWeather }
 import ../weather/example
+import ../weather/parsing/parse { Parsed, parse }
 import ../weather/record { Given, Range, Record }
-import ../weather/sheet { Findings, Sheet }
+import ../weather/sheet { Findings }
 import ./wording
 
 const largest_file_megabytes = 30
 const most_listed = 4
 
 // Rows that were pasted have no file's name.
-type Offer = nothing | refused(reason: Text) | understood(file_name: Text?, contents: Sheet)
+type Offer = nothing | refused(reason: Text) | understood(file_name: Text?, parsed: Parsed)
 
 // The rows in the box, and the scale that she chose for them, if she did.
 data Draft { rows: Text = "", scale: Scale? = none }
@@ -33,13 +34,13 @@ pub view WeatherDialog(on.close) {
   task resume { consider_pasted() }
 
   fn consider(file_name: Text?, text: Str, chosen: Scale? = none) {
-    contents = sheet.parse(text) catch problem {
+    parsed = parse(text) catch problem {
       @offer = :refused(problem.message)
       return
     }
 
-    @scale = chosen else contents.likely_scale(choices.scale)
-    @offer = :understood(file_name, contents)
+    @scale = chosen else parsed.likely_scale(choices.scale)
+    @offer = :understood(file_name, parsed)
   }
 
   fn consider_pasted() {
@@ -98,9 +99,9 @@ pub view WeatherDialog(on.close) {
     match @offer {
       :nothing => {}
       :refused(reason) => <p class="alert danger" role="alert">{reason}</p>
-      :understood(file_name, contents) => <Preview
+      :understood(file_name, parsed) => <Preview
         name={file_name else "Pasted readings"}
-        contents={contents}
+        parsed={parsed}
         scale={@scale}
         on.scale={
           @scale = value
@@ -130,12 +131,12 @@ pub view WeatherDialog(on.close) {
   </dialog.Dialog>
 }
 
-view Preview(name: Str, contents: Sheet, scale: Scale, on.scale: Scale, on.done) {
-  live findings = contents.findings(scale)
+view Preview(name: Str, parsed: Parsed, scale: Scale, on.scale: Scale, on.done) {
+  live findings = parsed.sheet.findings(scale)
   live past = history.from_readings(@findings.readings)
 
   fn use_them() {
-    own_weather.replace_with(OwnWeather(name, contents.record(scale)))
+    own_weather.replace_with(OwnWeather(name, parsed.sheet.record(scale)))
     choices.set_place(none)
     choices.set_scale(scale)
     on.done()
@@ -158,10 +159,10 @@ view Preview(name: Str, contents: Sheet, scale: Scale, on.scale: Scale, on.done)
     if own_weather.weather is some(hers) {
       <Remarks
         lines={
-          dates_read(contents, @findings) + how_read(contents, @findings, scale) + flaws(@findings)
+          dates_read(parsed, @findings) + how_read(parsed, @findings, scale) + flaws(@findings)
         }
       />
-      <Addition hers={hers} offered={contents.record(scale)} on.done={on.done()}/>
+      <Addition hers={hers} offered={parsed.sheet.record(scale)} on.done={on.done()}/>
       <div class="replacement stack">
         <p role="status">
           if @past.counted.is_empty() {
@@ -183,9 +184,7 @@ view Preview(name: Str, contents: Sheet, scale: Scale, on.scale: Scale, on.done)
       } else {
         <p role="status">{wording.coverage(@past)}</p>
       }
-      <Remarks
-        lines={how_read(contents, @findings, scale) + about_years(@past) + flaws(@findings)}
-      />
+      <Remarks lines={how_read(parsed, @findings, scale) + about_years(@past) + flaws(@findings)}/>
       <button class="primary" disabled={@past.counted.is_empty()} on.click={use_them()}>
         "Use these temperatures"
       </button>
@@ -323,10 +322,10 @@ view Remarks(lines: [Text]) {
   }
 }
 
-fn dates_read(contents: Sheet, findings: Findings) -> List<Text> {
+fn dates_read(parsed: Parsed, findings: Findings) -> List<Text> {
   if findings.readings.is_empty() { return [] }
   span = "The readings are for {span_of(findings.readings.keys())}."
-  if not contents.is_order_guessed { return [span] }
+  if not parsed.is_order_guessed { return [span] }
   [span, "The dates were read with the day first. If that's wrong, write them as in 2024-05-31."]
 }
 
@@ -340,9 +339,9 @@ fn full_date(date: time.Date) -> Text {
   "{date.day} {time.month_names[date.month - 1]} {date.year}"
 }
 
-fn how_read(contents: Sheet, findings: Findings, scale: Scale) -> List<Text> {
+fn how_read(parsed: Parsed, findings: Findings, scale: Scale) -> List<Text> {
   var lines = List<Text>()
-  if contents.names is some(names) {
+  if parsed.names is some(names) {
     lines.push("The lows are from “{names.low.trim()}”, and the highs from “{names.high.trim()}”.")
     if names.scale is some(stated) and stated != scale {
       lines.push("The header says {stated.symbol}, but you chose to read these as {scale.symbol}.")

@@ -1,11 +1,11 @@
 import ./made_up { Place }
-import ./sheet { parse }
+import ./parsing/parse { parse }
 
 test "the made-up years read back exactly, and their scale is guessed" (scale: Scale) {
   readings = Place.upland.readings()
-  sheet = parse(write(readings, scale))
-  expect sheet.likely_scale(:celsius) == scale
-  expect sheet.findings(scale).readings == readings
+  parsed = parse(write(readings, scale))
+  expect parsed.likely_scale(:celsius) == scale
+  expect parsed.sheet.findings(scale).readings == readings
 }
 
 test "any readings read back, with their scale" (scale: Scale, first: Reading, second: Reading) {
@@ -13,7 +13,7 @@ test "any readings read back, with their scale" (scale: Scale, first: Reading, s
     [(1, first), (2, second)],
     ((day, reading)) => (time.Date { year: 2020, month: 5, day }, reading),
   )
-  sheet = parse(write(readings, scale))
-  expect sheet.likely_scale(:celsius) == scale
-  expect sheet.findings(scale).readings == readings
+  parsed = parse(write(readings, scale))
+  expect parsed.likely_scale(:celsius) == scale
+  expect parsed.sheet.findings(scale).readings == readings
 }

@@ -1,11 +1,11 @@
 import ../rules/units { Scale }
 import ./example
-import ./sheet { parse }
+import ./parsing/parse { parse }
 
 // The lows of May 2020, in °C, once some lines have been added to a record of the 1st and the 2nd.
 fn lows_after_adding(lines: Str, scale: Scale = :celsius) -> List<Text> {
-  hers = parse("2020-05-01,-5,10\n2020-05-02,5,10").record(:celsius)
-  readings = hers.joined(parse("date,low,high\n{lines}").record(scale)).readings
+  hers = parse("2020-05-01,-5,10\n2020-05-02,5,10").sheet.record(:celsius)
+  readings = hers.joined(parse("date,low,high\n{lines}").sheet.record(scale)).readings
   readings.map((date, reading) => "{date.day}: {Scale.celsius.show(reading.low)}").sorted()
 }
 
@@ -34,7 +34,7 @@ fn few_lines(rows: [(Few, Few, Few)]) -> List<Text> {
 
 // The first row keeps a file that has no others from being refused.
 fn record_of(lines: [Text]) -> Record {
-  parse("date,low,high\n2020-06-01,1,2\n{lines.join("\n")}").record(:celsius)
+  parse("date,low,high\n2020-06-01,1,2\n{lines.join("\n")}").sheet.record(:celsius)
 }
 
 // An older version of the page saved her readings, and nothing of the other dates.

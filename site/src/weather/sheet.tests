@@ -1,14 +1,16 @@
 import random
+import ./parsing/parse { parse }
+import ./parsing/unreadable { Unreadable }
 
 // Each reading as text, in °C.
 fn kept(text: Str, scale: Scale = :celsius) -> List<Text> {
-  parse(text).findings(scale).readings.map((date, reading) => {
+  parse(text).sheet.findings(scale).readings.map((date, reading) => {
     "{date} {Scale.celsius.show(reading.low)} {Scale.celsius.show(reading.high)}"
   })
 }
 
 fn flaws(text: Str) -> List<(Int, Flaw)> {
-  parse(text).findings(:celsius).skipped.map(skipped => (skipped.line, skipped.flaw))
+  parse(text).sheet.findings(:celsius).skipped.map(skipped => (skipped.line, skipped.flaw))
 }
 
 test "files are read with any of the usual separators, with a header or without" {
@@ -170,8 +172,8 @@ test "text that isn't weather is refused with a reason" {
 }
 
 test "no cells can make the reader panic" (date: Text, low: Text, high: Text, scale: Scale) {
-  sheet = parse("date,low,high\n2020-05-01,{low},{high}\n{date},1,2") catch _ { return }
-  _ = history.from_readings(sheet.findings(scale).readings)
+  parsed = parse("date,low,high\n2020-05-01,{low},{high}\n{date},1,2") catch _ { return }
+  _ = history.from_readings(parsed.sheet.findings(scale).readings)
 }
 
 // No list could have everything that a station measures, so some of these are on none.
@@ -339,9 +341,12 @@ test "files that are joined end to end are refused, or each is read as its own h
 ) {
   if second.heading == :missing { return }
   text = first.text(1) + second.text(2)
-  if first == second { expect parse(text).findings(first.scale).readings.size == 2 }
-  sheet = parse(text) catch _ { return }
-  readings = sheet.findings(sheet.likely_scale(shown)).readings
+  if first == second {
+    expect parse(text).sheet.findings(first.scale).readings.size == 2
+  }
+
+  parsed = parse(text) catch _ { return }
+  readings = parsed.sheet.findings(parsed.likely_scale(shown)).readings
   for day, section in [first, second] {
     if section.heading == :missing { continue }
     expect readings.get(time.Date { year: 2020, month: 5, day: day + 1 })

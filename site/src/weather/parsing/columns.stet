@@ -1,7 +1,9 @@
-// Finds the date, the low and the high among the columns of a file, and reads their cells.
-import time
-import ../rules/units { Scale }
-import ./words { is_temperature, is_unit, scales_in, words_in }
+// Finds a file's header, if it has one, and the columns of the date, the low and the high.
+import ../../rules/units { Scale }
+import ./cells { looks_like_date }
+import ./lines { Line }
+import ./unreadable { Unreadable }
+import ./words { is_scale, is_temperature, is_unit, scales_in, words_in }
 
 // `other_dates` are as likely as `date` to hold the date, so they have to agree with it.
 pub data Columns {
@@ -16,15 +18,52 @@ pub data Columns {
 // What a header calls the low and the high, and the scale that it states for them.
 pub data Names { low: Text, high: Text, scale: Scale? }
 
-pub table Unreadable | message: Str {
-  not_csv            | "That couldn't be read as rows and columns. Save it as CSV, and try again."
-  no_columns         | "No columns of lows and highs were found. Start with a line such as “date,low,high”."
-  many_columns       | "Several columns could be the low or the high. Delete all but those of the outdoor air."
-  not_outdoors       | "The header doesn't show that the low and the high are both those of the outdoor air. If they are, call them “low” and “high”."
-  many_dates         | "Several columns could be the date, and they disagree. Call just the right one “date”."
-  two_scales         | "The header gives both °C and °F for the low and the high. Keep a low and a high that are in one scale, and name just that one."
-  two_headers        | "A second header changes the columns or the scale partway. Give each part as a file of its own."
-  no_dates           | "No dates were found. Write them with the year in full, as in 2024-05-31."
+// Returns the columns, and the position of the first line of readings.
+pub fn find_columns(lines: [Line]) -> (Columns, Size) {
+  first_good = lines.find_where(line => line.cells.size == 3 and line.is_dated(0))
+  if first_good == 0 { return (unnamed_columns(lines), 0) }
+
+  // Some services put a few lines about the station above the header.
+  for position in 0..lines.size {
+    if header_of(lines[position..]) is some((found, size)) { return (found, position + size) }
+  }
+
+  // Bad rows may come before the first good one, but a header of other things may not.
+  of_three = lines.count(line => line.cells.size == 3)
+  has_three_columns = of_three > 0 and of_three >= lines.count(line => line.cells.size > 3)
+  if has_three_columns and lines[..first_good else lines.size].all(is_meant_as_row) {
+    return (unnamed_columns(lines), 0)
+  }
+
+  fail Unreadable.no_columns
+}
+
+fn is_meant_as_row(line: Line) -> Bool {
+  has_number = [1, 2].any(at => line.degrees(at) is not none)
+  looks_like_date(line.cell(0)) or (has_number and not is_called_date(line.cell(0)))
+}
+
+// With no header, the high is whichever column is usually the larger.
+fn unnamed_columns(lines: [Line]) -> Columns {
+  reversed = lines.count(line => {
+    line.degrees(1) is some(first) and line.degrees(2) is some(second) and first > second
+  })
+
+  (low, high) = if 2 * reversed > lines.size { (2, 1) } else { (1, 2) }
+  Columns { date: 0, low, high, count: 3 }
+}
+
+// Returns the header that these lines start with, and its number of lines. Some loggers give the
+// scales on a second.
+pub fn header_of(lines: [Line]) -> (Columns, Size)? {
+  named = try from_header(lines[0].cells)
+  units = lines.get(1) else return (named, 1)
+  ends = [named.low, named.high].filter(at => is_scale(units.cell(at)))
+  if ends.is_empty() or units.is_dated(named.date) { return (named, 1) }
+
+  var names = copy lines[0].cells
+  for at in ends { names[at].add(" {units.cell(at)}") }
+  (try from_header(names), 2)
 }
 
 // An end of the day's range. `hint` is too short a name to be sure of.
@@ -74,7 +113,7 @@ data Candidate {
 }
 
 // Returns none unless the row names both a low and a high.
-pub fn from_header(cells: [Text]) -> Columns? {
+fn from_header(cells: [Text]) -> Columns? {
   lows = candidates(cells, :low)
   if not lows.any(it => it.is_readable) { return none }
   highs = candidates(cells, :high)
@@ -170,38 +209,3 @@ fn date_columns(cells: [Text]) -> List<Size> {
 }
 
 pub fn is_called_date(cell: Str) -> Bool { words_in(cell).join("") is "date" | "datetime" }
-
-// Reads a number that may have a decimal comma or a typographer's minus.
-pub fn number(cell: Str) -> F64? { cell.trim().replace(",", ".").replace("−", "-").to_float() }
-
-// How to read a date such as 3/4/2020. One that starts with its year is the same in both.
-pub type DateOrder = day_first | month_first
-
-// A year outside these is a slip of the finger, or some other number.
-const earliest_year = 1650
-const latest_year = 2200
-
-// Any time of day after the date is ignored.
-pub fn date(cell: Str, order: DateOrder) -> time.Date? {
-  (year, month, day) = match try date_parts(cell) {
-    [packed] => (packed / 10_000, packed / 100 % 100, packed % 100)
-    [first, second, third] if first > 31 => (first, second, third)
-    [first, second, third] if order == :day_first => (third, second, first)
-    [first, second, third] => (third, first, second)
-    else => return none
-  }
-
-  if earliest_year <= year <= latest_year { time.Date.of(year, month, day) } else { none }
-}
-
-// Whether a cell is written as a date, even one that doesn't exist.
-pub fn looks_like_date(cell: Str) -> Bool {
-  date_parts(cell) is some([_, _, _] | [10_000_000..=99_999_999])
-}
-
-fn date_parts(cell: Str) -> List<Int>? {
-  (written, _) = cell.trim().replace("T", " ").replace("/", "-").replace(".", "-").cut(' ')
-  var parts = List<Int>()
-  for part in written.split('-') { parts.push(try part.to_int()) }
-  parts
-}

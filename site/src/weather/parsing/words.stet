@@ -1,5 +1,5 @@
 // Splits a column's name into its words, and finds the scales among them.
-import ../rules/units { Scale }
+import ../../rules/units { Scale }
 
 table spellings(scale: Scale) -> List<Text> {
   :celsius    => ["c", "celsius", "celcius", "centigrade"]
