@@ -1,3 +1,7 @@
+import random
+import ../results { flaws, kept }
+import ./parse { parse }
+
 fn found(header: Str) -> (Int, Int, Int)? {
   columns = try from_header(header.split(',').list().map(cell => "{cell}"))
   (columns.date, columns.low, columns.high)
@@ -37,24 +41,30 @@ test "a column that's called just the date is the date" {
   expect found("Time,Date,Low,High") == (1, 2, 3)
 }
 
-// `elsewhere` may or may not be the garden, and the header doesn't say.
+// `elsewhere` may or may not be the garden, and the header doesn't say. No list could have
+// everything that a station measures, so the page knows none of those words.
 type Whose = garden | elsewhere | under_cover | not_air
 
 table Source | word: Str         | whose: Whose {
   unnamed    | ""                | :garden
+  air        | "Air"             | :garden
   outdoor    | "Outdoor"         | :garden
   outside    | "Outside Air"     | :garden
   orchard    | "Orchard"         | :elsewhere
   shed       | "Shed"            | :elsewhere
   willow     | "Willow Terminal" | :elsewhere
+  concrete   | "Concrete"        | :elsewhere
+  normal     | "Normal"          | :elsewhere
   greenhouse | "Greenhouse"      | :under_cover
   polytunnel | "Polytunnel"      | :under_cover
+  inside     | "Inside"          | :not_air
+  wet_bulb   | "Wet Bulb"        | :not_air
   soil       | "Soil"            | :not_air
   humidity   | "Humidity"        | :not_air
 }
 
 type Holds = low | high | noon
-type Style = short | long | joined | snake | in_fahrenheit
+type Style = short | long | between | joined | snake | at_two_meters | in_fahrenheit
 data Column { source: Source, holds: Holds, style: Style }
 
 fn Column.name(self) -> Text {
@@ -67,8 +77,10 @@ fn Column.name(self) -> Text {
   match @style {
     :short => "{word} {short}"
     :long => "{word} {long} Temp"
+    :between => "{long} {word} Temperature (°C)"
     :joined => "{word}Temp{long}"
     :snake => "{word}_{short}est_temperature".lower_ascii()
+    :at_two_meters => "{word}_temperature_2m_{long}".lower_ascii()
     :in_fahrenheit => "{word} {long} Temp °F"
   }
 }
@@ -114,6 +126,29 @@ test "a plain name wins over any other, and no two places are mixed up" (
   }
 }
 
+test "the air's columns are read, whatever else is measured and wherever it stands" (
+  style: Style,
+  others: List<(Source, Style)>,
+  seed: Int,
+) {
+  air = pair(each(Source.all.filter(it => it.whose == :garden)), style)
+  var cells: List<(Text, Text)> = [
+    ("Date", "2020-05-01"),
+    (air[0].name(), "-3"),
+    (air[1].name(), "12"),
+  ]
+  for (source, its_style) in others {
+    if source.whose == :garden { continue }
+    other = pair(source, its_style)
+    cells.append([(other[0].name(), "8"), (other[1].name(), "22")])
+  }
+
+  var rng = random.new(seed)
+  rng.shuffle(edit cells)
+  text = "{cells.map(it => it.0).join(",")}\n{cells.map(it => it.1).join(",")}"
+  expect kept(text) == ["2020-05-01 −3 °C 12 °C"]
+}
+
 test "the plainest name for the date is taken, wherever it stands" {
   date = each("Date", "DATE", "Date/Time", "datetime")
   other = each("Time", "Date read", "Date entered", "Day", "Station")
@@ -152,4 +187,47 @@ test "a name that isn't plain is still read where nothing else could be meant" {
   ] {
     expect found(header) == (0, 1, 2)
   }
+}
+
+test "a scale that's on a line of its own under the names is the header's" {
+  expect parse("Date,Low,High\n,°F,°F\n2026-05-31,30,48").likely_scale(:celsius) == :fahrenheit
+  expect flaws("Date,Low,High\n,°F,°F\n2026-05-31,30,48").is_empty()
+  expect parse("Date,Low,High\n,°C,°F\n2026-05-31,-1,48") fails Unreadable.two_scales
+}
+
+test "with no header, one reversed line doesn't turn the others round" {
+  text = "2020-05-01,3,12\n2020-05-02,12,3\n2020-05-03,4,12"
+  expect kept(text) == ["2020-05-01 3 °C 12 °C", "2020-05-03 4 °C 12 °C"]
+  expect flaws(text) == [(2, :reversed)]
+}
+
+test "with no header, a bad line is skipped and named in the same way wherever it stands" {
+  bad = each(
+    "2026-02-29,0,1",
+    "31/31/2026,0,1",
+    "26-05-30,0,1",
+    "May 30,0,1",
+    ",0,1",
+    "2026-O5-30,NA,1",
+    "2026-02-29,NA,NA",
+    "20260229,,",
+    "2026-02-29",
+    "2026-05-30,1",
+    "2026-05-30,-1,5,12",
+  )
+
+  separator = each(",", ";", "\t")
+  good = List.filled_by(each(1, 3), day => "2026-06-0{day + 1},-1,12")
+  (last, expected) = (good + [bad], kept(good.join("\n")))
+  [(_, flaw)] = flaws(last.join("\n")) else panic("only the bad line is skipped")
+  for position in 0..=good.size {
+    text = (good[..position] + [bad] + good[position..]).join("\n").replace(",", separator)
+    expect kept(text) == expected and flaws(text) == [(position + 1, flaw)]
+  }
+}
+
+test "a first line that may name other columns isn't skipped as a bad row" {
+  first = each("date,rain,sun", "2026,rain,sun", "Date,10,20", "Soil,,", "日付,雨量,日照")
+  expect parse("{first}\n2026-05-31,3,12") fails Unreadable.no_columns
+  expect parse("2026-05-29,3,12,9\n2026-05-30,3,12,9\n2026-05-31,3,12") fails Unreadable.no_columns
 }
