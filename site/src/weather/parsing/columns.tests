@@ -231,3 +231,10 @@ test "a first line that may name other columns isn't skipped as a bad row" {
   expect parse("{first}\n2026-05-31,3,12") fails Unreadable.no_columns
   expect parse("2026-05-29,3,12,9\n2026-05-30,3,12,9\n2026-05-31,3,12") fails Unreadable.no_columns
 }
+
+// README.md gives these as a limit.
+test "three rare names aren't read" {
+  expect found("date,NightTimeMinTemp,DayTimeMaxTemp") is none
+  expect found("date,Min Temp Wind Farm,Max Temp Wind Farm") is none
+  expect found("date,Min Temp °C (Orchard F),Max Temp °C (Orchard F)") fails Unreadable.two_scales
+}

@@ -1,5 +1,5 @@
-// Every reason for which a whole file is refused. The first is given by lines.stet, the next four
-// by columns.stet, and the last three by the checks in parse.stet.
+// Every reason for which a whole file is refused. The first is given in cutting it into lines, the
+// next four in finding its columns, and the last three by the checks in parse.stet.
 pub table Unreadable | message: Str {
   not_csv            | "That couldn't be read as rows and columns. Save it as CSV, and try again."
   no_columns         | "No columns of lows and highs were found. Start with a line such as “date,low,high”."

@@ -1,41 +1,41 @@
 // Splits a column's name into its words, and finds the scales among them.
 import ../../rules/units { Scale }
+import ./vocabulary { Meaning, meaning_of, parts }
 
-table spellings(scale: Scale) -> List<Text> {
-  :celsius    => ["c", "celsius", "celcius", "centigrade"]
-  :fahrenheit => ["f", "fahrenheit", "farenheit", "fahr"]
-}
-
-const plots: List<Text> = ["area", "bed", "block", "plot", "row", "site", "zone"]
-const sources: List<Text> = ["channel", "field", "garden", "probe", "sensor", "station"]
-
-// These are found inside a word such as "mintempf". Each comes before any that it contains.
-const parts: List<Text> = [
-  "temperature", "temperatura", "temperatuur", "temperatur", "temp", "minimum", "min", "maximum",
-  "max", "lowest", "low", "highest", "high", "air", "outdoor", "outside", "drybulb", "daily",
-  "degrees", "degree", "deg", "celsius", "fahrenheit",
-]
+pub data Word { text: Text, meaning: Meaning }
 
 // The words are in lower case. "MinTemp(℉)", "min_temp_f" and "MINTEMPF" all have the same three.
-pub fn words_in(name: Str) -> List<Text> {
+// A place and its label, as in "Plot C", are one word, so that the letter isn't taken for a scale.
+pub fn words_in(name: Str) -> List<Word> {
   spelled = name.replace("℃", "°C").replace("℉", "°F").replace("%", " percent ").replace("é", "e")
-  var words = List<Text>()
+  var words = List<Word>()
   for word in spaced(spelled).words() {
     if word.size == 1 and words.last() is some(place) and is_label(name, place, word) {
-      words[words.size - 1] = "{place} {word}"
+      words[words.size - 1] = Word { text: "{place.text} {word}", meaning: :unknown }
     } else {
-      words.append(parts_of(word))
+      for text in parts_of(word) { words.push(Word { text, meaning: meaning_of(text) }) }
     }
   }
 
   words
 }
 
-// The letter of "Plot C" or "(Sensor F)" isn't a scale, but that of "Min Temp Sensor F" is.
-fn is_label(name: Str, place: Text, letter: Str) -> Bool {
+// Whether a letter that follows `place` is its label, and so can't be a scale.
+fn is_label(name: Str, place: Word, letter: Str) -> Bool {
   lower = name.trim().lower_ascii()
-  (plots.has(place) or (sources.has(place) and not lower.ends_with(letter)))
-    and ["{place} {letter}", "{place}-{letter}", "{place}_{letter}_"].any(it => lower.contains(it))
+  can_have_label = match place.meaning {
+    :plot => true
+
+    // A name that ends as "Min Temp Sensor F" does is more likely to be giving its scale.
+    :garden | :source => not lower.ends_with(letter)
+    else => false
+  }
+
+  // The words have lost their punctuation, so this looks at the name. A label is written in one of
+  // three ways: "Plot C", "Plot-C" or "plot_c_min_temp". The other ways are those of a scale, as in
+  // "Plot (C)", "Plot °C", "MinTempPlotC" and, with no underscore after it, "min_temp_plot_c".
+  can_have_label
+    and [" {letter}", "-{letter}", "_{letter}_"].any(label => lower.contains(place.text + label))
 }
 
 // Leaves only lower-case letters and spaces, with a space wherever a capital starts a word.
@@ -68,18 +68,20 @@ fn parts_of(word: Str) -> List<Text> {
   if is_known or word.contains("temp") { pieces } else { [word] }
 }
 
-pub fn scales_in(words: [Text]) -> List<Scale> {
-  Scale.all.filter(scale => words.any(word => spellings(scale).has(word)))
+pub fn scales_in(words: [Word]) -> List<Scale> {
+  Scale.all.filter(scale => words.any(word => scale_named(word.meaning) == scale))
 }
+
+table scale_named(meaning: Meaning) -> Scale? {
+  :celsius    => Scale.celsius
+  :fahrenheit => Scale.fahrenheit
+  else        => none
+}
+
+pub fn Word.is_unit(self) -> Bool { @meaning is :degrees | :celsius | :fahrenheit }
 
 // Whether a cell states a scale and nothing else, as "°F" and "deg C" do.
 pub fn is_scale(cell: Str) -> Bool {
   words = words_in(cell)
-  words.all(is_unit) and not scales_in(words).is_empty()
-}
-
-pub fn is_temperature(word: Text) -> Bool { word.starts_with("temp") }
-
-pub fn is_unit(word: Text) -> Bool {
-  word is "deg" | "degree" | "degrees" or not scales_in([word]).is_empty()
+  words.all(word => word.is_unit()) and not scales_in(words).is_empty()
 }

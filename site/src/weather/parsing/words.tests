@@ -52,6 +52,16 @@ test "a letter after a sensor is only its scale at the very end of the name" (sh
     == shown
 }
 
+test "a letter is only a plot's label where it's written as one" {
+  for name in ["Min Temp Plot C", "Min Temp Plot-C", "plot_c_min_temp"] {
+    expect scales_in(words_in(name)).is_empty()
+  }
+
+  for name in ["Min Temp Plot (C)", "Min Temp Plot °C", "MinTempPlotC", "min_temp_plot_c"] {
+    expect scales_in(words_in(name)) == [Scale.celsius]
+  }
+}
+
 test "a header that states no scale isn't given one" (shown: Scale) {
   (low, high) = each(
     name_pairs
