@@ -12,7 +12,9 @@ live own = if choices.prefers_own_weather { own_weather.weather } else { none }
 // The made-up place that's in use, or none if the weather is the grower's own.
 pub live place = if @own is none { some(choices.made_up_place) } else { none }
 
-pub live past = history.from_readings(@own?.readings else choices.made_up_place.readings())
+pub live past =
+  history.from_readings(@own?.record.value.readings else choices.made_up_place.readings())
+
 pub live calendar = @past.calendar
 pub live counted = @past.counted.size
 pub live needed = choices.demand.needed(@counted)

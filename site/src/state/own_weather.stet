@@ -1,22 +1,16 @@
 // The grower's own temperatures, which are saved in her browser and go nowhere else.
+import format
 import json { Json }
 import storage
-import time
 import widgets/toasts
-import ../rules/history { Reading }
-import ../weather/record { Given, Record }
+import ../weather/record { Record }
 
-pub data OwnWeather {
-  name: Text,
-  readings: Map<time.Date, Reading>,
-  unsettled: Map<time.Date, Given> = Map(),
-}
+// The record's fields are saved beside its name, as they always have been.
+pub data OwnWeather { name: Text, record: format.Flat<Record> }
 
 pub fn OwnWeather.new(name: Str, record: Record) -> OwnWeather {
-  OwnWeather { name, readings: record.readings, unsettled: record.unsettled }
+  OwnWeather { name, record: format.Flat(record) }
 }
-
-pub fn OwnWeather.record(self) -> Record { Record { readings: @readings, unsettled: @unsettled } }
 
 data Saved { weather: OwnWeather? = none }
 Saved is Json
@@ -35,17 +29,17 @@ pub fn replace_with(replacement: OwnWeather?) {
   offer_undo("Your temperatures were {what}.", previous, replacement)
 }
 
-// `record` is `hers` with new lines added, and `notice` says so. Returns false, and changes
-// nothing, if another tab has changed her record since.
-pub fn extend(hers: OwnWeather, record: Record, notice: Str) -> Bool {
-  extended = OwnWeather(hers.name, record)
+// Saves an add or a correction. `record` is what that made of `hers`, and `notice` says which it
+// was. Returns false, and changes nothing, if another tab has changed her record since.
+pub fn amend(hers: OwnWeather, record: Record, notice: Str) -> Bool {
+  amended = OwnWeather(hers.name, record)
   is_made = @store.change(saved => {
     if saved.weather != hers { return false }
-    saved.weather = extended
+    saved.weather = amended
     true
   })
 
-  if is_made { offer_undo(notice, copy hers, extended) }
+  if is_made { offer_undo(notice, copy hers, amended) }
   is_made
 }
 

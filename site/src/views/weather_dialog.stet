@@ -193,14 +193,14 @@ view Preview(name: Str, parsed: Parsed, scale: Scale, on.scale: Scale, on.done) 
 }
 
 view Addition(hers: OwnWeather, offered: Record, on.done) {
-  live joined = hers.record().joined(offered)
+  live joined = hers.record.value.joined(offered)
   live past = history.from_readings(@joined.readings)
-  live disputed = hers.record().disputes(offered)
-  live corrections = hers.record().corrections(offered)
+  live disputed = hers.record.value.disputes(offered)
+  live corrections = hers.record.value.corrections(offered)
   live is_usable = not offered.readings.is_empty()
 
   fn save(record: Record, notice: Str) {
-    if not own_weather.extend(hers, record, notice) {
+    if not own_weather.amend(hers, record, notice) {
       return toasts.show("Nothing was added, since another tab has just changed your temperatures.")
     }
 
@@ -235,7 +235,7 @@ view Addition(hers: OwnWeather, offered: Record, on.done) {
   </div>
   if not @corrections.is_empty() {
     <Correction
-      record={hers.record()}
+      record={hers.record.value}
       offered={offered}
       dates={@corrections}
       on.choose={save(value, "“{hers.name}” was corrected.")}

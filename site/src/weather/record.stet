@@ -46,10 +46,7 @@ fn differ(one: Range?, other: Range?) -> Bool {
 }
 
 // `unsettled` has the dates whose lines were half-filled, faulty or at odds, and gave no reading.
-pub data Record {
-  readings: Map<time.Date, Reading> = Map(),
-  unsettled: Map<time.Date, Given> = Map(),
-}
+pub data Record { readings: Map<time.Date, Reading>, unsettled: Map<time.Date, Given> = Map() }
 
 pub fn Record.given_on(self, date: time.Date) -> Given {
   reading = @readings.get(date) else return @unsettled.get(date) else Given {}
