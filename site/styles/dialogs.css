@@ -10,7 +10,9 @@ dialog h2 { font-size: 1.45rem }
 .preview { --gap: 0.6rem; padding: 0.9rem; border: 1px solid var(--rule); border-radius: 0.5rem; background: var(--paper) }
 .preview select { width: auto }
 .preview button { height: auto; padding-block: 0.35rem; white-space: normal }
-.addition, .correction, .replacement { --gap: 0.6rem; padding-top: 0.6rem; border-top: 1px solid var(--rule) }
+.addition, .correction, .replacement { --gap: 0.6rem }
+/* Where she has several choices, each has a line above it. */
+.addition, .addition ~ :is(.correction, .replacement) { padding-top: 0.6rem; border-top: 1px solid var(--rule) }
 .remarks { margin: 0; padding-left: 1.1rem; font-size: 0.85rem; color: var(--muted-foreground) }
 
 .variety-dialog, .sowing-dialog { width: min(26rem, 100vw - 1.5rem) }

@@ -3,6 +3,7 @@ import ../driver {
   click_beside_dialog, coverage, drop_file, offer_weather, open_farm, paste_field, use_weather,
 }
 import ../farm { farm_coverage, farm_rows, rows }
+import ../rules/units
 
 with test_tabs
 
@@ -245,7 +246,14 @@ test "rows that she typed are kept until she uses them, whatever she does in bet
   expect tab.value(paste_field) == ""
 }
 
-type Step = choose(Scale) | edit_rows | spoil_rows | reopen | try_file(Scale) | empty_box | use_rows
+type Step =
+  | choose(units.Scale)
+  | edit_rows
+  | spoil_rows
+  | reopen
+  | try_file(units.Scale)
+  | empty_box
+  | use_rows
 
 const all_steps: List<Step> = [
   :choose(:celsius), :choose(:fahrenheit), :edit_rows, :spoil_rows, :reopen, :try_file(:celsius),
@@ -257,7 +265,7 @@ test "her rows are read in the scale that she last chose for them, whichever two
   row = "2026-05-31,30,48"
   tab = open_farm(rows(2025, 2025, _ => "15,25"))
   offer_weather(tab, row)
-  var expected = Scale.celsius
+  var expected = units.Scale.celsius
   first = each(all_steps)
   for step in all_steps.flat_map(second => [Step.choose(:fahrenheit), first, second]) {
     match step {
