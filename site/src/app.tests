@@ -1,6 +1,6 @@
 import test_tabs { BrowserTab, css, open_tab, role, wait }
-import ./driver { add_variety, is_in_sight, offer_weather, use_weather }
-import ./farm { farm_rows, rows }
+import ./driver { add_variety, is_in_sight, offer_weather, provider, use_weather }
+import ./farm { farm_rows, mild_row, plain_year, rows }
 
 with test_tabs
 
@@ -118,4 +118,25 @@ test "whatever she has called a file, a column or a variety, everything can be r
   tab.click("Remove this variety")
   expect tab.is_visible("Undo")
   expect_all_to_fit(tab, width)
+}
+
+const long_name = "open-meteo-46.50N9.84E1720m_daily_temperatures_2021_2025.csv"
+
+test "with a long name, Undo is on the screen and the warning can be read in full" {
+  set_time_limit(120s)
+  width = each(360, 1280)
+  tab = open_tab("/")
+  use_weather(tab, farm_rows(), file: long_name)
+  tab.resize(width, 800)
+  offer_weather(tab, plain_year(2026), file: "new.csv")
+  tab.click("Add these to “{long_name}”")
+  wait(1s)
+  expect is_in_sight(tab, "Undo", width, 800)
+  tab.click("Undo")
+  offer_weather(tab, mild_row)
+  expect not tab.overflows_horizontally(css("dialog"))
+    and not tab.overflows_horizontally(role(:alert))
+  tab.click("Close")
+  tab.resize(1280, 800)
+  expect provider(tab) == "Ripe in 3 of 4 seasons."
 }

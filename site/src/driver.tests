@@ -1,7 +1,9 @@
 // Works the page as a grower would, and reads back what it shows, for the page's tests.
-import test_tabs { BrowserTab, css, open_tab }
+import test_tabs { BrowserTab, css, open_tab, role }
 import ./farm { farm_rows }
 import ./rules/calendar { Calendar }
+
+pub const valley_coverage = "18 seasons counted. 2012 and 2019 left out for missing readings."
 
 pub const paste_field = "Or paste rows from a spreadsheet"
 pub const add_button = "Add these to “farm.csv”"
@@ -41,6 +43,20 @@ pub fn open_farm(text: Str? = none) -> BrowserTab {
 }
 
 pub fn coverage(tab: BrowserTab) -> Text { tab.texts(css(".coverage")).join("") }
+
+// What the preview says that adding would make.
+pub fn promised(tab: BrowserTab) -> Text { tab.texts(css(".addition [role=status]")).join("") }
+
+pub fn weather_shown(tab: BrowserTab) -> Text {
+  tab.texts(css(".source option[value='{tab.value("Weather")}']")).join("")
+}
+
+// Whether the preview warns that the rows disagree with farm.csv on just that date.
+pub fn warns_of(tab: BrowserTab, date: Str) -> Bool {
+  tab.texts(role(:alert)).any(it => it.starts_with("These disagree with “farm.csv” on {date}."))
+}
+
+pub fn corrections_shown(tab: BrowserTab) -> List<Text> { tab.texts(css(".correction li")) }
 
 pub fn names_shown(tab: BrowserTab) -> List<Text> { tab.texts(css(".varieties .name")) }
 

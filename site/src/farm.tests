@@ -9,6 +9,11 @@
 // - 2025 has nothing unusual
 import time
 
+pub const frosty_row = "2021-05-31,-1,21"
+
+// This disagrees with the farm's frost.
+pub const mild_row = "2021-05-31,15,25"
+
 pub const farm_coverage = "4 seasons counted. 2023 left out for missing readings."
 
 fn low_and_high(date: time.Date) -> Text {

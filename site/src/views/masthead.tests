@@ -1,5 +1,6 @@
 import test_tabs { BrowserTab, css, open_tab }
-import ../driver { is_in_sight, open_farm }
+import ../driver { is_in_sight, use_weather }
+import ../farm { farm_rows }
 import ../weather/made_up { Place }
 
 with test_tabs
@@ -9,17 +10,13 @@ fn says_made_up(tab: BrowserTab) -> Bool {
   tab.texts(css(".masthead p")).any(it => it.contains("made up"))
 }
 
-test "on a phone, a first visit says that the valley is made up" {
-  tab = open_tab("/")
-  tab.resize(390, 800)
-  expect says_made_up(tab)
-}
-
-test "at any width and on both screens, each made-up place is called so in sight, and the farm isn't" {
+test "from the first visit, at any width and on both screens, each made-up place is called so in sight, and the farm isn't" {
   set_time_limit(120s)
   width = each(320, 360, 390, 768, 1280)
-  tab = open_farm()
+  tab = open_tab("/")
   tab.resize(width, 700)
+  expect says_made_up(tab)
+  use_weather(tab, farm_rows(), file: "farm.csv")
   expect not says_made_up(tab)
   for place in Place.all {
     tab.type("Weather", "{place.label} (made up)")

@@ -1,4 +1,7 @@
 import random
+import test_tabs { css, open_tab }
+import ../../driver { add_button, offer_weather, open_farm, provider, use_weather }
+import ../../farm { gapped_farm_rows, rows }
 import ../results { flaws, kept }
 import ./parse { parse }
 
@@ -237,4 +240,24 @@ test "three rare names aren't read" {
   expect found("date,NightTimeMinTemp,DayTimeMaxTemp") is none
   expect found("date,Min Temp Wind Farm,Max Temp Wind Farm") is none
   expect found("date,Min Temp °C (Orchard F),Max Temp °C (Orchard F)") fails Unreadable.two_scales
+}
+
+test "the outdoor columns are added, and not the greenhouse's" with test_tabs {
+  text = each(
+    "Date,Outdoor Low,Outdoor High,Greenhouse Min Temp,Greenhouse Max Temp\n2026-05-31,-1,12,8,20",
+    "Date,Greenhouse Min Temp,Greenhouse Max Temp,Outdoor Low,Outdoor High\n2026-05-31,8,20,-1,12",
+  )
+
+  tab = open_farm(gapped_farm_rows())
+  offer_weather(tab, text, file: "new.csv")
+  expect tab.is_visible("The lows are from “Outdoor Low”, and the highs from “Outdoor High”.")
+  tab.click(add_button)
+  expect provider(tab) == "Ripe in 3 of 5 seasons."
+}
+
+test "a home station's indoor columns aren't taken for the garden's" with test_tabs {
+  header = "Date,Low Inside Temp,High Inside Temp,Low Temp,High Temp"
+  tab = open_tab("/")
+  use_weather(tab, rows(2025, 2025, _ => "18,22,-9,3").replace("date,low,high", header))
+  expect tab.texts(css(".headline strong")) == ["0 of 36"]
 }

@@ -1,3 +1,6 @@
+import test_tabs { css, role }
+import ../../driver { add_weather, offer_weather, open_farm, provider }
+import ../../farm { gapped_farm_rows }
 import ./parse { parse }
 import ./unreadable { Unreadable }
 
@@ -76,4 +79,26 @@ test "a low and a high that state both scales between them are never read" {
   (celsius, fahrenheit) = (stating("Low", one, :celsius), stating("High", other, :fahrenheit))
   header = each("{celsius},{fahrenheit}", "{stating("{celsius} /", other, :fahrenheit)},High")
   expect parse("Date,{header}\n2026-05-31,30,48") fails Unreadable.two_scales
+}
+
+test "a frost in °F is found under each spelling of the header" with test_tabs {
+  header =
+    each("date,low ℉,high ℉", "Date,Min TemperatureF,Max TemperatureF", "Date,MinTempF,MaxTempF")
+  tab = open_farm(gapped_farm_rows())
+  add_weather(tab, "{header}\n2026-05-31,30,48", file: "new.csv")
+  expect provider(tab) == "Ripe in 3 of 5 seasons."
+}
+
+test "a header in ℃ is read in °C, though the page shows °F" with test_tabs {
+  tab = open_farm(gapped_farm_rows())
+  tab.click("°F")
+  offer_weather(tab, "date,low ℃,high ℃\n2026-05-31,-1,12")
+  expect tab.is_visible("The readings run from −1 °C to 12 °C.")
+}
+
+test "a low and a high in different scales are refused, and she's told why" with test_tabs {
+  tab = open_farm()
+  offer_weather(tab, "Date,Low °F,High °F,Low °C\n2026-10-01,41,55,5")
+  expect tab.count(css(".preview")) == 0
+  expect tab.has_text(role(:alert), "The header gives both °C and °F")
 }
