@@ -1,5 +1,8 @@
 import test_tabs { BrowserTab, css, open_tab, role, wait }
-import ./driver { add_variety, is_in_sight, offer_weather, provider, use_weather }
+import ./driver {
+  add_variety, coverage, drop_file, is_in_sight, jobs_shown, offer_weather, promised, provider,
+  use_weather, valley_coverage,
+}
 import ./farm { farm_rows, mild_row, plain_year, rows }
 
 with test_tabs
@@ -10,6 +13,24 @@ test "the first visit shows the made-up valley, with its two broken years left o
   expect tab.texts(css(".demand-text strong")) == ["15 of 18 seasons"]
   expect tab.is_visible("18 seasons counted. 2012 and 2019 left out for missing readings.")
   expect tab.has_text(css(".method"), "Heat past 30 °C adds nothing.")
+}
+
+// The test above has its first step.
+test "the example in README.md goes as it says" {
+  tab = open_tab("/")
+  expect tab.is_visible("Too risky (14)")
+  tab.click("Moskvich")
+  expect tab.texts(css(".tally")) == ["Ripe in 15 of 18 seasons. Lost 3 to an early frost."]
+  for button in ["Add to my plan", "See my plan"] { tab.click(button) }
+  expect jobs_shown(tab)[0] == "12 Apr: Start Moskvich indoors"
+  for button in ["Use my own", "Download an example"] { tab.click(button) }
+  drop_file(tab, "made-up-temperatures.csv", tab.downloads()[0].text())
+  tab.click("Use these temperatures")
+  expect coverage(tab) == valley_coverage
+  offer_weather(tab, "date,low,high\n2019-09-14,6,18\n2019-09-15,5,17\n2019-09-16,7,19")
+  expect promised(tab) == "Adding these makes 19 seasons, with 2012 left out."
+  tab.click("Add these to “made-up-temperatures.csv”")
+  expect coverage(tab) == "19 seasons counted. 2012 left out for missing readings."
 }
 
 test "the choices are still there after a reload" {
