@@ -1,9 +1,10 @@
 // Makes a Sheet of a CSV file's text. This folder is only tested, and the proofs begin with the
 // Sheet that it makes.
 import ../../rules/units { Scale }
-import ../sheet { Sheet }
+import ../sheet { Row, Sheet }
+import ./cells { DateOrder }
 import ./columns { Columns, Names, find_columns, header_of, is_called_date }
-import ./lines { lines_of }
+import ./lines { Line, lines_of }
 import ./rows { Body, body_of, rows_above_header }
 import ./scale_guess { guess_scale }
 import ./unreadable { Unreadable }
@@ -20,40 +21,40 @@ pub fn Parsed.likely_scale(self, shown: Scale) -> Scale {
 pub fn parse(text: Str) -> Parsed fails Unreadable {
   lines = lines_of(text)
   (columns, start) = find_columns(lines)
-  body = body_of(lines[start..], columns)
-  sheet = Sheet { rows: rows_above_header(lines[..start], columns, body.order) + body.rows }
-  parsed = Parsed { sheet, names: columns.names, is_order_guessed: body.is_order_guessed }
+  Body { rows, order, is_order_guessed } = body_of(lines[start..], columns)
+  check_dates(lines[start..], rows, columns, order)
 
-  check_dates(body, columns)
-  check_later_headers(body, columns, parsed)
+  above = rows_above_header(lines[..start], columns, order)
+  first_row = above.size
+  parsed = Parsed { sheet: Sheet { rows: above + rows }, names: columns.names, is_order_guessed }
+  check_later_headers(lines[start..], parsed.sheet.rows[first_row..], columns, parsed)
   parsed
 }
 
 // Some row has to have a date, and the other columns that could be the date have to agree.
-fn check_dates(body: Body, columns: Columns) fails Unreadable {
-  if body.rows.all(row => row.date is none) { fail Unreadable.no_dates }
+fn check_dates(lines: [Line], rows: [Row], columns: Columns, order: DateOrder) fails Unreadable {
+  if rows.all(row => row.date is none) { fail Unreadable.no_dates }
 
   for position in columns.other_dates {
-    for at, line in body.lines {
-      date = body.rows[at].date else continue
-      if line.date(position, body.order) is some(other) and other != date {
-        fail Unreadable.many_dates
-      }
+    for at, line in lines {
+      date = rows[at].date else continue
+      if line.date(position, order) is some(other) and other != date { fail Unreadable.many_dates }
     }
   }
 }
 
 // Files that were joined end to end keep their headers. Each header that has rows below it has to
 // name the same columns as the first, and any scale that it states has to be the whole file's.
-fn check_later_headers(body: Body, columns: Columns, parsed: Parsed) fails Unreadable {
+fn check_later_headers(lines: [Line], rows: [Row], columns: Columns, parsed: Parsed)
+    fails Unreadable {
   var stated = Set<Scale>()
-  last_dated = body.rows.find_last_where(row => row.date is not none) else 0
-  for at, row in body.rows[..last_dated] {
+  last_dated = rows.find_last_where(row => row.date is not none) else 0
+  for at, row in rows[..last_dated] {
     if row.date is not none or row.has_number() { continue }
-    if header_of(body.lines[at..]) is some((later, _)) {
+    if header_of(lines[at..]) is some((later, _)) {
       if (later.low, later.high) != (columns.low, columns.high) { fail Unreadable.two_headers }
       if later.names?.scale is some(scale) { stated.add(scale) }
-    } else if is_called_date(body.lines[at].cell(columns.date)) {
+    } else if is_called_date(lines[at].cell(columns.date)) {
       // It's a header of other things, such as "date,rain,sun".
       fail Unreadable.two_headers
     }

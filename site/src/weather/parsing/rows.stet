@@ -4,8 +4,8 @@ import ./cells { DateOrder }
 import ./columns { Columns }
 import ./lines { Line }
 
-// The lines below the header, each with its row, and the order that their dates were read in.
-pub data Body { lines: [Line], rows: List<Row>, order: DateOrder, is_order_guessed: Bool }
+// A row for each line below the header, and the order that their dates were read in.
+pub data Body { rows: List<Row>, order: DateOrder, is_order_guessed: Bool }
 
 // A whole year has days past the 12th, which only make dates in one of the two orders. A few rows
 // may have none.
@@ -13,12 +13,12 @@ pub fn body_of(lines: [Line], columns: Columns) -> Body {
   by_day = lines.map(line => row_of(line, columns, :day_first))
   by_month = lines.map(line => row_of(line, columns, :month_first))
   if dated_count(by_month) > dated_count(by_day) {
-    return Body { lines, rows: by_month, order: :month_first, is_order_guessed: false }
+    return Body { rows: by_month, order: :month_first, is_order_guessed: false }
   }
 
   is_order_guessed = dated_count(by_month) == dated_count(by_day)
     and by_month.map(row => row.date) != by_day.map(row => row.date)
-  Body { lines, rows: by_day, order: :day_first, is_order_guessed }
+  Body { rows: by_day, order: :day_first, is_order_guessed }
 }
 
 fn dated_count(rows: [Row]) -> Int { rows.count(row => row.date is not none) }
